@@ -3,7 +3,12 @@
 
 pub module
 
+import ./core/graphs
 import ./core/parity
+
+pub type Edge = graphs.Edge
+pub type Graph = graphs.Graph
+pub type GraphError = graphs.GraphError
 
 // Combines loops, each given by its edges' numbers. It returns the edges that appear an odd number
 // of times, in ascending order.

@@ -1,0 +1,65 @@
+// Undirected graphs whose edges have weights.
+
+import graph { Network, UnionFind }
+
+// Joins nodes `a` and `b`, which may be the same. Scale a length to a whole unit, such as
+// millimetres, to use it as the weight.
+pub data Edge { a: Int, b: Int, weight: Int = 1 }
+
+// A case's number is that of the edge at fault.
+pub type GraphError = no_such_node(Int) | negative_weight(Int) | too_heavy | bad_size
+
+pub GraphError is Shown {
+  fn text(self) -> Text {
+    match self {
+      :no_such_node(edge) => "edge {edge} ends at a node that isn't in the graph"
+      :negative_weight(edge) => "edge {edge} has a negative weight"
+      :too_heavy => "the weights add up to more than an Int can hold"
+      :bad_size => "a graph has from 0 to 2^30 nodes, and at most 2^30 edges"
+    }
+  }
+}
+
+// Nodes are numbered from 0, and an edge's number is its position in `edges`. That number is what
+// tells parallel edges apart.
+pub type Graph {
+  pub readonly node_count: Size,
+  pub readonly edges: List<Edge>,
+  // The number of connected pieces. A node that has no edges is a piece by itself.
+  pub readonly piece_count: Size,
+  // This fits in an Int, so the weight of any path or ring does too.
+  internal readonly total_weight: Int,
+  internal readonly network: Network,
+}
+
+pub fn Graph.new(node_count: Int, edges: [Edge]) -> Graph fails GraphError {
+  claim if succeeds { result.node_count == node_count and result.edges == edges }
+  claim if succeeds {
+    every edge in edges {
+      0 <= edge.a < node_count and 0 <= edge.b < node_count and edge.weight >= 0
+    }
+  }
+
+  if Size.of(node_count) is none { fail :bad_size }
+  var total_weight = 0
+  for number, edge in edges {
+    if not (0 <= edge.a < node_count and 0 <= edge.b < node_count) { fail :no_such_node(number) }
+    if edge.weight < 0 { fail :negative_weight(number) }
+    total_weight = total_weight.checked_add(edge.weight) else fail :too_heavy
+  }
+
+  network = Network.undirected(node_count, edges.map(edge => (edge.a, edge.b))) else fail :bad_size
+  Graph { node_count, edges, piece_count: count_pieces(node_count, edges), total_weight, network }
+}
+
+fn count_pieces(node_count: Size, edges: [Edge]) -> Size {
+  var pieces = UnionFind.new(), count = node_count
+  for edge in edges {
+    if pieces.union(edge.a, edge.b) { count -= 1 }
+  }
+
+  count
+}
+
+// The number of rings in any basis. It takes no search.
+pub fn Graph.ring_count(self) -> Int { @edges.size - @node_count + @piece_count }
