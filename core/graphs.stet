@@ -6,6 +6,12 @@ import graph { Network, UnionFind }
 // millimetres, to use it as the weight.
 pub data Edge { a: Int, b: Int, weight: Int = 1 }
 
+internal fn Edge.other_end(self, node: Int) -> Int {
+  require node == @a or node == @b
+
+  if node == @a { @b } else { @a }
+}
+
 // A case's number is that of the edge at fault.
 pub type GraphError = no_such_node(Int) | negative_weight(Int) | too_heavy | bad_size
 
@@ -63,3 +69,10 @@ fn count_pieces(node_count: Size, edges: [Edge]) -> Size {
 
 // The number of rings in any basis. It takes no search.
 pub fn Graph.ring_count(self) -> Int { @edges.size - @node_count + @piece_count }
+
+// Calls `visit` with the far end and the number of each edge at a node. An edge from the node to
+// itself may be visited twice.
+internal fn Graph.each_neighbor(self, node: Int, visit: fn(Int, Int)) {
+  edges = @network.out_edges(node)
+  for at, neighbor in @network.successors(node) { visit(neighbor, edges[at]) }
+}
