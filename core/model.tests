@@ -1,0 +1,53 @@
+// Small generated graphs, and slow, plain answers about them that are written from the spec. A set
+// of edges is a mask with one bit for each.
+
+import ./graphs { Edge, Graph }
+
+// So few nodes and weights make parallel edges, loops at one node and ties common.
+pub type Node = Int where 0 <= it < 6
+pub type Weight = Int where 0 <= it <= 4
+pub type Sketch = List<(Node, Node, Weight)> where it.size <= 11
+
+pub fn graph_of(sketch: Sketch) -> Graph {
+  Graph(6, sketch.map(((a, b, weight)) => Edge { a, b, weight }))
+}
+
+pub fn mask_of(edges: [Int]) -> Int {
+  var mask = 0
+  for edge in edges { mask ^= 1 << edge }
+  mask
+}
+
+pub fn edges_of(mask: Int) -> List<Int> {
+  var edges = List<Int>()
+  for edge in 0..62 {
+    if (mask >> edge) & 1 == 1 { edges.push(edge) }
+  }
+
+  edges
+}
+
+// Every set of edges that meets each node an even number of times, including the empty one.
+pub fn all_loops(graph: Graph) -> List<Int> {
+  var loops = List<Int>()
+  for mask in 0..1 << graph.edges.size {
+    var odd_nodes = 0
+    for number, edge in graph.edges {
+      if (mask >> number) & 1 == 1 { odd_nodes ^= (1 << edge.a) ^ (1 << edge.b) }
+    }
+
+    if odd_nodes == 0 { loops.push(mask) }
+  }
+
+  loops
+}
+
+// All that some loops compose.
+pub type Span { pub loops: Set<Int> = Set.of([0]) }
+
+// Returns true if the loop couldn't be composed before.
+pub fn Span.add(edit self, mask: Int) -> Bool {
+  if @loops.has(mask) { return false }
+  for other in @loops.keys() { @loops.add(other ^ mask) }
+  true
+}
