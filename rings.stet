@@ -3,12 +3,18 @@
 
 pub module
 
+import ./core/basis
+import ./core/forest
 import ./core/graphs
 import ./core/parity
+import ./core/ring
 
 pub type Edge = graphs.Edge
 pub type Graph = graphs.Graph
 pub type GraphError = graphs.GraphError
+pub type Ring = ring.Ring
+pub type Basis = basis.Basis
+pub type TreeError = forest.TreeError
 
 // Combines loops, each given by its edges' numbers. It returns the edges that appear an odd number
 // of times, in ascending order.

@@ -2,6 +2,7 @@
 // of edges is a mask with one bit for each.
 
 import ./graphs { Edge, Graph }
+import ./ring { Ring }
 
 // So few nodes and weights make parallel edges, loops at one node and ties common.
 pub type Node = Int where 0 <= it < 6
@@ -50,4 +51,45 @@ pub fn Span.add(edit self, mask: Int) -> Bool {
   if @loops.has(mask) { return false }
   for other in @loops.keys() { @loops.add(other ^ mask) }
   true
+}
+
+// Checks that a ring is a closed walk that repeats no node or edge, and has the weight of its
+// edges.
+pub fn check_ring(graph: Graph, ring: Ring) {
+  size = ring.edges.size
+  expect size > 0 and ring.nodes.size == size
+  expect Set.of(ring.nodes).size == size and Set.of(ring.edges).size == size
+  expect ring.weight == ring.edges.sum(edge => graph.edges[edge].weight)
+  expect ring.nodes.min() == ring.nodes[0] and ring.edges[0] <= ring.edges[size - 1]
+  for at, number in ring.edges {
+    edge = graph.edges[number]
+    step = (ring.nodes[at], ring.nodes[(at + 1) % size])
+    expect step == (edge.a, edge.b) or step == (edge.b, edge.a)
+  }
+}
+
+// Checks that the rings compose every loop, and that none of them is redundant.
+pub fn check_basis(graph: Graph, rings: [Ring]) {
+  var span = Span {}
+  for ring in rings {
+    check_ring(graph, ring)
+    expect span.add(mask_of(ring.edges))
+  }
+
+  expect span.loops == Set.of(all_loops(graph))
+  expect rings.size == graph.edges.size - graph.node_count + count_pieces(graph)
+}
+
+// Spreads the lowest node number through each piece.
+fn count_pieces(graph: Graph) -> Int {
+  var lowest: List<Int> = List.filled_by(graph.node_count, node => node)
+  for _ in 0..graph.node_count {
+    for edge in graph.edges {
+      both = min(lowest[edge.a], lowest[edge.b])
+      lowest[edge.a] = both
+      lowest[edge.b] = both
+    }
+  }
+
+  Set.of(lowest).size
 }

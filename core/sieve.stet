@@ -63,3 +63,5 @@ internal fn Sieve.offer(edit self, take ring: Ring) -> Bool {
   @rings.push(ring)
   true
 }
+
+internal fn Sieve.into_rings(take self) -> List<Ring> { take @rings }
