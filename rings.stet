@@ -15,6 +15,7 @@ pub type GraphError = graphs.GraphError
 pub type Ring = ring.Ring
 pub type Basis = basis.Basis
 pub type TreeError = forest.TreeError
+pub type LoopError = basis.LoopError
 
 // Combines loops, each given by its edges' numbers. It returns the edges that appear an odd number
 // of times, in ascending order.

@@ -45,3 +45,42 @@ test "a basis may weigh more than an Int can hold" {
   basis = Basis.of_tree(Graph(2, [heavy, Edge { a: 0, b: 1 }, Edge { a: 0, b: 1 }]), [0])
   expect basis.weight() == 2 * i128(Int.max_value() - 1)
 }
+
+test "parallel edges are kept distinct" {
+  basis = Basis.of_tree(unweighted(2, [(0, 1), (0, 1), (1, 0)]), [0])
+  expect basis.rings.map(ring => ring.edges) == [[0, 1], [0, 2]]
+  expect basis.express([1, 0]) == [0]
+  expect basis.express([2, 0]) == [1]
+  expect basis.express([1, 2]) == [0, 1]
+  expect basis.combine([0, 1]) == [1, 2]
+}
+
+test "a spur that's walked out and back isn't part of a loop" {
+  basis = Basis.quick(unweighted(4, [(0, 1), (1, 2), (2, 0), (2, 3)]))
+  expect basis.express([0, 1, 3, 3, 2]) == [0]
+  expect basis.express([3, 3]).is_empty() and basis.express([]).is_empty()
+}
+
+test "what isn't a loop is refused with the reason" {
+  basis = Basis.quick(unweighted(4, [(0, 1), (1, 2), (2, 0), (2, 3)]))
+  expect basis.express([0, 1, 2, 3]) fails :loose_end(2)
+  expect basis.express([0, 1, 2, 4, 4]) fails :no_such_edge(4)
+  expect basis.express([-1]) fails :no_such_edge(-1)
+}
+
+test "the rings for a loop give exactly its edges, and only loops have any" (sketch: Sketch) {
+  graph = model.graph_of(sketch)
+  basis = Basis.quick(graph)
+  loops = Set.of(model.all_loops(graph))
+  for mask in 0..1 << graph.edges.size {
+    edges = model.edges_of(mask)
+    if loops.has(mask) {
+      numbers = basis.express(edges.reversed())
+      expect numbers == Set.of(numbers).keys().sorted()
+      expect model.mask_of(numbers.flat_map(number => basis.rings[number].edges)) == mask
+      expect basis.combine(numbers) == edges
+    } else {
+      expect basis.express(edges) fails :loose_end(_)
+    }
+  }
+}

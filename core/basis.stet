@@ -1,12 +1,30 @@
 // Rings from which every loop of a graph can be composed, each in just one way.
 
 import ./forest { Forest, TreeError }
-import ./graphs { Graph }
+import ./graphs { Edge, Graph }
+import ./parity
 import ./ring { Ring }
 import ./sieve { Sieve }
 
 // A ring's number is its position in `rings`.
-pub type Basis { pub readonly rings: List<Ring> }
+pub type Basis {
+  pub readonly rings: List<Ring>,
+  edges: List<Edge>,
+  // For each edge, the rings whose witness has it (see sieve.stet).
+  closed_at: List<List<Int>>,
+}
+
+// `loose_end` has a node that an odd number of the edges meet.
+pub type LoopError = no_such_edge(Int) | loose_end(Int)
+
+pub LoopError is Shown {
+  fn text(self) -> Text {
+    match self {
+      :no_such_edge(edge) => "the graph has no edge {edge}"
+      :loose_end(node) => "the edges don't close up at node {node}"
+    }
+  }
+}
 
 // A basis from a breadth-first spanning tree of each piece. Its rings may be far from the lightest.
 // It takes time and memory in proportion to the graph and the rings' total length.
@@ -35,8 +53,111 @@ fn Basis.of_forest(graph: Graph, forest: Forest) -> Basis {
 fn Basis.of_sieve(graph: Graph, take sieve: Sieve) -> Basis {
   require sieve.rings.size == graph.ring_count()
 
-  Basis { rings: sieve.into_rings() }
+  (rings, closed_at) = sieve.finish()
+  Basis { rings, edges: graph.edges, closed_at }
 }
 
 // The sum of the rings' weights. It may not fit in an Int, since rings share edges.
 pub fn Basis.weight(self) -> i128 { @rings.sum(ring => i128(ring.weight)) }
+
+// Combines the rings that have these numbers. It returns the edges that appear an odd number of
+// times in them, in ascending order.
+pub fn Basis.combine(self, numbers: [Int]) -> List<Int> {
+  require numbers.all(number => 0 <= number < @rings.size)
+  claim parity.is_ascending(result)
+  claim every edge: Int {
+    result.has(edge) == (uses_of(edge, @rings, numbers) % 2 == 1)
+  }
+
+  var edges = List<Int>()
+  for at, number in numbers {
+    invariant every edge: Int { edges.count_of(edge) == uses_of(edge, @rings, numbers[..at]) }
+
+    edges.extend(@rings[number].edges)
+  }
+
+  parity.odd_items(edges)
+}
+
+// Returns the numbers of the rings that combine to give a loop, in ascending order. The loop is
+// given by its edges' numbers, in any order. It may cross itself or be several loops at once, and
+// an edge that's listed twice cancels out.
+pub fn Basis.express(self, edges: [Int]) -> List<Int> fails LoopError {
+  claim fails == not is_loop(@edges, edges)
+  claim if succeeds {
+    every edge: Int {
+      uses_of(edge, @rings, result) % 2 == edges.count_of(edge) % 2
+    }
+  }
+
+  @check_loop(edges)
+  numbers = @solve(edges)
+  if @combine(numbers) != parity.odd_items(edges) { panic("a basis composes every loop") }
+  numbers
+}
+
+fn Basis.check_loop(self, edges: [Int]) fails LoopError {
+  claim fails == not is_loop(@edges, edges)
+
+  var ends = List<Int>()
+  for at, number in edges {
+    invariant every node: Int { ends.count_of(node) == ends_at(node, @edges, edges[..at]) }
+
+    edge = @edges.get(number) else fail :no_such_edge(number)
+    ends.push(edge.a)
+    ends.push(edge.b)
+  }
+
+  if parity.odd_items(ends).first() is some(node) { fail :loose_end(node) }
+}
+
+// No earlier ring crosses a ring's witness. So of the witnesses that a loop crosses, the last
+// belongs to a ring that it needs. Taking that ring out leaves a loop that only needs earlier ones.
+fn Basis.solve(self, edges: [Int]) -> List<Int> {
+  var crossings = Heap<Int>(), needed = List<Int>()
+  @add_crossings(edit crossings, edges, @rings.size)
+  while crossings.pop(is_later) is some(number) {
+    if crossings.peek() == number {
+      _ = crossings.pop(is_later)
+    } else {
+      needed.push(number)
+      @add_crossings(edit crossings, @rings[number].edges, number)
+    }
+  }
+
+  needed.reverse()
+  needed
+}
+
+// Adds the number of each ring before `end`, once for each of these edges that its witness has.
+fn Basis.add_crossings(self, edit crossings: Heap<Int>, edges: [Int], end: Int) {
+  for edge in edges {
+    for number in @closed_at[edge] {
+      if number < end { crossings.push(number, is_later) }
+    }
+  }
+}
+
+fn is_later(a: Int, b: Int) -> Bool { a > b }
+
+// How many times an edge appears in the rings that have these numbers.
+pub spec fn uses_of(edge: Int, rings: [Ring], numbers: [Int]) -> Int {
+  numbers.sum(number => if 0 <= number < rings.size {
+    rings[number].edges.count_of(edge)
+  } else {
+    0
+  })
+}
+
+// Whether the numbers are all edges of the graph, and meet each node an even number of times.
+pub spec fn is_loop(edges: [Edge], numbers: [Int]) -> Bool {
+  (every number in numbers { 0 <= number < edges.size })
+    and every node: Int { ends_at(node, edges, numbers) % 2 == 0 }
+}
+
+// How many ends the edges that have these numbers have at a node.
+pub spec fn ends_at(node: Int, edges: [Edge], numbers: [Int]) -> Int {
+  numbers.sum(number => {
+    if edges.get(number) is some(edge) { Int(edge.a == node) + Int(edge.b == node) } else { 0 }
+  })
+}

@@ -16,7 +16,7 @@ internal type Sieve {
   internal readonly open_at: List<List<Int>>,
   // For each edge, the rings whose witness had it when they closed it, in ascending order. A ring
   // crosses the witness that it closed, and no earlier ring does.
-  internal readonly closed_at: List<List<Int>>,
+  closed_at: List<List<Int>>,
 }
 
 // Starts with a witness for each chord of a spanning forest, since every loop has some chord.
@@ -64,4 +64,7 @@ internal fn Sieve.offer(edit self, take ring: Ring) -> Bool {
   true
 }
 
-internal fn Sieve.into_rings(take self) -> List<Ring> { take @rings }
+// Gives up `rings` and `closed_at`, which are all that a basis needs.
+internal fn Sieve.finish(take self) -> (List<Ring>, List<List<Int>>) {
+  (take @rings, take @closed_at)
+}
