@@ -13,7 +13,7 @@ fn unweighted(node_count: Int, ends: [(Int, Int)]) -> Graph {
 
 test "a graph without loops has no rings" {
   graph = each(unweighted(0, []), unweighted(3, []), unweighted(4, [(0, 1), (1, 2), (1, 3)]))
-  expect Basis.quick(graph).rings.is_empty()
+  expect Basis.quick(graph).rings.is_empty() and Basis.minimum(graph).rings.is_empty()
 }
 
 test "the quick basis composes every loop, with no ring to spare" (sketch: Sketch) {
@@ -70,7 +70,7 @@ test "what isn't a loop is refused with the reason" {
 
 test "the rings for a loop give exactly its edges, and only loops have any" (sketch: Sketch) {
   graph = model.graph_of(sketch)
-  basis = Basis.quick(graph)
+  basis = each(Basis.quick(graph), Basis.minimum(graph))
   loops = Set.of(model.all_loops(graph))
   for mask in 0..1 << graph.edges.size {
     edges = model.edges_of(mask)
@@ -83,4 +83,46 @@ test "the rings for a loop give exactly its edges, and only loops have any" (ske
       expect basis.express(edges) fails :loose_end(_)
     }
   }
+}
+
+fn weights(basis: Basis) -> List<Int> { basis.rings.map(ring => ring.weight) }
+
+test "no basis is lighter than the minimum one" (sketch: Sketch) {
+  graph = model.graph_of(sketch)
+  basis = Basis.minimum(graph)
+  model.check_basis(graph, basis.rings)
+  expect weights(basis) == model.lightest_weights(graph)
+}
+
+test "cubane has five rings, which compose its sixth face" {
+  top = [(0, 1), (1, 2), (2, 3), (3, 0)]
+  bottom = [(4, 5), (5, 6), (6, 7), (7, 4)]
+  basis = Basis.minimum(unweighted(8, top[..] + bottom + [(0, 4), (1, 5), (2, 6), (3, 7)]))
+  expect weights(basis) == [4, 4, 4, 4, 4]
+
+  faces: List<List<Int>> = [
+    [0, 1, 2, 3],
+    [4, 5, 6, 7],
+    [0, 9, 4, 8],
+    [1, 10, 5, 9],
+    [2, 11, 6, 10],
+    [3, 8, 7, 11],
+  ]
+  expect faces.map(face => basis.express(face).size).sorted() == [1, 1, 1, 1, 1, 5]
+}
+
+test "a heavy edge is used only once" {
+  // A square with a diagonal. Both triangles would need the diagonal.
+  var edges = List.filled_by(4, a => Edge { a, b: (a + 1) % 4 })
+  edges.push(Edge { a: 0, b: 2, weight: 100 })
+  expect weights(Basis.minimum(Graph(4, edges))) == [4, 102]
+}
+
+test "weights may add up to the largest Int" {
+  most = Int.max_value()
+  expect weights(Basis.minimum(Graph(1, [Edge { a: 0, b: 0, weight: most }]))) == [most]
+
+  half = Edge { a: 0, b: 1, weight: most / 2 }
+  triangle = [half, Edge { ..half, a: 2 }, Edge { a: 0, b: 2 }]
+  expect weights(Basis.minimum(Graph(3, triangle))) == [most]
 }

@@ -2,6 +2,7 @@
 
 import ./forest { Forest, TreeError }
 import ./graphs { Edge, Graph }
+import ./lightest
 import ./parity
 import ./ring { Ring }
 import ./sieve { Sieve }
@@ -24,6 +25,14 @@ pub LoopError is Shown {
       :loose_end(node) => "the edges don't close up at node {node}"
     }
   }
+}
+
+// A minimum cycle basis, with its lightest ring first. If several bases tie, it returns one of
+// them, and always the same one for the same list of edges.
+pub fn Basis.minimum(graph: Graph) -> Basis {
+  claim result.rings.size == graph.edges.size - graph.node_count + graph.piece_count
+
+  Basis.of_sieve(graph, lightest.choose_rings(graph))
 }
 
 // A basis from a breadth-first spanning tree of each piece. Its rings may be far from the lightest.

@@ -93,3 +93,17 @@ fn count_pieces(graph: Graph) -> Int {
 
   Set.of(lowest).size
 }
+
+// The weights of a minimum basis, found by trying every loop there is, lightest first.
+pub fn lightest_weights(graph: Graph) -> List<Int> {
+  var span = Span {}, weights = List<Int>()
+  for mask in all_loops(graph).sorted_by(mask => weight_of(graph, mask)) {
+    if span.add(mask) { weights.push(weight_of(graph, mask)) }
+  }
+
+  weights
+}
+
+fn weight_of(graph: Graph, mask: Int) -> Int {
+  edges_of(mask).sum(edge => graph.edges[edge].weight)
+}
