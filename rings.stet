@@ -8,12 +8,14 @@ import ./core/forest
 import ./core/graphs
 import ./core/parity
 import ./core/ring
+import ./core/systems
 
 pub type Edge = graphs.Edge
 pub type Graph = graphs.Graph
 pub type GraphError = graphs.GraphError
 pub type Ring = ring.Ring
 pub type Basis = basis.Basis
+pub type RingSystem = systems.RingSystem
 pub type TreeError = forest.TreeError
 pub type LoopError = basis.LoopError
 

@@ -126,3 +126,43 @@ test "weights may add up to the largest Int" {
   triangle = [half, Edge { ..half, a: 2 }, Edge { a: 0, b: 2 }]
   expect weights(Basis.minimum(Graph(3, triangle))) == [most]
 }
+
+test "fused rings are one system, and rings that share a node or a bridge are not" {
+  fused = [(0, 1), (1, 2), (2, 0), (1, 3), (3, 2)]
+  spiro = [(3, 4), (4, 5), (5, 3)]
+  beyond_bridge = [(5, 6), (6, 7), (7, 6)]
+  graph = unweighted(8, fused[..] + spiro + beyond_bridge)
+  expect Basis.quick(graph).systems() == [
+    RingSystem { rings: [0, 1], edges: [0, 1, 2, 3, 4], nodes: [0, 1, 2, 3] },
+    RingSystem { rings: [2], edges: [5, 6, 7], nodes: [3, 4, 5] },
+    RingSystem { rings: [3], edges: [9, 10], nodes: [6, 7] },
+  ]
+}
+
+test "rings are in one system exactly when shared edges link them" (sketch: Sketch) {
+  graph = model.graph_of(sketch)
+  basis = each(Basis.quick(graph), Basis.minimum(graph))
+  masks = basis.rings.map(ring => model.mask_of(ring.edges))
+  var expected = List<RingSystem>()
+  for first in masks {
+    var linked = first
+    for _ in masks {
+      for mask in masks {
+        if mask & linked != 0 { linked |= mask }
+      }
+    }
+
+    edges = model.edges_of(linked)
+    ends = edges.flat_map(edge => [graph.edges[edge].a, graph.edges[edge].b])
+    numbers = List.filled_by(masks.size, at => Int(at)).filter(at => masks[at] & linked != 0)
+    expected.push_unique(RingSystem { rings: numbers, edges, nodes: Set.of(ends).keys().sorted() })
+  }
+
+  expect basis.systems() == expected
+}
+
+test "every basis of a graph has systems with the same edges" (sketch: Sketch) {
+  graph = model.graph_of(sketch)
+  expect Basis.quick(graph).systems().map(system => system.edges).sorted()
+    == Basis.minimum(graph).systems().map(system => system.edges).sorted()
+}

@@ -6,6 +6,7 @@ import ./lightest
 import ./parity
 import ./ring { Ring }
 import ./sieve { Sieve }
+import ./systems { RingSystem }
 
 // A ring's number is its position in `rings`.
 pub type Basis {
@@ -68,6 +69,9 @@ fn Basis.of_sieve(graph: Graph, take sieve: Sieve) -> Basis {
 
 // The sum of the rings' weights. It may not fit in an Int, since rings share edges.
 pub fn Basis.weight(self) -> i128 { @rings.sum(ring => i128(ring.weight)) }
+
+// Groups the rings into systems that share edges, in the order of their first rings.
+pub fn Basis.systems(self) -> List<RingSystem> { systems.group(@rings, @edges.size) }
 
 // Combines the rings that have these numbers. It returns the edges that appear an odd number of
 // times in them, in ascending order.
