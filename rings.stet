@@ -13,6 +13,7 @@ import ./core/systems
 pub type Edge = graphs.Edge
 pub type Graph = graphs.Graph
 pub type GraphError = graphs.GraphError
+pub type RouteError = graphs.RouteError
 pub type Ring = ring.Ring
 pub type Basis = basis.Basis
 pub type RingSystem = systems.RingSystem

@@ -26,6 +26,19 @@ pub GraphError is Shown {
   }
 }
 
+// The numbers are those of nodes.
+pub type RouteError = no_such_node(Int) | no_edge(Int, Int) | several_edges(Int, Int)
+
+pub RouteError is Shown {
+  fn text(self) -> Text {
+    match self {
+      :no_such_node(node) => "the graph has no node {node}"
+      :no_edge(a, b) => "no edge joins nodes {a} and {b}"
+      :several_edges(a, b) => "several edges join nodes {a} and {b}, so give the loop by its edges"
+    }
+  }
+}
+
 // Nodes are numbered from 0, and an edge's number is its position in `edges`. That number is what
 // tells parallel edges apart.
 pub type Graph {
@@ -70,9 +83,36 @@ fn count_pieces(node_count: Size, edges: [Edge]) -> Size {
 // The number of rings in any basis. It takes no search.
 pub fn Graph.ring_count(self) -> Int { @edges.size - @node_count + @piece_count }
 
+// Turns a closed route, given as the nodes that it visits, into edge numbers. It returns from the
+// last node to the first, unless they're the same. It won't choose between parallel edges.
+pub fn Graph.edges_around(self, nodes: [Int]) -> List<Int> fails RouteError {
+  if nodes.first_where(node => not 0 <= node < @node_count) is some(node) {
+    fail :no_such_node(node)
+  }
+
+  is_closed = nodes.size > 1 and nodes.first() == nodes.last()
+  var edges = List<Int>()
+  for at in 0..nodes.size - Int(is_closed) {
+    edges.push(@edge_between(nodes[at], nodes[(at + 1) % nodes.size]))
+  }
+
+  edges
+}
+
+fn Graph.edge_between(self, a: Int, b: Int) -> Int fails RouteError {
+  var found: Int? = none
+  @each_neighbor(a, (neighbor, edge) => {
+    if neighbor != b { return }
+    if found is some(other) and other != edge { fail RouteError.several_edges(a, b) }
+    found = edge
+  })
+
+  found else fail :no_edge(a, b)
+}
+
 // Calls `visit` with the far end and the number of each edge at a node. An edge from the node to
 // itself may be visited twice.
-internal fn Graph.each_neighbor(self, node: Int, visit: fn(Int, Int)) {
+internal fn Graph.each_neighbor<E>(self, node: Int, visit: fn(Int, Int) fails E) fails E {
   edges = @network.out_edges(node)
   for at, neighbor in @network.successors(node) { visit(neighbor, edges[at]) }
 }

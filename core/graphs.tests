@@ -25,3 +25,26 @@ test "weights can't be negative, and their total has to fit" {
 test "an impossible number of nodes is refused" {
   expect Graph(each(-1, (1 << 30) + 1, Int.max_value()), []) fails :bad_size
 }
+
+// A triangle, with parallel edges to node 3, which has an edge to itself.
+fn triangle_with_tail() -> Graph {
+  Graph(4, [(0, 1), (2, 1), (2, 0), (2, 3), (3, 2), (3, 3)].map(((a, b)) => Edge { a, b }))
+}
+
+test "a route's edges are found whether or not it repeats its first node" {
+  graph = triangle_with_tail()
+  expect graph.edges_around([1, 0, 2]) == [0, 2, 1]
+  expect graph.edges_around([1, 0, 2, 1]) == [0, 2, 1]
+  expect graph.edges_around([0, 1]) == [0, 0]
+  expect graph.edges_around([3]) == [5] and graph.edges_around([3, 3]) == [5]
+  expect graph.edges_around([]).is_empty()
+}
+
+test "a route needs exactly one edge for each step" {
+  graph = triangle_with_tail()
+  expect graph.edges_around([0, 4]) fails :no_such_node(4)
+  expect graph.edges_around([-1]) fails :no_such_node(-1)
+  expect graph.edges_around([0, 1, 3]) fails :no_edge(1, 3)
+  expect graph.edges_around([0]) fails :no_edge(0, 0)
+  expect graph.edges_around([2, 3]) fails :several_edges(2, 3)
+}
