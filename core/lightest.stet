@@ -13,16 +13,23 @@ import ./ring { Ring }
 import ./shortlist { Shortlist }
 import ./sieve { Sieve }
 
+// Dense graphs have far more light candidates than rings, so a round keeps only a few for each ring
+// that's missing. These numbers affect the time and memory, and never the weight of the basis.
 internal fn choose_rings(graph: Graph) -> Sieve {
+  choose_with_room(graph, missing => 2 * missing + 500)
+}
+
+fn choose_with_room(graph: Graph, room_for: fn(Int) -> Int) -> Sieve {
   var sieve = Sieve(graph.edges.size, Forest.breadth_first(graph).chords), limit = 0
   while sieve.missing_count() > 0 {
-    var shortlist = Shortlist(limit)
+    var shortlist = Shortlist(limit, room_for(sieve.missing_count()))
     path_trees.find_candidates(graph, sieve, roots(graph, sieve), edit shortlist)
+    was_trimmed = shortlist.limit < limit
     for candidate in shortlist.lightest_first() {
       _ = sieve.offer(Ring.along(graph, candidate.start, candidate.edges))
     }
 
-    if sieve.missing_count() > 0 { limit = next_limit(graph, limit) }
+    if sieve.missing_count() > 0 and not was_trimmed { limit = next_limit(graph, limit) }
   }
 
   sieve

@@ -104,6 +104,6 @@ pub fn lightest_weights(graph: Graph) -> List<Int> {
   weights
 }
 
-fn weight_of(graph: Graph, mask: Int) -> Int {
+pub fn weight_of(graph: Graph, mask: Int) -> Int {
   edges_of(mask).sum(edge => graph.edges[edge].weight)
 }

@@ -41,6 +41,7 @@ internal fn find_candidates(graph: Graph, sieve: Sieve, roots: [Int], edit short
 fn Search.grow_tree(edit self, graph: Graph, sieve: Sieve, root: Int, edit shortlist: Shortlist) {
   @reach(root, Label { stage: :queued, branch: root })
   while @queue.pop(is_nearer) is some(Queued { distance, node }) {
+    if distance > shortlist.limit / 2 { break }
     if @labels[node].stage is :settled { continue }
     @settle(graph, sieve, node)
     branch = @labels[node].branch

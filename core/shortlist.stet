@@ -9,9 +9,16 @@ internal type Shortlist {
   // Two candidates that cross the same witnesses differ only by rings that are already chosen, so
   // just the lighter one is worth keeping.
   by_crossed: Map<List<Int>, Candidate>,
+  // How many candidates are kept when the list gets too long.
+  room: Room,
 }
 
-internal fn Shortlist.new(limit: Int) -> Shortlist { Shortlist { limit, by_crossed: Map() } }
+// With room for one, a round still finds the lightest ring that's missing.
+internal type Room = Int where it >= 1
+
+internal fn Shortlist.new(limit: Int, room: Room) -> Shortlist {
+  Shortlist { limit, by_crossed: Map(), room }
+}
 
 // Whether a candidate that crosses these witnesses is new, and the lightest of its kind so far.
 internal fn Shortlist.wants(self, crossed: [Int], weight: Int) -> Bool {
@@ -22,6 +29,22 @@ internal fn Shortlist.wants(self, crossed: [Int], weight: Int) -> Bool {
 
 internal fn Shortlist.add(edit self, take crossed: List<Int>, take candidate: Candidate) {
   @by_crossed[crossed] = candidate
+  if @by_crossed.size > 2 * @room { @trim() }
+}
+
+// Keeps the lightest candidates, and from then on only takes ones that are lighter than the
+// heaviest of those. So none that's kept is heavier than one that's left out, which the next round
+// finds again.
+fn Shortlist.trim(edit self) {
+  cutoff = @by_crossed.map((_, candidate) => candidate.weight).sorted()[@room - 1]
+  var room_for_ties = @room - @by_crossed.count((_, candidate) => candidate.weight < cutoff)
+  @by_crossed.retain((_, candidate) => {
+    if candidate.weight != cutoff { return candidate.weight < cutoff }
+    room_for_ties -= 1
+    room_for_ties >= 0
+  })
+
+  @limit = cutoff - 1
 }
 
 internal fn Shortlist.lightest_first(take self) -> List<Candidate> {
