@@ -110,6 +110,8 @@ fn Graph.edge_between(self, a: Int, b: Int) -> Int fails RouteError {
   found else fail :no_edge(a, b)
 }
 
+internal fn Graph.degree(self, node: Int) -> Size { @network.out_edges(node).size }
+
 // Calls `visit` with the far end and the number of each edge at a node. An edge from the node to
 // itself may be visited twice.
 internal fn Graph.each_neighbor<E>(self, node: Int, visit: fn(Int, Int) fails E) fails E {

@@ -6,6 +6,7 @@
 // small trees, and the later ones grow large trees from the few roots that can still give a new
 // ring.
 
+import graph { UnionFind }
 import ./forest { Forest }
 import ./graphs { Graph }
 import ./path_trees
@@ -20,10 +21,10 @@ internal fn choose_rings(graph: Graph) -> Sieve {
 }
 
 fn choose_with_room(graph: Graph, room_for: fn(Int) -> Int) -> Sieve {
-  var sieve = Sieve(graph.edges.size, Forest.breadth_first(graph).chords), limit = 0
+  var sieve = Sieve(graph.edges.size, heavy_chords(graph)), limit = 0
   while sieve.missing_count() > 0 {
     var shortlist = Shortlist(limit, room_for(sieve.missing_count()))
-    path_trees.find_candidates(graph, sieve, roots(graph, sieve), edit shortlist)
+    path_trees.find_candidates(graph, sieve, roots(graph, sieve, limit), edit shortlist)
     was_trimmed = shortlist.limit < limit
     for candidate in shortlist.lightest_first() {
       _ = sieve.offer(Ring.along(graph, candidate.start, candidate.edges))
@@ -35,14 +36,42 @@ fn choose_with_room(graph: Graph, room_for: fn(Int) -> Int) -> Sieve {
   sieve
 }
 
-// A new ring crosses an open witness, so it's enough to have one end of each edge that's in one.
-fn roots(graph: Graph, sieve: Sieve) -> List<Int> {
-  var roots = Set<Int>()
-  for number, edge in graph.edges {
-    if not sieve.open_at[number].is_empty() and not roots.has(edge.b) { roots.add(edge.a) }
+// The edges outside a minimum spanning forest. Any forest would do, but witnesses are made of its
+// chords, and shortest paths seldom cross these heavy ones. Ties go to a breadth-first forest,
+// which keeps the witnesses small.
+fn heavy_chords(graph: Graph) -> List<Int> {
+  var is_shallow = List.filled(graph.edges.size, true)
+  for chord in Forest.breadth_first(graph).chords { is_shallow[chord] = false }
+  numbers: List<Int> = List.filled_by(graph.edges.size, number => number)
+  var order =
+    numbers.filter(edge => is_shallow[edge]) + numbers.filter(edge => not is_shallow[edge])
+  order.sort_by_int(edge => graph.edges[edge].weight)
+
+  var joined = UnionFind.new(), chords = List<Int>()
+  for edge in order {
+    if not joined.union(graph.edges[edge].a, graph.edges[edge].b) { chords.push(edge) }
   }
 
-  roots.keys()
+  chords
+}
+
+// A new ring crosses an open witness, so it's enough to have one end of each edge that's in one
+// and is within the limit. Hubs are roots too, and go first, or else every tree near one would scan
+// all its edges.
+fn roots(graph: Graph, sieve: Sieve, limit: Int) -> List<Int> {
+  var roots = Set<Int>()
+  hub_degree = graph.edges.size.isqrt()
+  for node in 0..graph.node_count {
+    if graph.degree(node) > hub_degree { roots.add(node) }
+  }
+
+  for number, edge in graph.edges {
+    if sieve.open_at[number].is_empty() or edge.weight > limit { continue }
+    if roots.has(edge.a) or roots.has(edge.b) { continue }
+    roots.add(if graph.degree(edge.a) >= graph.degree(edge.b) { edge.a } else { edge.b })
+  }
+
+  roots.keys().sorted_by(node => -graph.degree(node))
 }
 
 fn next_limit(graph: Graph, limit: Int) -> Int {
