@@ -4,7 +4,7 @@ import ./forest { Forest, TreeError }
 import ./graphs { Edge, Graph }
 import ./lightest
 import ./parity
-import ./ring { Ring }
+import ./ring { Ring, are_independent, composes, uses_of }
 import ./sieve { Sieve }
 import ./systems { RingSystem }
 
@@ -15,6 +15,7 @@ pub type Basis {
   // For each edge, the rings whose witness has it (see sieve.stet).
   closed_at: List<List<Int>>,
 }
+  claim are_independent(@rings)
 
 // `loose_end` has a node that an odd number of the edges meet.
 pub type LoopError = no_such_edge(Int) | loose_end(Int)
@@ -97,11 +98,7 @@ pub fn Basis.combine(self, numbers: [Int]) -> List<Int> {
 // an edge that's listed twice cancels out.
 pub fn Basis.express(self, edges: [Int]) -> List<Int> fails LoopError {
   claim fails == not is_loop(@edges, edges)
-  claim if succeeds {
-    every edge: Int {
-      uses_of(edge, @rings, result) % 2 == edges.count_of(edge) % 2
-    }
-  }
+  claim if succeeds { composes(@rings, result, edges) }
 
   @check_loop(edges)
   numbers = @solve(edges)
@@ -152,15 +149,6 @@ fn Basis.add_crossings(self, edit crossings: Heap<Int>, edges: [Int], end: Int) 
 }
 
 fn is_later(a: Int, b: Int) -> Bool { a > b }
-
-// How many times an edge appears in the rings that have these numbers.
-pub spec fn uses_of(edge: Int, rings: [Ring], numbers: [Int]) -> Int {
-  numbers.sum(number => if 0 <= number < rings.size {
-    rings[number].edges.count_of(edge)
-  } else {
-    0
-  })
-}
 
 // Whether the numbers are all edges of the graph, and meet each node an even number of times.
 pub spec fn is_loop(edges: [Edge], numbers: [Int]) -> Bool {

@@ -34,3 +34,29 @@ internal fn Ring.along(graph: Graph, start: Int, edges: [Int]) -> Ring {
 
   ring
 }
+
+// How many times an edge appears in the rings that have these numbers.
+pub spec fn uses_of(edge: Int, rings: [Ring], numbers: [Int]) -> Int {
+  numbers.sum(number => if 0 <= number < rings.size {
+    rings[number].edges.count_of(edge)
+  } else {
+    0
+  })
+}
+
+// Whether the rings that have these numbers combine to give exactly these edges.
+pub spec fn composes(rings: [Ring], numbers: [Int], edges: [Int]) -> Bool {
+  every edge: Int {
+    uses_of(edge, rings, numbers) % 2 == edges.count_of(edge) % 2
+  }
+}
+
+// Whether any choice of the rings combines to give these edges.
+pub spec fn can_compose(rings: [Ring], edges: [Int]) -> Bool {
+  any numbers: List<Int> { composes(rings, numbers, edges) }
+}
+
+// No ring can be composed of the ones before it.
+pub spec fn are_independent(rings: [Ring]) -> Bool {
+  every at in 0..rings.size { not can_compose(rings[..at], rings[at].edges) }
+}

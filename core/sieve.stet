@@ -5,8 +5,10 @@
 // candidate that crosses one is new. There's an open witness for each ring that's still missing,
 // and between them they catch every new loop.
 
+part sieve_proofs
+
 import ./parity
-import ./ring { Ring }
+import ./ring { Ring, are_independent, can_compose, composes, uses_of }
 
 internal type Sieve {
   internal readonly rings: List<Ring>,
@@ -18,18 +20,24 @@ internal type Sieve {
   // crosses the witness that it closed, and no earlier ring does.
   closed_at: List<List<Int>>,
 }
+  claim are_independent(@rings)
+  claim is_index_of(@open_at, @witnesses)
+  claim every ring in @rings {
+    every witness: Int { not crosses(@open_at, ring.edges, witness) }
+  }
 
 // Starts with a witness for each chord of a spanning forest, since every loop has some chord.
 internal fn Sieve.new(edge_count: Size, chords: [Int]) -> Sieve {
   var open_at = List.filled(edge_count, List<Int>())
-  for witness, chord in chords { open_at[chord] = [witness] }
+  var witnesses = List<Set<Int>>()
+  for chord in chords {
+    invariant is_index_of(open_at, witnesses)
 
-  Sieve {
-    rings: [],
-    witnesses: chords.map(chord => Set.of([chord])),
-    open_at,
-    closed_at: List.filled(edge_count, List<Int>()),
+    witnesses.push(Set())
+    toggle_edge(edit witnesses, edit open_at, chord, [witnesses.size - 1])
   }
+
+  Sieve { rings: [], witnesses, open_at, closed_at: List.filled(edge_count, List<Int>()) }
 }
 
 // How many more rings it takes to compose every loop.
@@ -37,31 +45,108 @@ internal fn Sieve.missing_count(self) -> Int { @witnesses.size - @rings.size }
 
 // The open witnesses that these edges cross.
 fn Sieve.crossed_by(self, edges: [Int]) -> List<Int> {
+  claim parity.is_ascending(result)
+  claim every witness: Int { result.has(witness) == crosses(@open_at, edges, witness) }
+
   var met = List<Int>()
-  for edge in edges { met.extend(@open_at[edge]) }
+  for at, edge in edges {
+    invariant every witness: Int {
+      met.count_of(witness) == shared_count(@open_at, edges[..at], witness)
+    }
+
+    open = @open_at[edge]
+    prove every witness: Int { open.count_of(witness) == Int(open.has(witness)) } by {
+      counted_once(open, witness)
+    }
+
+    met.extend(open)
+  }
+
   parity.odd_items(met)
 }
 
 // Keeps the ring and returns true, unless the rings already chosen can compose it.
 internal fn Sieve.offer(edit self, take ring: Ring) -> Bool {
+  claim if result { not can_compose(old @rings, (old ring).edges) }
+  claim identical(@rings, if result { old @rings + [old ring] } else { old @rings })
+
   crossed = @crossed_by(ring.edges)
 
   // Any of them would do, and the smallest is the least work.
   at = crossed.find_min_by(witness => @witnesses[witness].size) else return false
-  closing = copy @witnesses[crossed[at]]
+  closing = crossed[at]
+  proof crossing_is_new(@open_at, @rings, ring.edges, closing)
+  for edge in @witnesses[closing] { @closed_at[edge].push(@rings.size) }
 
-  // Adding that witness to each one that's crossed empties it, and stops the ring crossing the
-  // rest.
-  for edge in closing {
-    @closed_at[edge].push(@rings.size)
-    @open_at[edge] = parity.add(@open_at[edge], crossed)
-    for witness in crossed {
-      if not @witnesses[witness].add(edge) { _ = @witnesses[witness].swap_remove(edge) }
+  // This empties the closing witness, and stops the ring crossing the rest.
+  spec before = @open_at
+  add_to_each(edit @witnesses, edit @open_at, closing, crossed)
+  proof one_more(@rings, ring)
+  @rings.push(ring)
+  prove every kept in @rings {
+    every witness: Int { not crosses(@open_at, kept.edges, witness) }
+  } by {
+    crossings_add(before, @open_at, closing, crossed, kept.edges, witness)
+  }
+
+  true
+}
+
+// Adds the source witness to each of the targets, which may include it.
+fn add_to_each(
+  edit witnesses: List<Set<Int>>,
+  edit open_at: List<List<Int>>,
+  source: Int,
+  targets: [Int],
+) {
+  proved require is_index_of(open_at, witnesses) and parity.is_ascending(targets)
+  claim is_index_of(open_at, witnesses)
+  claim is_added(old open_at, open_at, source, targets)
+
+  edges = witnesses[source].keys()
+  for at, edge in edges {
+    invariant is_index_of(open_at, witnesses)
+    invariant every other: Int {
+      every witness: Int {
+        has_edge(open_at, witness, other)
+          == (has_edge(old open_at, witness, other)
+            != (edges[..at].has(other) and targets.has(witness)))
+      }
+    }
+
+    toggle_edge(edit witnesses, edit open_at, edge, targets)
+  }
+}
+
+// Adds the edge to each of the targets that lacks it, and removes it from the others.
+fn toggle_edge(
+  edit witnesses: List<Set<Int>>,
+  edit open_at: List<List<Int>>,
+  edge: Int,
+  targets: [Int],
+) {
+  proved require is_index_of(open_at, witnesses) and parity.is_ascending(targets)
+  claim is_index_of(open_at, witnesses)
+  claim every other: Int {
+    every witness: Int {
+      has_edge(open_at, witness, other)
+        == (has_edge(old open_at, witness, other) != (other == edge and targets.has(witness)))
     }
   }
 
-  @rings.push(ring)
-  true
+  for at, target in targets {
+    invariant every other: Int {
+      every witness: Int {
+        set_has_edge(witnesses, witness, other)
+          == (set_has_edge(old witnesses, witness, other)
+            != (other == edge and targets[..at].has(witness)))
+      }
+    }
+
+    if not witnesses[target].add(edge) { _ = witnesses[target].swap_remove(edge) }
+  }
+
+  open_at[edge] = parity.add(open_at[edge], targets)
 }
 
 // Gives up `rings` and `closed_at`, which are all that a basis needs.
