@@ -22,6 +22,7 @@ internal type Sieve {
 }
   claim are_independent(@rings)
   claim is_index_of(@open_at, @witnesses)
+  // No chosen ring crosses an open witness.
   claim every ring in @rings {
     every witness: Int { not crosses(@open_at, ring.edges, witness) }
   }
@@ -31,8 +32,6 @@ internal fn Sieve.new(edge_count: Size, chords: [Int]) -> Sieve {
   var open_at = List.filled(edge_count, List<Int>())
   var witnesses = List<Set<Int>>()
   for chord in chords {
-    invariant is_index_of(open_at, witnesses)
-
     witnesses.push(Set())
     toggle_edge(edit witnesses, edit open_at, chord, [witnesses.size - 1])
   }
@@ -54,12 +53,7 @@ fn Sieve.crossed_by(self, edges: [Int]) -> List<Int> {
       met.count_of(witness) == shared_count(@open_at, edges[..at], witness)
     }
 
-    open = @open_at[edge]
-    prove every witness: Int { open.count_of(witness) == Int(open.has(witness)) } by {
-      counted_once(open, witness)
-    }
-
-    met.extend(open)
+    met.extend(@open_at[edge])
   }
 
   parity.odd_items(met)
@@ -81,7 +75,6 @@ internal fn Sieve.offer(edit self, take ring: Ring) -> Bool {
   // This empties the closing witness, and stops the ring crossing the rest.
   spec before = @open_at
   add_to_each(edit @witnesses, edit @open_at, closing, crossed)
-  proof one_more(@rings, ring)
   @rings.push(ring)
   prove every kept in @rings {
     every witness: Int { not crosses(@open_at, kept.edges, witness) }

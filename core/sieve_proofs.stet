@@ -38,13 +38,6 @@ spec fn is_added(before: [List<Int>], after: [List<Int>], source: Int, targets: 
   }
 }
 
-proof fn counted_once(items: [Int], item: Int) {
-  require parity.is_ascending(items)
-  claim items.count_of(item) == Int(items.has(item))
-
-  if items.size > 0 { counted_once(items[..items.size - 1], item) }
-}
-
 // A loop crosses the sum of two witnesses if it crosses just one of them.
 proof fn crossings_add(
   before: [List<Int>],
@@ -83,6 +76,7 @@ proof fn joined_misses(open_at: [List<Int>], rings: [Ring], numbers: [Int], witn
   }
 }
 
+// Splits a count into what the graph's last edge adds, and what the others do.
 proof fn count_last_edge(open_at: [List<Int>], edges: [Int], witness: Int) {
   require open_at.size > 0
 
@@ -102,11 +96,16 @@ proof fn pairs_cancel(open_at: [List<Int>], a: [Int], b: [Int], witness: Int) {
 
   if open_at.size > 0 {
     pairs_cancel(open_at[..open_at.size - 1], a, b, witness)
+
+    // The last edge adds the same to both counts, apart from pairs.
     count_last_edge(open_at, a, witness)
+
+    // The second list takes the same step.
     count_last_edge(open_at, b, witness)
   }
 }
 
+// Rings that all miss a witness can't compose a loop that crosses it.
 proof fn crossing_is_new(open_at: [List<Int>], rings: [Ring], edges: [Int], witness: Int) {
   require open_at.size <= Int.max_value()
   require every ring in rings { not crosses(open_at, ring.edges, witness) }
@@ -119,11 +118,4 @@ proof fn crossing_is_new(open_at: [List<Int>], rings: [Ring], edges: [Int], witn
       pairs_cancel(open_at, joined(rings, numbers), edges, witness)
     }
   }
-}
-
-proof fn one_more(rings: [Ring], ring: Ring) {
-  require are_independent(rings), not can_compose(rings, ring.edges)
-  claim are_independent(rings + [ring])
-
-  prove every at in 0..=rings.size { identical((rings + [ring])[..at], rings[..at]) }
 }
