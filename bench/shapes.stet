@@ -1,0 +1,61 @@
+// Large graphs that are hard for the search in different ways.
+
+import random
+import rings { Edge, Graph }
+
+pub type Shape =
+  | grid
+  | weighted_grid
+  | sparse_heavy_grid
+  | grid_with_holes
+  | torus
+  | ladder
+  | circle
+  | wheel
+  | complete
+  | weighted_complete
+  | random
+
+// A square grid without the edges for which `weigh` returns none.
+fn grid(side: Int, weigh: fn(Int, Int) -> Int?) -> Graph {
+  var edges = List<Edge>()
+  for a in 0..side * side {
+    (x, y) = (a % side, a / side)
+    if x + 1 < side and weigh(x, y) is some(weight) { edges.push(Edge { a, b: a + 1, weight }) }
+    if y + 1 < side and weigh(x, y) is some(weight) { edges.push(Edge { a, b: a + side, weight }) }
+  }
+
+  Graph(side * side, edges)
+}
+
+// Gives each node an edge to each of the nodes that `neighbors` lists.
+fn joined(node_count: Int, neighbors: fn(Int) -> List<Int>) -> Graph {
+  var edges = List<Edge>()
+  for a in 0..node_count {
+    for b in neighbors(a) { edges.push(Edge { a, b }) }
+  }
+
+  Graph(node_count, edges)
+}
+
+fn complete(node_count: Int) -> Graph { joined(node_count, a => List.filled_by(a, b => b)) }
+
+// For a grid or a torus, n is the length of a side.
+pub fn build(shape: Shape, n: Int) -> Graph {
+  var rng = random.new(1)
+  match shape {
+    :grid => grid(n, (_, _) => 1)
+    :weighted_grid => grid(n, (_, _) => 1 + rng.below(1000))
+    :sparse_heavy_grid => grid(n, (_, _) => if rng.below(10) == 0 { 1_000_000 } else { 1 })
+    :grid_with_holes =>
+      grid(n, (x, y) => if x % 100 < 50 or y % 100 < 50 or x == n - 1 { 1 } else { none })
+    :torus => joined(n * n, a => [a / n * n + (a + 1) % n, (a + n) % (n * n)])
+    :ladder => joined(2 * n, a => [a + 2, a + 1][..2 - a % 2].filter(b => b < 2 * n))
+    :circle => joined(n, a => [(a + 1) % n])
+    :wheel => joined(n + 1, a => if a < n { [(a + 1) % n, n] } else { [] })
+    :complete => complete(n)
+    :weighted_complete =>
+      Graph(n, complete(n).edges.map(edge => Edge { ..edge, weight: 1 + rng.below(1000) }))
+    :random => joined(n, _ => [rng.below(n), rng.below(n)])
+  }
+}
