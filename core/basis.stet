@@ -32,7 +32,7 @@ pub LoopError is Shown {
 // A minimum cycle basis, with its lightest ring first. If several bases tie, it returns one of
 // them, and always the same one for the same list of edges.
 pub fn Basis.minimum(graph: Graph) -> Basis {
-  claim result.rings.size == graph.edges.size - graph.node_count + graph.piece_count
+  claim result.is_for(graph)
 
   Basis.of_sieve(graph, lightest.choose_rings(graph))
 }
@@ -40,7 +40,7 @@ pub fn Basis.minimum(graph: Graph) -> Basis {
 // A basis from a breadth-first spanning tree of each piece. Its rings may be far from the lightest.
 // It takes time and memory in proportion to the graph and the rings' total length.
 pub fn Basis.quick(graph: Graph) -> Basis {
-  claim result.rings.size == graph.edges.size - graph.node_count + graph.piece_count
+  claim result.is_for(graph)
 
   Basis.of_forest(graph, Forest.breadth_first(graph))
 }
@@ -48,9 +48,7 @@ pub fn Basis.quick(graph: Graph) -> Basis {
 // The basis from a spanning tree of your own, given as edge numbers, with a tree for each piece of
 // the graph. There's a ring for each other edge, in the order of those edges.
 pub fn Basis.of_tree(graph: Graph, tree: [Int]) -> Basis fails TreeError {
-  claim if succeeds {
-    result.rings.size == graph.edges.size - graph.node_count + graph.piece_count
-  }
+  claim if succeeds { result.is_for(graph) }
 
   Basis.of_forest(graph, Forest.of(graph, tree))
 }
@@ -149,6 +147,11 @@ fn Basis.add_crossings(self, edit crossings: Heap<Int>, edges: [Int], end: Int) 
 }
 
 fn is_later(a: Int, b: Int) -> Bool { a > b }
+
+// The basis judges loops by this graph's edges, and has the right number of rings for it.
+pub spec fn Basis.is_for(self, graph: Graph) -> Bool {
+  @edges == graph.edges and @rings.size == graph.edges.size - graph.node_count + graph.piece_count
+}
 
 // Whether the numbers are all edges of the graph, and meet each node an even number of times.
 pub spec fn is_loop(edges: [Edge], numbers: [Int]) -> Bool {
