@@ -33,7 +33,7 @@ internal fn Sieve.new(edge_count: Size, chords: [Int]) -> Sieve {
   var witnesses = List<Set<Int>>()
   for chord in chords {
     witnesses.push(Set())
-    toggle_edge(edit witnesses, edit open_at, chord, [witnesses.size - 1])
+    add_to_each(edit witnesses, edit open_at, Set.of([chord]), [witnesses.size - 1])
   }
 
   Sieve { rings: [], witnesses, open_at, closed_at: List.filled(edge_count, List<Int>()) }
@@ -70,11 +70,12 @@ internal fn Sieve.offer(edit self, take ring: Ring) -> Bool {
   at = crossed.find_min_by(witness => @witnesses[witness].size) else return false
   closing = crossed[at]
   proof crossing_is_new(@open_at, @rings, ring.edges, closing)
-  for edge in @witnesses[closing] { @closed_at[edge].push(@rings.size) }
+  edges = copy @witnesses[closing]
+  for edge in edges { @closed_at[edge].push(@rings.size) }
 
   // This empties the closing witness, and stops the ring crossing the rest.
   spec before = @open_at
-  add_to_each(edit @witnesses, edit @open_at, closing, crossed)
+  add_to_each(edit @witnesses, edit @open_at, edges, crossed)
   @rings.push(ring)
   prove every kept in @rings {
     every witness: Int { not crosses(@open_at, kept.edges, witness) }
@@ -85,61 +86,57 @@ internal fn Sieve.offer(edit self, take ring: Ring) -> Bool {
   true
 }
 
-// Adds the source witness to each of the targets, which may include it.
+// Adds a set of edges to each of the target witnesses, which loses those that it already had.
 fn add_to_each(
   edit witnesses: List<Set<Int>>,
   edit open_at: List<List<Int>>,
-  source: Int,
+  edges: Set<Int>,
   targets: [Int],
 ) {
   proved require is_index_of(open_at, witnesses) and parity.is_ascending(targets)
   claim is_index_of(open_at, witnesses)
-  claim is_added(old open_at, open_at, source, targets)
+  claim every edge: Int {
+    every witness: Int {
+      has_edge(open_at, witness, edge)
+        == (has_edge(old open_at, witness, edge) != (edges.has(edge) and targets.has(witness)))
+    }
+  }
 
-  edges = witnesses[source].keys()
-  for at, edge in edges {
-    invariant is_index_of(open_at, witnesses)
+  // Finishing one witness before the next keeps its table in the cache.
+  for at, target in targets {
+    invariant every edge: Int {
+      every witness: Int {
+        set_has_edge(witnesses, witness, edge)
+          == (set_has_edge(old witnesses, witness, edge)
+            != (edges.has(edge) and targets[..at].has(witness)))
+      }
+    }
+
+    toggle_all(edit witnesses[target], edges)
+  }
+
+  for edge in edges {
+    invariant every open in open_at { parity.is_ascending(open) }
     invariant every other: Int {
       every witness: Int {
         has_edge(open_at, witness, other)
           == (has_edge(old open_at, witness, other)
-            != (edges[..at].has(other) and targets.has(witness)))
+            != (edges.has(other) and not _rest.has(other) and targets.has(witness)))
       }
     }
 
-    toggle_edge(edit witnesses, edit open_at, edge, targets)
+    open_at[edge] = parity.add(open_at[edge], targets)
   }
 }
 
-// Adds the edge to each of the targets that lacks it, and removes it from the others.
-fn toggle_edge(
-  edit witnesses: List<Set<Int>>,
-  edit open_at: List<List<Int>>,
-  edge: Int,
-  targets: [Int],
-) {
-  proved require is_index_of(open_at, witnesses) and parity.is_ascending(targets)
-  claim is_index_of(open_at, witnesses)
-  claim every other: Int {
-    every witness: Int {
-      has_edge(open_at, witness, other)
-        == (has_edge(old open_at, witness, other) != (other == edge and targets.has(witness)))
-    }
+fn toggle_all(edit witness: Set<Int>, edges: Set<Int>) {
+  claim every edge: Int {
+    witness.has(edge) == ((old witness).has(edge) != edges.has(edge))
   }
 
-  for at, target in targets {
-    invariant every other: Int {
-      every witness: Int {
-        set_has_edge(witnesses, witness, other)
-          == (set_has_edge(old witnesses, witness, other)
-            != (other == edge and targets[..at].has(witness)))
-      }
-    }
-
-    if not witnesses[target].add(edge) { _ = witnesses[target].swap_remove(edge) }
+  for edge in edges {
+    if not witness.add(edge) { _ = witness.swap_remove(edge) }
   }
-
-  open_at[edge] = parity.add(open_at[edge], targets)
 }
 
 // Gives up `rings` and `closed_at`, which are all that a basis needs.
