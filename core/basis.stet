@@ -73,9 +73,8 @@ pub fn Basis.weight(self) -> i128 { @rings.sum(ring => i128(ring.weight)) }
 pub fn Basis.systems(self) -> List<RingSystem> { systems.group(@rings, @edges.size) }
 
 // Combines the rings that have these numbers. It returns the edges that appear an odd number of
-// times in them, in ascending order.
+// times in them, in ascending order. It panics if a number isn't a ring's.
 pub fn Basis.combine(self, numbers: [Int]) -> List<Int> {
-  require numbers.all(number => 0 <= number < @rings.size)
   claim parity.is_ascending(result)
   claim every edge: Int {
     result.has(edge) == (uses_of(edge, @rings, numbers) % 2 == 1)
@@ -85,7 +84,8 @@ pub fn Basis.combine(self, numbers: [Int]) -> List<Int> {
   for at, number in numbers {
     invariant every edge: Int { edges.count_of(edge) == uses_of(edge, @rings, numbers[..at]) }
 
-    edges.extend(@rings[number].edges)
+    chosen = @rings.get(number) else panic("the basis has no ring with that number")
+    edges.extend(chosen.edges)
   }
 
   parity.odd_items(edges)
