@@ -12,3 +12,13 @@
 5. Every ring is a real loop of my graph, which visits no node twice.
 6. Two rings are in the same system exactly when a chain of shared edges links them.
 7. A graph, a tree or a loop that makes no sense is refused with the reason, and never answered with a guess.
+
+## Other rules
+- A ring is written from its lowest node, leaving along the lower-numbered of its two edges there.
+- An edge from a node to itself is a ring of one edge, and a system by itself. Two parallel edges make a ring of two.
+- A node that has no edges counts as a connected piece.
+- Only weight decides which basis is lightest. Among rings of equal weight, fewer edges get no preference.
+- A loop may cross itself, be several loops at once, or be empty. The ring numbers that come back are in ascending order.
+- A route for `edges_around` may end by repeating its first node, or not.
+- A spanning tree has to span every piece, and an edge that it lists twice counts once. Its rings are in the order of the edges that it leaves out.
+- Systems are in the order of their first rings, and each lists its rings, edges and nodes in ascending order.

@@ -56,7 +56,7 @@ These hold for every call that returns.
 - `express` fails exactly when an edge isn't in the graph, or an odd number of the edges' ends meet at some node.
 
 ## What's checked on every call
-The package tests these itself, and would panic rather than return an answer that broke one. It's proved that no answer gets past the check.
+The package tests these itself, and would panic rather than return an answer that broke one.
 - The rings that `express` returns combine to give exactly the loop's edges, with parallel edges kept distinct.
 - A basis has edges minus nodes plus `piece_count` rings.
 
