@@ -166,3 +166,22 @@ test "every basis of a graph has systems with the same edges" (sketch: Sketch) {
   expect Basis.quick(graph).systems().map(system => system.edges).sorted()
     == Basis.minimum(graph).systems().map(system => system.edges).sorted()
 }
+
+test "each refusal's text gives its reason, with the number at fault" {
+  expect "{GraphError.no_such_node(3)}" == "edge 3 ends at a node that isn't in the graph"
+  expect "{GraphError.negative_weight(3)}" == "edge 3 has a negative weight"
+  expect "{GraphError.too_heavy}" == "the weights add up to more than an Int can hold"
+  expect "{GraphError.bad_size}" == "a graph has from 0 to 2^30 nodes, and at most 2^30 edges"
+
+  expect "{RouteError.no_such_node(3)}" == "the graph has no node 3"
+  expect "{RouteError.no_edge(3, 5)}" == "no edge joins nodes 3 and 5"
+  expect "{RouteError.several_edges(3, 5)}"
+    == "several edges join nodes 3 and 5, so give the loop by its edges"
+
+  expect "{TreeError.no_such_edge(3)}" == "the graph has no edge 3"
+  expect "{TreeError.closes_loop(3)}" == "edge 3 closes a loop in the tree"
+  expect "{TreeError.not_spanning(3)}" == "the tree doesn't connect the ends of edge 3"
+
+  expect "{LoopError.no_such_edge(3)}" == "the graph has no edge 3"
+  expect "{LoopError.loose_end(3)}" == "the edges don't close up at node 3"
+}
