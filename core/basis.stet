@@ -7,6 +7,7 @@ import ./parity
 import ./ring { Ring, are_independent, composes, uses_of }
 import ./sieve { Sieve }
 import ./systems { RingSystem }
+import ./walks { ends_at, is_loop }
 
 // A ring's number is its position in `rings`.
 pub type Basis {
@@ -151,17 +152,4 @@ fn is_later(a: Int, b: Int) -> Bool { a > b }
 // The basis judges loops by this graph's edges, and has the right number of rings for it.
 pub spec fn Basis.is_for(self, graph: Graph) -> Bool {
   @edges == graph.edges and @rings.size == graph.edges.size - graph.node_count + graph.piece_count
-}
-
-// Whether the numbers are all edges of the graph, and meet each node an even number of times.
-pub spec fn is_loop(edges: [Edge], numbers: [Int]) -> Bool {
-  (every number in numbers { 0 <= number < edges.size })
-    and every node: Int { ends_at(node, edges, numbers) % 2 == 0 }
-}
-
-// How many ends the edges that have these numbers have at a node.
-pub spec fn ends_at(node: Int, edges: [Edge], numbers: [Int]) -> Int {
-  numbers.sum(number => {
-    if edges.get(number) is some(edge) { Int(edge.a == node) + Int(edge.b == node) } else { 0 }
-  })
 }

@@ -1,6 +1,7 @@
 // The loops that a basis is made of.
 
-import ./graphs { Graph }
+import ./graphs { Edge, Graph }
+import ./walks { ends_at, is_circuit, joins, weight_of }
 
 // A loop that visits no node twice. `edges[i]` leads from `nodes[i]` to the next node, and the last
 // edge leads back to the first node. It starts at its lowest node, along the lower of its two edges
@@ -11,10 +12,45 @@ pub type Ring {
   pub readonly weight: Int,
 }
 
+// Whether a ring is all that its type describes, in a graph that has these edges.
+pub spec fn Ring.is_in(self, edges: [Edge]) -> Bool {
+  goes_round(edges, @nodes, @edges)
+    and (every node: Int { @nodes.count_of(node) <= 1 })
+    and (every node in @nodes { @nodes[0] <= node })
+    and @edges[0] <= @edges[@edges.size - 1]
+    and @weight == weight_of(edges, @edges)
+}
+
+// Whether each edge of the path joins the node at its position to the next, or the last to the
+// first.
+pub spec fn goes_round(edges: [Edge], nodes: [Int], path: [Int]) -> Bool {
+  path.size > 0 and nodes.size == path.size and every at in 0..path.size {
+    joins(edges, path[at], nodes[at], nodes[if at + 1 < path.size { at + 1 } else { 0 }])
+  }
+}
+
 // The ring that leaves `start` along these edges, in order.
 internal fn Ring.along(graph: Graph, start: Int, edges: [Int]) -> Ring {
+  claim is_permutation(result.edges, edges)
+  claim if is_circuit(graph.edges, start, edges) { result.is_in(graph.edges) }
+
   var nodes = List<Int>(), node = start
-  for edge in edges {
+  for at, edge in edges {
+    invariant nodes.size == at and (if at == 0 { node } else { nodes[0] }) == start
+    invariant every step in 0..at {
+      joins(
+        graph.edges,
+        edges[step],
+        nodes[step],
+        if step + 1 < at { nodes[step + 1] } else { node },
+      )
+    }
+
+    invariant every other: Int {
+      ends_at(other, graph.edges, edges[..at])
+        == 2 * nodes.count_of(other) + Int(other == node) - Int(other == start)
+    }
+
     nodes.push(node)
     node = graph.edges[edge].other_end(node)
   }
@@ -27,6 +63,8 @@ internal fn Ring.along(graph: Graph, start: Int, edges: [Int]) -> Ring {
     weight: edges.sum(edge => graph.edges[edge].weight),
   }
 
+  prove goes_round(graph.edges, nodes, edges)
+  prove goes_round(graph.edges, ring.nodes, ring.edges)
   if ring.edges[edges.size - 1] < ring.edges[0] {
     ring.edges.reverse()
     ring.nodes[1..].reverse()

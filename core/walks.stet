@@ -1,0 +1,85 @@
+// Words for claims about lists of edge numbers. None of this is compiled.
+
+import ./graphs { Edge }
+
+// Whether the numbers are all edges of the graph.
+pub spec fn are_edges(edges: [Edge], numbers: [Int]) -> Bool {
+  every number in numbers { 0 <= number < edges.size }
+}
+
+// Whether an edge of the graph has this number, and these two nodes are its ends.
+pub spec fn joins(edges: [Edge], number: Int, from: Int, to: Int) -> Bool {
+  0 <= number < edges.size
+    and ((edges[number].a == from and edges[number].b == to)
+      or (edges[number].b == from and edges[number].a == to))
+}
+
+// The end of an edge that isn't `node`, given that the other one is.
+pub spec fn across(edges: [Edge], number: Int, node: Int) -> Int {
+  if 0 <= number < edges.size { edges[number].a + edges[number].b - node } else { node }
+}
+
+// Whether following these edges in order takes you from one node to the other.
+pub spec fn leads(edges: [Edge], from: Int, path: [Int], to: Int) -> Bool {
+  last = path.last() else return from == to
+  before = across(edges, last, to)
+  joins(edges, last, before, to) and leads(edges, from, path[..path.size - 1], before)
+}
+
+// How many ends the edges that have these numbers have at a node.
+pub spec fn ends_at(node: Int, edges: [Edge], numbers: [Int]) -> Int {
+  numbers.sum(number => {
+    if edges.get(number) is some(edge) { Int(edge.a == node) + Int(edge.b == node) } else { 0 }
+  })
+}
+
+// Whether the numbers are all edges of the graph, and meet each node an even number of times.
+pub spec fn is_loop(edges: [Edge], numbers: [Int]) -> Bool {
+  are_edges(edges, numbers) and every node: Int { ends_at(node, edges, numbers) % 2 == 0 }
+}
+
+// The total weight of the edges that have these numbers.
+pub spec fn weight_of(edges: [Edge], numbers: [Int]) -> Int {
+  numbers.sum(number => if edges.get(number) is some(edge) { edge.weight } else { 0 })
+}
+
+// Whether these edges lead from `start` back to it, and pass no node twice on the way.
+pub spec fn is_circuit(edges: [Edge], start: Int, path: [Int]) -> Bool {
+  path.size > 0
+    and leads(edges, start, path, start)
+    and every node: Int { ends_at(node, edges, path) <= 2 }
+}
+
+// A walk leaves each node as often as it arrives, apart from its two ends.
+pub proof fn walk_ends(edges: [Edge], from: Int, path: [Int], to: Int) {
+  require leads(edges, from, path, to)
+  claim are_edges(edges, path)
+  claim every node: Int {
+    (ends_at(node, edges, path) + Int(node == from) + Int(node == to)) % 2 == 0
+  }
+
+  if path.last() is some(last) {
+    walk_ends(edges, from, path[..path.size - 1], across(edges, last, to))
+  }
+}
+
+pub proof fn walks_join(edges: [Edge], from: Int, first: [Int], via: Int, second: [Int], to: Int) {
+  require leads(edges, from, first, via), leads(edges, via, second, to)
+  claim leads(edges, from, first + second, to)
+
+  if second.last() is some(last) {
+    walks_join(edges, from, first, via, second[..second.size - 1], across(edges, last, to))
+  }
+}
+
+pub proof fn walk_back(edges: [Edge], from: Int, path: [Int], to: Int) {
+  require leads(edges, from, path, to)
+  claim leads(edges, to, path.reversed(), from)
+
+  if path.last() is some(last) {
+    spec before = across(edges, last, to)
+    walk_back(edges, from, path[..path.size - 1], before)
+    walks_join(edges, to, [last], before, path[..path.size - 1].reversed(), from)
+    prove path.reversed() == [last] + path[..path.size - 1].reversed()
+  }
+}
