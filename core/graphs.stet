@@ -1,6 +1,7 @@
 // Undirected graphs whose edges have weights.
 
-import graph { Network, UnionFind }
+import graph { Network }
+import ./pieces { count_pieces, piece_count_of }
 
 // Joins nodes `a` and `b`, which may be the same. Scale a length to a whole unit, such as
 // millimetres, to use it as the weight.
@@ -50,18 +51,29 @@ pub type Graph {
   internal readonly total_weight: Int,
   internal readonly network: Network,
 }
+  claim are_within(@edges, @node_count)
+  claim @piece_count == piece_count_of(@node_count, @edges)
+
+// Whether each edge joins two of the nodes, and has a weight that isn't negative.
+pub spec fn are_within(edges: [Edge], node_count: Int) -> Bool {
+  every edge in edges {
+    0 <= edge.a < node_count and 0 <= edge.b < node_count and edge.weight >= 0
+  }
+}
 
 pub fn Graph.new(node_count: Int, edges: [Edge]) -> Graph fails GraphError {
   claim if succeeds { result.node_count == node_count and result.edges == edges }
-  claim if succeeds {
-    every edge in edges {
-      0 <= edge.a < node_count and 0 <= edge.b < node_count and edge.weight >= 0
-    }
-  }
+  claim succeeds
+    == (0 <= node_count <= 1 << 30
+      and edges.size <= 1 << 30
+      and are_within(edges, node_count)
+      and edges.sum(edge => edge.weight) <= Int.max_value())
 
   if Size.of(node_count) is none { fail :bad_size }
   var total_weight = 0
   for number, edge in edges {
+    invariant total_weight == edges[..number].sum(each => each.weight)
+
     if not (0 <= edge.a < node_count and 0 <= edge.b < node_count) { fail :no_such_node(number) }
     if edge.weight < 0 { fail :negative_weight(number) }
     total_weight = total_weight.checked_add(edge.weight) else fail :too_heavy
@@ -71,17 +83,12 @@ pub fn Graph.new(node_count: Int, edges: [Edge]) -> Graph fails GraphError {
   Graph { node_count, edges, piece_count: count_pieces(node_count, edges), total_weight, network }
 }
 
-fn count_pieces(node_count: Size, edges: [Edge]) -> Size {
-  var pieces = UnionFind.new(), count = node_count
-  for edge in edges {
-    if pieces.union(edge.a, edge.b) { count -= 1 }
-  }
-
-  count
-}
-
 // The number of rings in any basis. It takes no search.
-pub fn Graph.ring_count(self) -> Int { @edges.size - @node_count + @piece_count }
+pub fn Graph.ring_count(self) -> Int {
+  claim result == @edges.size - @node_count + piece_count_of(@node_count, @edges)
+
+  @edges.size - @node_count + @piece_count
+}
 
 // Turns a closed route, given as the nodes that it visits, into edge numbers. It returns from the
 // last node to the first, unless they're the same. It won't choose between parallel edges.

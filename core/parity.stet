@@ -49,3 +49,29 @@ pub fn add(a: [Int], b: [Int]) -> List<Int> {
   sum.extend(b[j..])
   sum
 }
+
+// Whether every number appears an even number of times, so that combining leaves nothing.
+pub spec fn cancels(items: [Int]) -> Bool {
+  every item in items { items.count_of(item) % 2 == 0 }
+}
+
+// A sum is even if its odd terms come in pairs.
+pub proof fn sum_of_pairs(items: [Int], term: fn(Int) -> Int) {
+  require every item in items { term(item) % 2 == 0 or items.count_of(item) % 2 == 0 }
+  claim items.sum(term) % 2 == 0
+  decreases items.size
+
+  if items.last() is some(last) {
+    spec rest = items[..items.size - 1]
+    if term(last) % 2 == 0 {
+      sum_of_pairs(rest, term)
+    } else {
+      count_of_positive(rest, last)
+      if rest.find(last) is some(twin) {
+        sum_of_pairs(rest.without(twin), term)
+        sum_without(rest, twin, term)
+        prove items.sum(term) == rest.without(twin).sum(term) + 2 * term(last)
+      }
+    }
+  }
+}

@@ -1,6 +1,10 @@
 // Words for claims about lists of edge numbers. None of this is compiled.
 
 import ./graphs { Edge }
+import ./parity
+
+// Any list of edge numbers. Unlike a list in code, it has no limit on its size.
+pub spec data Path { edges: List<Int> }
 
 // Whether the numbers are all edges of the graph.
 pub spec fn are_edges(edges: [Edge], numbers: [Int]) -> Bool {
@@ -82,4 +86,57 @@ pub proof fn walk_back(edges: [Edge], from: Int, path: [Int], to: Int) {
     walks_join(edges, to, [last], before, path[..path.size - 1].reversed(), from)
     prove path.reversed() == [last] + path[..path.size - 1].reversed()
   }
+}
+
+// If each edge of a walk has the same label at both ends, then so has the walk.
+pub proof fn walk_keeps_label(
+  edges: [Edge],
+  from: Int,
+  path: [Int],
+  to: Int,
+  label: fn(Int) -> Int,
+) {
+  require leads(edges, from, path, to)
+  require every number in path {
+    0 <= number < edges.size and label(edges[number].a) == label(edges[number].b)
+  }
+
+  claim label(from) == label(to)
+
+  if path.last() is some(last) {
+    walk_keeps_label(edges, from, path[..path.size - 1], across(edges, last, to), label)
+  }
+}
+
+// Both ends of each of these edges.
+spec fn ends_of(edges: [Edge], numbers: [Int]) -> [Int] {
+  claim every node: Int { result.count_of(node) == ends_at(node, edges, numbers) }
+  claim every node in result { Int.min_value() <= node <= Int.max_value() }
+
+  last = numbers.last() else return []
+  earlier = ends_of(edges, numbers[..numbers.size - 1])
+  if edges.get(last) is some(edge) { earlier + [edge.a, edge.b] } else { earlier }
+}
+
+// How many of an edge's two ends are inside a group of nodes.
+pub spec fn ends_inside(edges: [Edge], number: Int, is_inside: fn(Int) -> Bool) -> Int {
+  if edges.get(number) is some(edge) { Int(is_inside(edge.a)) + Int(is_inside(edge.b)) } else { 0 }
+}
+
+proof fn count_ends_inside(edges: [Edge], numbers: [Int], is_inside: fn(Int) -> Bool) {
+  claim ends_of(edges, numbers).sum(node => Int(is_inside(node)))
+    == numbers.sum(number => ends_inside(edges, number, is_inside))
+
+  if numbers.size > 0 {
+    count_ends_inside(edges, numbers[..numbers.size - 1], is_inside)
+  }
+}
+
+// A loop leaves a group of nodes as often as it comes in.
+pub proof fn loop_comes_back(edges: [Edge], numbers: [Int], is_inside: fn(Int) -> Bool) {
+  require is_loop(edges, numbers)
+  claim numbers.sum(number => ends_inside(edges, number, is_inside)) % 2 == 0
+
+  count_ends_inside(edges, numbers, is_inside)
+  parity.sum_of_pairs(ends_of(edges, numbers), node => Int(is_inside(node)))
 }

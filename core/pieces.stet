@@ -1,0 +1,85 @@
+// The connected pieces of a graph, which are found by joining its nodes an edge at a time.
+
+part proofs/pieces
+
+import graph { UnionFind }
+import ./graphs { Edge, are_within }
+import ./parity
+import ./walks { Path, ends_inside, is_loop, leads }
+
+// Whether some walk leads from one node to the other.
+pub spec fn are_connected(edges: [Edge], from: Int, to: Int) -> Bool {
+  any path: Path { leads(edges, from, path.edges, to) }
+}
+
+// The number of connected pieces. Each is counted at its lowest node.
+pub spec fn piece_count_of(node_count: Int, edges: [Edge]) -> Int {
+  range_list(0, node_count).count(node => is_lowest_in_piece(edges, node))
+}
+
+pub spec fn is_lowest_in_piece(edges: [Edge], node: Int) -> Bool {
+  every lower in 0..node { not are_connected(edges, node, lower) }
+}
+
+internal type Pieces {
+  internal readonly node_count: Size,
+  internal readonly edges: [Edge],
+  internal readonly count: Size,
+  sets: UnionFind,
+  // The edges that have joined two pieces.
+  internal readonly tree: ProofOnly<List<Int>>,
+}
+  claim are_within(@edges, @node_count)
+  claim @count + @tree.size == @node_count
+  claim @count == range_list(0, @node_count).count(node => @sets.smallest_in_set(node) == node)
+  claim are_sets_of(@sets, @node_count, @edges, @tree)
+  claim has_no_loop(@edges, @tree)
+
+// Starts with each node in a piece by itself.
+internal fn Pieces.new(node_count: Size, edges: [Edge]) -> Pieces {
+  proved require are_within(edges, node_count)
+  claim result.node_count == node_count and result.edges == edges and result.tree.is_empty()
+
+  prove every node in 0..node_count { connects(edges, [], node, node) } by { stay(edges, [], node) }
+  Pieces { node_count, edges, count: node_count, sets: UnionFind.new(), tree: proof_only([]) }
+}
+
+// Joins the pieces at the ends of an edge. Returns false if they were one piece already.
+internal fn Pieces.join(edit self, number: Int) -> Bool {
+  claim @node_count == old @node_count and @edges == old @edges
+  claim @tree == if result { old @tree + [number] } else { old @tree }
+  claim @has_joined(number)
+  claim every other in 0..@edges.size {
+    if (old self).has_joined(other) { @has_joined(other) }
+  }
+
+  spec before = @sets
+  edge = @edges[number]
+  if not @sets.union(edge.a, edge.b) { return false }
+  proof join_sets(before, @sets, @node_count, @edges, @tree, number)
+  @count -= 1
+  @tree = proof_only(@tree + [number])
+  true
+}
+
+// Whether both ends of an edge are in the same piece so far.
+internal spec fn Pieces.has_joined(self, number: Int) -> Bool {
+  @edges.get(number) is some(edge)
+    and @sets.smallest_in_set(edge.a) == @sets.smallest_in_set(edge.b)
+}
+
+internal fn count_pieces(node_count: Size, edges: [Edge]) -> Size {
+  proved require are_within(edges, node_count)
+  claim result == piece_count_of(node_count, edges)
+
+  var pieces = Pieces(node_count, edges)
+  for number in 0..edges.size {
+    invariant pieces.node_count == node_count and pieces.edges == edges
+    invariant every done in 0..number { pieces.has_joined(done) }
+
+    _ = pieces.join(number)
+  }
+
+  proof all_joined(pieces)
+  pieces.count
+}

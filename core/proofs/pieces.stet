@@ -1,0 +1,225 @@
+// Why joining nodes finds the connected pieces, and why the edges that join them have no loop.
+
+part of pieces
+
+// Whether some walk leads from one node to the other, using only the tree's edges.
+internal spec fn connects(edges: [Edge], tree: [Int], from: Int, to: Int) -> Bool {
+  opaque
+  any path: Path { is_tree_walk(edges, tree, from, path.edges, to) }
+}
+
+spec fn is_tree_walk(edges: [Edge], tree: [Int], from: Int, path: [Int], to: Int) -> Bool {
+  leads(edges, from, path, to) and every number in path { tree.has(number) }
+}
+
+proof fn name_walk(edges: [Edge], tree: [Int], from: Int, path: Path, to: Int) {
+  require is_tree_walk(edges, tree, from, path.edges, to)
+  claim connects(edges, tree, from, to)
+}
+
+internal proof fn stay(edges: [Edge], tree: [Int], node: Int) {
+  claim connects(edges, tree, node, node)
+
+  name_walk(edges, tree, node, Path { edges: [] }, node)
+}
+
+internal proof fn step(edges: [Edge], tree: [Int], number: Int, from: Int, to: Int) {
+  require walks.joins(edges, number, from, to), tree.has(number)
+  claim connects(edges, tree, from, to)
+
+  name_walk(edges, tree, from, Path { edges: [number] }, to)
+}
+
+proof fn go_back(edges: [Edge], tree: [Int], from: Int, to: Int) {
+  require connects(edges, tree, from, to)
+  claim connects(edges, tree, to, from)
+
+  prove every path: Path {
+    if is_tree_walk(edges, tree, from, path.edges, to) { connects(edges, tree, to, from) }
+  } by {
+    walks.walk_back(edges, from, path.edges, to)
+    name_walk(edges, tree, to, Path { edges: path.edges.reversed() }, from)
+  }
+}
+
+internal proof fn go_on(edges: [Edge], tree: [Int], from: Int, via: Int, to: Int) {
+  require connects(edges, tree, from, via), connects(edges, tree, via, to)
+  claim connects(edges, tree, from, to)
+
+  prove every first: Path {
+    every second: Path {
+      if is_tree_walk(edges, tree, from, first.edges, via)
+          and is_tree_walk(edges, tree, via, second.edges, to) {
+        connects(edges, tree, from, to)
+      }
+    }
+  } by {
+    walks.walks_join(edges, from, first.edges, via, second.edges, to)
+    name_walk(edges, tree, from, Path { edges: first.edges + second.edges }, to)
+  }
+}
+
+proof fn still_connects(edges: [Edge], tree: [Int], number: Int, from: Int, to: Int) {
+  require connects(edges, tree, from, to)
+  claim connects(edges, tree + [number], from, to)
+
+  prove every path: Path {
+    if is_tree_walk(edges, tree, from, path.edges, to) {
+      connects(edges, tree + [number], from, to)
+    }
+  } by {
+    name_walk(edges, tree + [number], from, path, to)
+  }
+}
+
+// Whether each of the tree's edges has the same label at both ends.
+internal spec fn keeps_label(edges: [Edge], tree: [Int], label: fn(Int) -> Int) -> Bool {
+  every number in tree {
+    0 <= number < edges.size and label(edges[number].a) == label(edges[number].b)
+  }
+}
+
+// Whether the only loops in a tree are those whose edges all cancel.
+internal spec fn has_no_loop(edges: [Edge], tree: [Int]) -> Bool {
+  opaque
+  every path: Path {
+    if is_loop(edges, path.edges) and is_inside(tree, path.edges) { parity.cancels(path.edges) }
+  }
+}
+
+// Whether the tree has all the edges that are left once pairs cancel.
+internal spec fn is_inside(tree: [Int], path: [Int]) -> Bool {
+  every number in path { tree.has(number) or path.count_of(number) % 2 == 0 }
+}
+
+// A loop that went along an edge between two trees would have no other way back.
+internal proof fn add_bridge(edges: [Edge], tree: [Int], bridge: Int, label: fn(Int) -> Int) {
+  require has_no_loop(edges, tree), keeps_label(edges, tree, label)
+  require 0 <= bridge < edges.size and label(edges[bridge].a) != label(edges[bridge].b)
+  claim has_no_loop(edges, tree + [bridge])
+
+  spec side = label(edges[bridge].a)
+  prove every path: Path {
+    if is_loop(edges, path.edges) and is_inside(tree + [bridge], path.edges) {
+      is_inside(tree, path.edges)
+    }
+  } by {
+    walks.loop_comes_back(edges, path.edges, node => label(node) == side)
+    parity.sum_of_pairs(path.edges, number => if number == bridge {
+      0
+    } else {
+      ends_inside(edges, number, node => label(node) == side)
+    })
+
+    split_sum(path.edges, bridge, number => ends_inside(edges, number, node => label(node) == side))
+  }
+}
+
+proof fn split_sum(items: [Int], item: Int, term: fn(Int) -> Int) {
+  require term(item) == 1
+  claim items.sum(term)
+    == items.count_of(item) + items.sum(other => if other == item { 0 } else { term(other) })
+
+  if items.size > 0 { split_sum(items[..items.size - 1], item, term) }
+}
+
+// Each set is one of the trees.
+spec fn are_sets_of(sets: UnionFind, node_count: Size, edges: [Edge], tree: [Int]) -> Bool {
+  keeps_label(edges, tree, node => sets.smallest_in_set(node)) and every node in 0..node_count {
+    0 <= sets.smallest_in_set(node) <= node
+      and sets.smallest_in_set(sets.smallest_in_set(node)) == sets.smallest_in_set(node)
+      and connects(edges, tree, node, sets.smallest_in_set(node))
+  }
+}
+
+proof fn join_sets(
+  before: UnionFind,
+  after: UnionFind,
+  node_count: Size,
+  edges: [Edge],
+  tree: [Int],
+  number: Int,
+) {
+  require are_within(edges, node_count), 0 <= number < edges.size
+  require are_sets_of(before, node_count, edges, tree), has_no_loop(edges, tree)
+
+  spec (a, b) = (edges[number].a, edges[number].b)
+  spec low = min(before.smallest_in_set(a), before.smallest_in_set(b))
+  spec high = max(before.smallest_in_set(a), before.smallest_in_set(b))
+
+  require low != high
+  require every node in 0..node_count {
+    after.smallest_in_set(node)
+      == if before.smallest_in_set(node) == high { low } else { before.smallest_in_set(node) }
+  }
+
+  claim are_sets_of(after, node_count, edges, tree + [number])
+    and has_no_loop(edges, tree + [number])
+  claim range_list(0, node_count).count(node => after.smallest_in_set(node) == node)
+    == range_list(0, node_count).count(node => before.smallest_in_set(node) == node) - 1
+
+  add_bridge(edges, tree, number, node => before.smallest_in_set(node))
+  count_differs_at(
+    range_list(0, node_count),
+    high,
+    node => after.smallest_in_set(node) == node,
+    node => before.smallest_in_set(node) == node,
+  )
+
+  spec grown = tree + [number]
+  prove every node in 0..node_count {
+    connects(edges, grown, node, before.smallest_in_set(node))
+  } by {
+    still_connects(edges, tree, number, node, before.smallest_in_set(node))
+  }
+
+  prove connects(edges, grown, high, low) by {
+    step(edges, grown, number, a, b)
+    go_back(edges, grown, a, before.smallest_in_set(a))
+    go_on(edges, grown, before.smallest_in_set(a), a, b)
+    go_on(edges, grown, before.smallest_in_set(a), b, before.smallest_in_set(b))
+    go_back(edges, grown, before.smallest_in_set(a), before.smallest_in_set(b))
+  }
+
+  prove every node in 0..node_count {
+    connects(edges, grown, node, after.smallest_in_set(node))
+  } by {
+    if before.smallest_in_set(node) == high { go_on(edges, grown, node, high, low) }
+  }
+}
+
+// Labels count the pieces, if each is a node that's connected and no higher, and no edge changes
+// it.
+internal proof fn count_labels(node_count: Size, edges: [Edge], label: fn(Int) -> Int) {
+  require every node in 0..node_count {
+    0 <= label(node) <= node and are_connected(edges, node, label(node))
+  }
+
+  require every edge in edges { label(edge.a) == label(edge.b) }
+  claim range_list(0, node_count).count(node => label(node) == node)
+    == piece_count_of(node_count, edges)
+
+  prove every node in 0..node_count {
+    every lower in 0..node {
+      every path: Path {
+        if leads(edges, node, path.edges, lower) { label(node) == label(lower) }
+      }
+    }
+  } by {
+    walks.walk_ends(edges, node, path.edges, lower)
+    walks.walk_keeps_label(edges, node, path.edges, lower, label)
+  }
+
+  count_same(
+    range_list(0, node_count),
+    node => label(node) == node,
+    node => is_lowest_in_piece(edges, node),
+  )
+}
+
+internal proof fn all_joined(pieces: Pieces) {
+  require every number in 0..pieces.edges.size { pieces.has_joined(number) }
+  claim pieces.count == piece_count_of(pieces.node_count, pieces.edges)
+
+  count_labels(pieces.node_count, pieces.edges, node => pieces.sets.smallest_in_set(node))
+}
