@@ -56,13 +56,14 @@ fn grow(graph: Graph, may_use: fn(Int) -> Bool) -> Forest {
     is_reached[root] = true
     queue.push_back(root)
     while queue.pop_front() is some(node) {
-      graph.each_neighbor(node, (neighbor, edge) => {
-        if is_reached[neighbor] or not may_use(edge) { return }
+      for at in 0..graph.degree(node) {
+        (neighbor, edge) = graph.neighbor(node, at)
+        if is_reached[neighbor] or not may_use(edge) { continue }
         is_reached[neighbor] = true
         is_chord[edge] = false
         places[neighbor] = Place { parent_edge: edge, depth: places[node].depth + 1 }
         queue.push_back(neighbor)
-      })
+      }
     }
   }
 

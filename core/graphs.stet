@@ -2,6 +2,7 @@
 
 import graph { Network }
 import ./pieces { count_pieces, piece_count_of }
+import ./walks { joins }
 
 // Joins nodes `a` and `b`, which may be the same. Scale a length to a whole unit, such as
 // millimetres, to use it as the weight.
@@ -53,12 +54,31 @@ pub type Graph {
 }
   claim are_within(@edges, @node_count)
   claim @piece_count == piece_count_of(@node_count, @edges)
+  claim is_network_of(@network, @node_count, @edges)
 
 // Whether each edge joins two of the nodes, and has a weight that isn't negative.
 pub spec fn are_within(edges: [Edge], node_count: Int) -> Bool {
   every edge in edges {
     0 <= edge.a < node_count and 0 <= edge.b < node_count and edge.weight >= 0
   }
+}
+
+// Whether the network lists exactly the edges that each node has, each with its far end.
+spec fn is_network_of(network: Network, node_count: Size, edges: [Edge]) -> Bool {
+  opaque
+  network.graph.node_count == node_count
+    and (every node in 0..node_count {
+      network.out_edges(node).size == network.successors(node).size
+        and every at in 0..network.out_edges(node).size {
+          joins(edges, network.out_edges(node)[at], node, network.successors(node)[at])
+        }
+    })
+    and every number, edge in edges {
+      0 <= edge.a < node_count
+        and 0 <= edge.b < node_count
+        and (any listed in network.out_edges(edge.a) { listed == number })
+        and any listed in network.out_edges(edge.b) { listed == number }
+    }
 }
 
 pub fn Graph.new(node_count: Int, edges: [Edge]) -> Graph fails GraphError {
@@ -93,6 +113,18 @@ pub fn Graph.ring_count(self) -> Int {
 // Turns a closed route, given as the nodes that it visits, into edge numbers. It returns from the
 // last node to the first, unless they're the same. It won't choose between parallel edges.
 pub fn Graph.edges_around(self, nodes: [Int]) -> List<Int> fails RouteError {
+  spec step_count = nodes.size - Int(nodes.size > 1 and nodes[0] == nodes[nodes.size - 1])
+  claim succeeds
+    == ((every node in nodes { 0 <= node < @node_count }) and every at in 0..step_count {
+      has_one_edge(@edges, nodes[at], nodes[if at + 1 < nodes.size { at + 1 } else { 0 }])
+    })
+
+  claim if succeeds {
+    result.size == step_count and every at in 0..step_count {
+      joins(@edges, result[at], nodes[at], nodes[if at + 1 < nodes.size { at + 1 } else { 0 }])
+    }
+  }
+
   if nodes.first_where(node => not 0 <= node < @node_count) is some(node) {
     fail :no_such_node(node)
   }
@@ -107,21 +139,56 @@ pub fn Graph.edges_around(self, nodes: [Int]) -> List<Int> fails RouteError {
 }
 
 fn Graph.edge_between(self, a: Int, b: Int) -> Int fails RouteError {
+  claim succeeds == has_one_edge(@edges, a, b)
+  claim if succeeds { joins(@edges, result, a, b) }
+
   var found: Int? = none
-  @each_neighbor(a, (neighbor, edge) => {
-    if neighbor != b { return }
-    if found is some(other) and other != edge { fail RouteError.several_edges(a, b) }
+  for at in 0..@degree(a) {
+    invariant if found is some(number) { joins(@edges, number, a, b) }
+    invariant every seen in 0..at {
+      if joins(@edges, @edges_at(a)[seen], a, b) {
+        found is some(number) and number == @edges_at(a)[seen]
+      }
+    }
+
+    (neighbor, edge) = @neighbor(a, at)
+    if neighbor != b { continue }
+    if found is some(other) and other != edge { fail :several_edges(a, b) }
     found = edge
-  })
+  }
 
   found else fail :no_edge(a, b)
 }
 
-internal fn Graph.degree(self, node: Int) -> Size { @network.out_edges(node).size }
+// Whether exactly one edge joins two nodes.
+pub spec fn has_one_edge(edges: [Edge], a: Int, b: Int) -> Bool {
+  any number in 0..edges.size {
+    joins(edges, number, a, b)
+      and every other in 0..edges.size { other == number or not joins(edges, other, a, b) }
+  }
+}
 
-// Calls `visit` with the far end and the number of each edge at a node. An edge from the node to
-// itself may be visited twice.
-internal fn Graph.each_neighbor<E>(self, node: Int, visit: fn(Int, Int) fails E) fails E {
-  edges = @network.out_edges(node)
-  for at, neighbor in @network.successors(node) { visit(neighbor, edges[at]) }
+// The numbers of the edges at a node. An edge from the node to itself may be listed twice.
+internal spec fn Graph.edges_at(self, node: Int) -> [Int] {
+  opaque
+
+  claim every number in 0..@edges.size {
+    if @edges[number].a == node or @edges[number].b == node { result.has(number) }
+  }
+
+  if 0 <= node < @node_count { @network.out_edges(node).map(number => Int(number)) } else { [] }
+}
+
+internal inline fn Graph.degree(self, node: Int) -> Size {
+  claim result == @edges_at(node).size
+
+  @network.out_edges(node).size
+}
+
+// The far end and the number of one of a node's edges.
+internal inline fn Graph.neighbor(self, node: Int, at: Int) -> (Int, Int) {
+  claim 0 <= at < @edges_at(node).size and result.1 == @edges_at(node)[at]
+  claim joins(@edges, result.1, node, result.0)
+
+  (@network.successors(node)[at], @network.out_edges(node)[at])
 }

@@ -45,9 +45,10 @@ fn Search.grow_tree(edit self, graph: Graph, sieve: Sieve, root: Int, edit short
     if @labels[node].stage is :settled { continue }
     @settle(graph, sieve, node)
     branch = @labels[node].branch
-    graph.each_neighbor(node, (neighbor, edge) => {
+    for at in 0..graph.degree(node) {
+      (neighbor, edge) = graph.neighbor(node, at)
       stage = @labels[neighbor].stage
-      if stage is :removed or @labels[node].parent_edge == edge { return }
+      if stage is :removed or @labels[node].parent_edge == edge { continue }
 
       // The edge isn't on this node's path, so the sum is at most the graph's total weight.
       through = distance + graph.edges[edge].weight
@@ -64,7 +65,7 @@ fn Search.grow_tree(edit self, graph: Graph, sieve: Sieve, root: Int, edit short
           branch: if node == root { neighbor } else { branch },
         })
       }
-    })
+    }
   }
 }
 
