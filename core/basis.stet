@@ -55,6 +55,8 @@ pub fn Basis.of_tree(graph: Graph, tree: [Int]) -> Basis fails TreeError {
 }
 
 fn Basis.of_forest(graph: Graph, forest: Forest) -> Basis {
+  proved require forest.spans(graph)
+
   var sieve = Sieve(graph.edges.size, forest.chords)
   for chord in forest.chords { _ = sieve.offer(forest.ring_closed_by(graph, chord)) }
   Basis.of_sieve(graph, sieve)

@@ -3,7 +3,7 @@
 part proofs/pieces
 
 import graph { UnionFind }
-import ./graphs { Edge, are_within }
+import ./graphs { Edge, Graph, are_within }
 import ./parity
 import ./walks { Path, ends_inside, is_loop, leads }
 
@@ -19,6 +19,19 @@ pub spec fn piece_count_of(node_count: Int, edges: [Edge]) -> Int {
 
 pub spec fn is_lowest_in_piece(edges: [Edge], node: Int) -> Bool {
   every lower in 0..node { not are_connected(edges, node, lower) }
+}
+
+// Whether these are the edges that a spanning forest leaves out. There's one for each ring, and
+// every loop has some of them.
+internal spec fn are_chords(graph: Graph, chords: [Int]) -> Bool {
+  chords.size == graph.edges.size - graph.node_count + graph.piece_count
+    and walks.are_edges(graph.edges, chords)
+    and every path: Path {
+      if is_loop(graph.edges, path.edges)
+          and (every chord in chords { path.edges.count_of(chord) % 2 == 0 }) {
+        parity.cancels(path.edges)
+      }
+    }
 }
 
 internal type Pieces {

@@ -223,3 +223,56 @@ internal proof fn all_joined(pieces: Pieces) {
 
   count_labels(pieces.node_count, pieces.edges, node => pieces.sets.smallest_in_set(node))
 }
+
+// Before any edge is used, each node is connected to itself, and there's no loop.
+internal proof fn start_apart(node_count: Size, edges: [Edge]) {
+  claim has_no_loop(edges, []) and every node in 0..node_count { are_connected(edges, node, node) }
+
+  prove every node in 0..node_count { are_connected(edges, node, node) } by {
+    stay(edges, [], node)
+  }
+}
+
+internal proof fn connect_neighbor(edges: [Edge], number: Int, node: Int, neighbor: Int, far: Int) {
+  require walks.joins(edges, number, node, neighbor), are_connected(edges, neighbor, far)
+  claim are_connected(edges, node, far)
+
+  prove every path: Path {
+    if leads(edges, neighbor, path.edges, far) { are_connected(edges, node, far) }
+  } by {
+    walks.walks_join(edges, node, [number], neighbor, path.edges, far)
+    spec longer = Path { edges: [number] + path.edges }
+    prove leads(edges, node, longer.edges, far)
+  }
+}
+
+// If the tree joins the ends of every edge, then a label that it keeps is one that every edge
+// keeps.
+internal proof fn label_pieces(pieces: Pieces, label: fn(Int) -> Int) {
+  require every number in 0..pieces.edges.size { pieces.has_joined(number) }
+  require keeps_label(pieces.edges, pieces.tree, label)
+  claim every edge in pieces.edges { label(edge.a) == label(edge.b) }
+
+  prove every node in 0..pieces.node_count {
+    every path: Path {
+      if is_tree_walk(
+        pieces.edges,
+        pieces.tree,
+        node,
+        path.edges,
+        pieces.sets.smallest_in_set(node),
+      ) {
+        label(node) == label(pieces.sets.smallest_in_set(node))
+      }
+    }
+  } by {
+    walks.walk_keeps_label(pieces.edges, node, path.edges, pieces.sets.smallest_in_set(node), label)
+  }
+}
+
+internal proof fn leave_out(graph: Graph, tree: [Int], chords: [Int]) {
+  require has_no_loop(graph.edges, tree), walks.are_edges(graph.edges, chords)
+  require every number in 0..graph.edges.size { tree.has(number) or chords.has(number) }
+  require chords.size == graph.edges.size - graph.node_count + graph.piece_count
+  claim are_chords(graph, chords)
+}
