@@ -1,10 +1,11 @@
 // Rings from which every loop of a graph can be composed, each in just one way.
 
+import ./composing { are_independent, composes, uses_of }
 import ./forest { Forest, TreeError }
 import ./graphs { Edge, Graph }
 import ./lightest
 import ./parity
-import ./ring { Ring, are_independent, composes, uses_of }
+import ./ring { Ring }
 import ./sieve { Sieve }
 import ./systems { RingSystem }
 import ./walks { ends_at, is_loop }
@@ -57,8 +58,13 @@ pub fn Basis.of_tree(graph: Graph, tree: [Int]) -> Basis fails TreeError {
 fn Basis.of_forest(graph: Graph, forest: Forest) -> Basis {
   proved require forest.spans(graph)
 
-  var sieve = Sieve(graph.edges.size, forest.chords)
-  for chord in forest.chords { _ = sieve.offer(forest.ring_closed_by(graph, chord)) }
+  var sieve = Sieve(graph, forest.chords)
+  for chord in forest.chords {
+    invariant sieve.is_for(graph)
+
+    _ = sieve.offer(forest.ring_closed_by(graph, chord))
+  }
+
   Basis.of_sieve(graph, sieve)
 }
 

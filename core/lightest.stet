@@ -6,13 +6,14 @@
 // small trees, and the later ones grow large trees from the few roots that can still give a new
 // ring.
 
-import graph { UnionFind }
 import ./forest { Forest }
 import ./graphs { Graph }
 import ./path_trees
+import ./pieces { Pieces, are_chords }
 import ./ring { Ring }
 import ./shortlist { Shortlist }
 import ./sieve { Sieve }
+import ./walks
 
 // Dense graphs have far more light candidates than rings, so a round keeps only a few for each ring
 // that's missing. These numbers affect the time and memory, and never the weight of the basis.
@@ -21,7 +22,7 @@ internal fn choose_rings(graph: Graph) -> Sieve {
 }
 
 fn choose_with_room(graph: Graph, room_for: fn(Int) -> Int) -> Sieve {
-  var sieve = Sieve(graph.edges.size, heavy_chords(graph)), limit = 0
+  var sieve = Sieve(graph, heavy_chords(graph)), limit = 0
   while sieve.missing_count() > 0 {
     var shortlist = Shortlist(limit, room_for(sieve.missing_count()))
     path_trees.find_candidates(graph, sieve, roots(graph, sieve, limit), edit shortlist)
@@ -40,19 +41,45 @@ fn choose_with_room(graph: Graph, room_for: fn(Int) -> Int) -> Sieve {
 // chords, and shortest paths seldom cross these heavy ones. Ties go to a breadth-first forest,
 // which keeps the witnesses small.
 fn heavy_chords(graph: Graph) -> List<Int> {
-  var is_shallow = List.filled(graph.edges.size, true)
-  for chord in Forest.breadth_first(graph).chords { is_shallow[chord] = false }
-  numbers: List<Int> = List.filled_by(graph.edges.size, number => number)
-  var order =
-    numbers.filter(edge => is_shallow[edge]) + numbers.filter(edge => not is_shallow[edge])
-  order.sort_by_int(edge => graph.edges[edge].weight)
+  claim are_chords(graph, result)
 
-  var joined = UnionFind.new(), chords = List<Int>()
-  for edge in order {
-    if not joined.union(graph.edges[edge].a, graph.edges[edge].b) { chords.push(edge) }
+  order = lightest_first(graph)
+  var joined = Pieces(graph.node_count, graph.edges), chords = List<Int>()
+  for at, edge in order {
+    invariant joined.edges == graph.edges and joined.node_count == graph.node_count
+    invariant joined.tree.size + chords.size == at and walks.are_edges(graph.edges, chords)
+    invariant every done in order[..at] {
+      joined.has_joined(done) and (joined.tree.has(done) or chords.has(done))
+    }
+
+    if not joined.join(edge) { chords.push(edge) }
+  }
+
+  proof {
+    pieces.all_joined(joined)
+    pieces.leave_out(graph, joined.tree, chords)
   }
 
   chords
+}
+
+fn lightest_first(graph: Graph) -> List<Int> {
+  claim result.size == graph.edges.size and walks.are_edges(graph.edges, result)
+  claim every edge in 0..graph.edges.size { result.has(edge) }
+
+  var is_shallow = List.filled(graph.edges.size, true)
+  for chord in Forest.breadth_first(graph).chords { is_shallow[chord] = false }
+  var order = List<Int>(), deep = List<Int>()
+  for edge in 0..graph.edges.size {
+    invariant order.size + deep.size == edge and every number in order + deep { 0 <= number < edge }
+    invariant every number in 0..edge { order.has(number) or deep.has(number) }
+
+    if is_shallow[edge] { order.push(edge) } else { deep.push(edge) }
+  }
+
+  order.append(deep)
+  order.sort_by_int(edge => graph.edges[edge].weight)
+  order
 }
 
 // A new ring crosses an open witness, so it's enough to have one end of each edge that's in one

@@ -1,7 +1,7 @@
 // The loops that a basis is made of.
 
 import ./graphs { Edge, Graph }
-import ./walks { ends_at, is_circuit, joins, weight_of }
+import ./walks { ends_at, is_circuit, is_loop, joins, weight_of }
 
 // A loop that visits no node twice. `edges[i]` leads from `nodes[i]` to the next node, and the last
 // edge leads back to the first node. It starts at its lowest node, along the lower of its two edges
@@ -15,6 +15,7 @@ pub type Ring {
 // Whether a ring is all that its type describes, in a graph that has these edges.
 pub spec fn Ring.is_in(self, edges: [Edge]) -> Bool {
   goes_round(edges, @nodes, @edges)
+    and is_loop(edges, @edges)
     and (every node: Int { @nodes.count_of(node) <= 1 })
     and (every node in @nodes { @nodes[0] <= node })
     and @edges[0] <= @edges[@edges.size - 1]
@@ -34,16 +35,39 @@ internal fn Ring.along(graph: Graph, start: Int, edges: [Int]) -> Ring {
   claim is_permutation(result.edges, edges)
   claim if is_circuit(graph.edges, start, edges) { result.is_in(graph.edges) }
 
+  nodes = nodes_along(graph, start, edges)
+  lowest = nodes.find_min_by(each => each) else panic("a ring has a node")
+  var ring = Ring {
+    edges: edges[lowest..] + edges[..lowest],
+    nodes: nodes[lowest..] + nodes[..lowest],
+    weight: edges.sum(edge => graph.edges[edge].weight),
+  }
+
+  proof start_elsewhere(graph.edges, nodes, edges, lowest)
+  if ring.edges[edges.size - 1] < ring.edges[0] { ring.turn_round(proof_only(graph.edges)) }
+  prove is_permutation(ring.edges, edges)
+    and is_permutation(ring.nodes, nodes)
+    and ring.nodes[0] == nodes[lowest]
+  prove ring.weight == weight_of(graph.edges, ring.edges)
+  prove every node: Int {
+    ends_at(node, graph.edges, ring.edges) == ends_at(node, graph.edges, edges)
+  }
+
+  prove walks.are_edges(graph.edges, ring.edges)
+  ring
+}
+
+fn nodes_along(graph: Graph, start: Int, edges: [Int]) -> List<Int> {
+  claim if edges.size > 0 { goes_round(graph.edges, result, edges) } else { result.is_empty() }
+  claim every node: Int {
+    ends_at(node, graph.edges, edges) == 2 * result.count_of(node)
+  }
+
   var nodes = List<Int>(), node = start
   for at, edge in edges {
     invariant nodes.size == at and (if at == 0 { node } else { nodes[0] }) == start
     invariant every step in 0..at {
-      joins(
-        graph.edges,
-        edges[step],
-        nodes[step],
-        if step + 1 < at { nodes[step + 1] } else { node },
-      )
+      joins(graph.edges, edges[step], nodes[step], nodes.get(step + 1) else node)
     }
 
     invariant every other: Int {
@@ -56,45 +80,22 @@ internal fn Ring.along(graph: Graph, start: Int, edges: [Int]) -> Ring {
   }
 
   if node != start { panic("a ring ends where it starts") }
-  lowest = nodes.find_min_by(each => each) else panic("a ring has a node")
-  var ring = Ring {
-    edges: edges[lowest..] + edges[..lowest],
-    nodes: nodes[lowest..] + nodes[..lowest],
-    weight: edges.sum(edge => graph.edges[edge].weight),
-  }
-
-  prove goes_round(graph.edges, nodes, edges)
-  prove goes_round(graph.edges, ring.nodes, ring.edges)
-  if ring.edges[edges.size - 1] < ring.edges[0] {
-    ring.edges.reverse()
-    ring.nodes[1..].reverse()
-  }
-
-  ring
+  nodes
 }
 
-// How many times an edge appears in the rings that have these numbers.
-pub spec fn uses_of(edge: Int, rings: [Ring], numbers: [Int]) -> Int {
-  numbers.sum(number => if 0 <= number < rings.size {
-    rings[number].edges.count_of(edge)
-  } else {
-    0
-  })
+// Goes the other way from the same node.
+fn Ring.turn_round(edit self, graph_edges: ProofOnly<List<Edge>>) {
+  proved require goes_round(graph_edges, @nodes, @edges)
+  claim goes_round(graph_edges, @nodes, @edges) and @weight == old @weight
+  claim @edges == (old @edges).reversed()
+    and is_permutation(@nodes, old @nodes)
+    and @nodes[0] == old @nodes[0]
+
+  @edges.reverse()
+  @nodes[1..].reverse()
 }
 
-// Whether the rings that have these numbers combine to give exactly these edges.
-pub spec fn composes(rings: [Ring], numbers: [Int], edges: [Int]) -> Bool {
-  every edge: Int {
-    uses_of(edge, rings, numbers) % 2 == edges.count_of(edge) % 2
-  }
-}
-
-// Whether any choice of the rings combines to give these edges.
-pub spec fn can_compose(rings: [Ring], edges: [Int]) -> Bool {
-  any numbers: List<Int> { composes(rings, numbers, edges) }
-}
-
-// No ring can be composed of the ones before it.
-pub spec fn are_independent(rings: [Ring]) -> Bool {
-  every at in 0..rings.size { not can_compose(rings[..at], rings[at].edges) }
+proof fn start_elsewhere(edges: [Edge], nodes: [Int], path: [Int], at: Int) {
+  require goes_round(edges, nodes, path), 0 <= at < path.size
+  claim goes_round(edges, nodes[at..] + nodes[..at], path[at..] + path[..at])
 }

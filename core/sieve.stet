@@ -5,10 +5,14 @@
 // candidate that crosses one is new. There's an open witness for each ring that's still missing,
 // and between them they catch every new loop.
 
-part sieve_proofs
+part proofs/sieve
 
+import ./composing { are_independent, can_compose, compose_every_loop }
+import ./graphs { Edge, Graph }
 import ./parity
-import ./ring { Ring, are_independent, can_compose, composes, uses_of }
+import ./pieces { are_chords }
+import ./ring { Ring }
+import ./walks { Path, is_loop }
 
 internal type Sieve {
   internal readonly rings: List<Ring>,
@@ -19,24 +23,47 @@ internal type Sieve {
   // For each edge, the rings whose witness had it when they closed it, in ascending order. A ring
   // crosses the witness that it closed, and no earlier ring does.
   closed_at: List<List<Int>>,
+  internal readonly graph: ProofOnly<Graph>,
+  // The witness that each ring closed.
+  closed: ProofOnly<List<Int>>,
 }
   claim are_independent(@rings)
   claim is_index_of(@open_at, @witnesses)
   // No chosen ring crosses an open witness.
-  claim every ring in @rings {
-    every witness: Int { not crosses(@open_at, ring.edges, witness) }
-  }
+  claim every ring in @rings { crosses_none(@open_at, ring.edges) }
+  claim compose_the_rest(@rings, @graph.edges, @open_at)
+  claim @closed.size == @rings.size and are_closed(@open_at, @witnesses.size, @closed)
 
 // Starts with a witness for each chord of a spanning forest, since every loop has some chord.
-internal fn Sieve.new(edge_count: Size, chords: [Int]) -> Sieve {
+internal fn Sieve.new(graph: Graph, chords: [Int]) -> Sieve {
+  proved require are_chords(graph, chords)
+  claim result.is_for(graph) and result.rings.is_empty()
+
+  edge_count = graph.edges.size
   var open_at = List.filled(edge_count, List<Int>())
   var witnesses = List<Set<Int>>()
-  for chord in chords {
+  for at, chord in chords {
+    invariant witnesses.size == at and is_index_of(open_at, witnesses)
+    invariant is_one_chord_each(open_at, chords[..at])
+
     witnesses.push(Set())
     add_to_each(edit witnesses, edit open_at, Set.of([chord]), [witnesses.size - 1])
   }
 
-  Sieve { rings: [], witnesses, open_at, closed_at: List.filled(edge_count, List<Int>()) }
+  proof chords_catch_all(graph, chords, open_at)
+  Sieve {
+    rings: [],
+    witnesses,
+    open_at,
+    closed_at: List.filled(edge_count, List<Int>()),
+    graph: proof_only(graph),
+    closed: proof_only([]),
+  }
+}
+
+// Whether the sieve has this graph's edges, and began with a witness for each of its rings.
+internal spec fn Sieve.is_for(self, graph: Graph) -> Bool {
+  identical(@graph, graph) and @witnesses.size == graph.ring_count()
 }
 
 // How many more rings it takes to compose every loop.
@@ -61,22 +88,28 @@ fn Sieve.crossed_by(self, edges: [Int]) -> List<Int> {
 
 // Keeps the ring and returns true, unless the rings already chosen can compose it.
 internal fn Sieve.offer(edit self, take ring: Ring) -> Bool {
-  claim if result { not can_compose(old @rings, (old ring).edges) }
+  proved require is_loop(@graph.edges, ring.edges)
+  claim result == not can_compose(old @rings, (old ring).edges)
+  claim identical(@graph, old @graph) and @witnesses.size == old @witnesses.size
   claim identical(@rings, if result { old @rings + [old ring] } else { old @rings })
 
   crossed = @crossed_by(ring.edges)
+  proof if crossed.is_empty() { compose_uncaught(@rings, @graph.edges, @open_at, ring.edges) }
 
   // Any of them would do, and the smallest is the least work.
   at = crossed.find_min_by(witness => @witnesses[witness].size) else return false
   closing = crossed[at]
   proof crossing_is_new(@open_at, @rings, ring.edges, closing)
+  proof crossed_has_an_edge(@open_at, ring.edges, closing)
   edges = copy @witnesses[closing]
   for edge in edges { @closed_at[edge].push(@rings.size) }
 
   // This empties the closing witness, and stops the ring crossing the rest.
   spec before = @open_at
   add_to_each(edit @witnesses, edit @open_at, edges, crossed)
+  proof still_catch_all(@rings, ring, @graph, before, @open_at, closing, crossed)
   @rings.push(ring)
+  @closed = proof_only(@closed + [closing])
   prove every kept in @rings {
     every witness: Int { not crosses(@open_at, kept.edges, witness) }
   } by {

@@ -5,7 +5,7 @@ import ./model { Sketch, Span }
 
 test "the third way round three parallel edges is composed of the other two" {
   graph = Graph(2, List.filled(3, Edge { a: 0, b: 1 }))
-  var sieve = Sieve(3, [1, 2])
+  var sieve = Sieve(graph, [1, 2])
   expect sieve.offer(Ring.along(graph, 0, [1, 2]))
   expect not sieve.offer(Ring.along(graph, 1, [2, 1]))
   expect sieve.missing_count() == 1
@@ -32,7 +32,7 @@ test "a ring is kept exactly when the earlier ones can't compose it" (sketch: Sk
   graph = model.graph_of(sketch)
   var loops = model.all_loops(graph), rng = random.new(seed)
   rng.shuffle(edit loops)
-  var sieve = Sieve(graph.edges.size, Forest.breadth_first(graph).chords), span = Span {}
+  var sieve = Sieve(graph, Forest.breadth_first(graph).chords), span = Span {}
   for mask in loops {
     ring = ring_of(graph, mask) else continue
     expect sieve.offer(ring) == span.add(mask)

@@ -1,0 +1,228 @@
+// Why the sieve keeps exactly the rings that the earlier ones can't compose. None of this is
+// compiled.
+
+part of sieve
+
+internal spec fn has_edge(open_at: [List<Int>], witness: Int, edge: Int) -> Bool {
+  0 <= edge < open_at.size and open_at[edge].has(witness)
+}
+
+spec fn set_has_edge(witnesses: [Set<Int>], witness: Int, edge: Int) -> Bool {
+  0 <= witness < witnesses.size and witnesses[witness].has(edge)
+}
+
+// The two ways of storing the open witnesses agree.
+spec fn is_index_of(open_at: [List<Int>], witnesses: [Set<Int>]) -> Bool {
+  (every open in open_at { parity.is_ascending(open) }) and every edge: Int {
+    every witness: Int {
+      has_edge(open_at, witness, edge) == set_has_edge(witnesses, witness, edge)
+    }
+  }
+}
+
+internal spec fn shared_count(open_at: [List<Int>], edges: [Int], witness: Int) -> Int {
+  edges.count(edge => has_edge(open_at, witness, edge))
+}
+
+internal spec fn crosses(open_at: [List<Int>], edges: [Int], witness: Int) -> Bool {
+  shared_count(open_at, edges, witness) % 2 == 1
+}
+
+internal spec fn crosses_none(open_at: [List<Int>], edges: [Int]) -> Bool {
+  every witness: Int { not crosses(open_at, edges, witness) }
+}
+
+// Whether the rings compose every loop that the open witnesses don't catch.
+internal spec fn compose_the_rest(rings: [Ring], edges: [Edge], open_at: [List<Int>]) -> Bool {
+  opaque
+  every path: Path {
+    if is_loop(edges, path.edges) and crosses_none(open_at, path.edges) {
+      can_compose(rings, path.edges)
+    }
+  }
+}
+
+internal proof fn compose_uncaught(
+  rings: [Ring],
+  edges: [Edge],
+  open_at: [List<Int>],
+  path: [Int],
+) {
+  require compose_the_rest(rings, edges, open_at), is_loop(edges, path), crosses_none(open_at, path)
+  claim can_compose(rings, path)
+
+  spec named = Path { edges: path }
+  prove can_compose(rings, named.edges)
+}
+
+// The source witness has been added to each of the targets, and the rest are as they were.
+spec fn is_added(before: [List<Int>], after: [List<Int>], source: Int, targets: [Int]) -> Bool {
+  every edge: Int {
+    every witness: Int {
+      has_edge(after, witness, edge)
+        == (has_edge(before, witness, edge)
+          != (has_edge(before, source, edge) and targets.has(witness)))
+    }
+  }
+}
+
+// A loop crosses the sum of two witnesses if it crosses just one of them.
+proof fn crossings_add(
+  before: [List<Int>],
+  after: [List<Int>],
+  source: Int,
+  targets: [Int],
+  edges: [Int],
+  witness: Int,
+) {
+  require every edge in edges {
+    has_edge(after, witness, edge)
+      == (has_edge(before, witness, edge)
+        != (has_edge(before, source, edge) and targets.has(witness)))
+  }
+
+  claim crosses(after, edges, witness)
+    == (crosses(before, edges, witness)
+      != (crosses(before, edges, source) and targets.has(witness)))
+
+  if edges.size > 0 {
+    crossings_add(before, after, source, targets, edges[..edges.size - 1], witness)
+    cross_last(after, edges, witness)
+    cross_last(before, edges, witness)
+    cross_last(before, edges, source)
+  }
+}
+
+proof fn cross_last(open_at: [List<Int>], edges: [Int], witness: Int) {
+  require edges.size > 0
+  claim crosses(open_at, edges, witness)
+    == (crosses(open_at, edges[..edges.size - 1], witness)
+      != has_edge(open_at, witness, edges[edges.size - 1]))
+}
+
+// Rings that all miss a witness can't compose a loop that crosses it.
+internal proof fn crossing_is_new(open_at: [List<Int>], rings: [Ring], edges: [Int], witness: Int) {
+  require every ring in rings { not crosses(open_at, ring.edges, witness) }
+  require crosses(open_at, edges, witness)
+  claim not can_compose(rings, edges)
+
+  if rings.last() is some(last) {
+    crossing_is_new(open_at, rings[..rings.size - 1], edges, witness)
+    crossing_is_new(open_at, rings[..rings.size - 1], edges + last.edges, witness)
+  } else if parity.cancels(edges) {
+    pairs_miss(open_at, edges, witness)
+  }
+}
+
+// Edges that all cancel cross no witness.
+proof fn pairs_miss(open_at: [List<Int>], edges: [Int], witness: Int) {
+  require every edge in edges {
+    not has_edge(open_at, witness, edge) or edges.count_of(edge) % 2 == 0
+  }
+
+  claim not crosses(open_at, edges, witness)
+
+  parity.sum_of_pairs(edges, edge => Int(has_edge(open_at, witness, edge)))
+  prove shared_count(open_at, edges, witness)
+    == edges.sum(edge => Int(has_edge(open_at, witness, edge)))
+}
+
+// Each witness has just one chord, and every loop has some chord.
+proof fn chords_catch_all(graph: Graph, chords: [Int], open_at: [List<Int>]) {
+  require are_chords(graph, chords), is_one_chord_each(open_at, chords)
+  claim compose_the_rest([], graph.edges, open_at)
+
+  prove every path: Path {
+    every at in 0..chords.size {
+      if is_loop(graph.edges, path.edges) {
+        shared_count(open_at, path.edges, at) == path.edges.count_of(chords[at])
+      }
+    }
+  } by {
+    count_one_edge(open_at, path.edges, at, chords[at])
+  }
+}
+
+spec fn is_one_chord_each(open_at: [List<Int>], chords: [Int]) -> Bool {
+  every edge: Int {
+    every witness: Int {
+      has_edge(open_at, witness, edge) == (0 <= witness < chords.size and chords[witness] == edge)
+    }
+  }
+}
+
+proof fn count_one_edge(open_at: [List<Int>], edges: [Int], witness: Int, only: Int) {
+  require every edge in edges { has_edge(open_at, witness, edge) == (edge == only) }
+  claim shared_count(open_at, edges, witness) == edges.count_of(only)
+
+  if edges.size > 0 {
+    count_one_edge(open_at, edges[..edges.size - 1], witness, only)
+  }
+}
+
+// A loop that's no longer caught either crossed no witness, or crossed just those that the ring
+// did.
+proof fn still_catch_all(
+  rings: [Ring],
+  ring: Ring,
+  graph: Graph,
+  before: [List<Int>],
+  after: [List<Int>],
+  closing: Size,
+  crossed: [Int],
+) {
+  require compose_the_rest(rings, graph.edges, before), is_loop(graph.edges, ring.edges)
+  require is_added(before, after, closing, crossed)
+  require every witness: Int { crossed.has(witness) == crosses(before, ring.edges, witness) }
+  claim compose_the_rest(rings + [ring], graph.edges, after)
+
+  prove every path: Path {
+    if is_loop(graph.edges, path.edges) and crosses_none(after, path.edges) {
+      can_compose(rings + [ring], path.edges)
+    }
+  } by {
+    prove every witness: Int {
+      crosses(before, path.edges, witness)
+        == (crosses(before, path.edges, closing) and crossed.has(witness))
+    } by {
+      crossings_add(before, after, closing, crossed, path.edges, witness)
+    }
+
+    if crosses(before, path.edges, closing) {
+      compose_uncaught(rings, graph.edges, before, path.edges + ring.edges)
+    } else {
+      compose_uncaught(rings, graph.edges, before, path.edges)
+    }
+  }
+}
+
+// Whether these witnesses are all different, and have been emptied.
+spec fn are_closed(open_at: [List<Int>], witness_count: Int, closed: [Int]) -> Bool {
+  closed.all_distinct(witness => witness) and every witness in closed {
+    0 <= witness < witness_count and every edge: Int { not has_edge(open_at, witness, edge) }
+  }
+}
+
+proof fn crossed_has_an_edge(open_at: [List<Int>], edges: [Int], witness: Int) {
+  require crosses(open_at, edges, witness)
+  claim any edge in edges { has_edge(open_at, witness, edge) }
+}
+
+// Once each witness is closed, none is left to catch a loop.
+internal proof fn none_missing(sieve: Sieve) {
+  claim sieve.missing_count() >= 0
+  claim if sieve.missing_count() == 0 { compose_every_loop(sieve.rings, sieve.graph.edges) }
+
+  pigeonhole_in_range(sieve.closed, witness => witness, 0, sieve.witnesses.size)
+  if sieve.missing_count() == 0 {
+    prove every path: Path {
+      if is_loop(sieve.graph.edges, path.edges) { can_compose(sieve.rings, path.edges) }
+    } by {
+      prove every witness: Int { not crosses(sieve.open_at, path.edges, witness) } by {
+        crossed_has_an_edge(sieve.open_at, path.edges, witness)
+      }
+
+      compose_uncaught(sieve.rings, sieve.graph.edges, sieve.open_at, path.edges)
+    }
+  }
+}
