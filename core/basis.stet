@@ -1,14 +1,17 @@
 // Rings from which every loop of a graph can be composed, each in just one way.
 
-import ./composing { are_independent, composes, uses_of }
+import ./composing { are_independent, can_compose, compose_every_loop, composes, uses_of }
 import ./forest { Forest, TreeError }
 import ./graphs { Edge, Graph }
 import ./lightest
 import ./parity
+import ./pieces { piece_count_of }
 import ./ring { Ring }
-import ./sieve { Sieve }
+import ./sieve {
+  Sieve, crosses, crossing_is_new, is_triangular, none_missing, nothing_is_left, shared_count,
+}
 import ./systems { RingSystem }
-import ./walks { ends_at, is_loop }
+import ./walks { Path, are_edges, ends_at, is_loop }
 
 // A ring's number is its position in `rings`.
 pub type Basis {
@@ -18,6 +21,9 @@ pub type Basis {
   closed_at: List<List<Int>>,
 }
   claim are_independent(@rings)
+  claim compose_every_loop(@rings, @edges)
+  claim every ring in @rings { is_loop(@edges, ring.edges) }
+  claim is_triangular(@closed_at, @rings) and @closed_at.size == @edges.size
 
 // `loose_end` has a node that an odd number of the edges meet.
 pub type LoopError = no_such_edge(Int) | loose_end(Int)
@@ -57,20 +63,29 @@ pub fn Basis.of_tree(graph: Graph, tree: [Int]) -> Basis fails TreeError {
 
 fn Basis.of_forest(graph: Graph, forest: Forest) -> Basis {
   proved require forest.spans(graph)
+  claim result.is_for(graph)
 
   var sieve = Sieve(graph, forest.chords)
-  for chord in forest.chords {
-    invariant sieve.is_for(graph)
+  for at, chord in forest.chords {
+    invariant sieve.is_for(graph) and sieve.rings.size == at
+    invariant every ring in sieve.rings {
+      ring.is_in(graph.edges)
+        and every later in forest.chords[at..] { ring.edges.count_of(later) == 0 }
+    }
 
-    _ = sieve.offer(forest.ring_closed_by(graph, chord))
+    ring = forest.ring_closed_by(graph, chord)
+    proof composing.edge_is_new(sieve.rings, ring.edges, chord)
+    _ = sieve.offer(ring)
   }
 
   Basis.of_sieve(graph, sieve)
 }
 
 fn Basis.of_sieve(graph: Graph, take sieve: Sieve) -> Basis {
-  require sieve.rings.size == graph.ring_count()
+  proved require sieve.is_for(graph) and sieve.missing_count() == 0
+  claim result.is_for(graph) and identical(result.rings, old sieve.rings)
 
+  proof none_missing(sieve)
   (rings, closed_at) = sieve.finish()
   Basis { rings, edges: graph.edges, closed_at }
 }
@@ -105,12 +120,15 @@ pub fn Basis.combine(self, numbers: [Int]) -> List<Int> {
 // an edge that's listed twice cancels out.
 pub fn Basis.express(self, edges: [Int]) -> List<Int> fails LoopError {
   claim fails == not is_loop(@edges, edges)
+  claim never panics
+  claim terminates
   claim if succeeds { composes(@rings, result, edges) }
+  claim if succeeds {
+    parity.is_ascending(result) and every number in result { 0 <= number < @rings.size }
+  }
 
   @check_loop(edges)
-  numbers = @solve(edges)
-  if @combine(numbers) != parity.odd_items(edges) { panic("a basis composes every loop") }
-  numbers
+  @solve(edges)
 }
 
 fn Basis.check_loop(self, edges: [Int]) fails LoopError {
@@ -131,33 +149,100 @@ fn Basis.check_loop(self, edges: [Int]) fails LoopError {
 // No earlier ring crosses a ring's witness. So of the witnesses that a loop crosses, the last
 // belongs to a ring that it needs. Taking that ring out leaves a loop that only needs earlier ones.
 fn Basis.solve(self, edges: [Int]) -> List<Int> {
+  proved require is_loop(@edges, edges)
+  claim composes(@rings, result, edges)
+  claim parity.is_ascending(result) and every number in result { 0 <= number < @rings.size }
+
   var crossings = Heap<Int>(), needed = List<Int>()
   @add_crossings(edit crossings, edges, @rings.size)
+  spec var rest = Path { edges }, end = @rings.size
   while crossings.pop(is_later) is some(number) {
+    decreases (end, crossings.size)
+    invariant is_loop(@edges, rest.edges) and every edge: Int {
+      rest.edges.count_of(edge) == edges.count_of(edge) + uses_of(edge, @rings, needed)
+    }
+
+    invariant 0 <= end <= @rings.size and is_queue_below(crossings, end)
+    invariant every other in 0..@rings.size {
+      crosses(@closed_at, rest.edges, other) == (crossings.items().count_of(other) % 2 == 1)
+    }
+
+    invariant every j in 0..needed.size {
+      end <= needed[j] < @rings.size and every i in 0..j { needed[i] > needed[j] }
+    }
+
+    proof first_is_latest(crossings.items())
     if crossings.peek() == number {
       _ = crossings.pop(is_later)
     } else {
+      prove is_queue_below(crossings, number)
+      prove every other in 0..@rings.size {
+        crosses(@closed_at, rest.edges, other)
+          == (other == number or crossings.items().count_of(other) % 2 == 1)
+      }
+
       needed.push(number)
       @add_crossings(edit crossings, @rings[number].edges, number)
+      prove every other in 0..@rings.size {
+        (
+          shared_count(@closed_at, rest.edges + @rings[number].edges, other)
+            + crossings.items().count_of(other)
+        ) % 2 == 0
+      } by {
+        cases other < number, other == number
+      }
+
+      spec rest = Path { edges: rest.edges + @rings[number].edges }
+      spec end = number
     }
   }
 
+  proof nothing_is_left(@closed_at, @rings, @rings.size, rest.edges)
   needed.reverse()
   needed
 }
 
 // Adds the number of each ring before `end`, once for each of these edges that its witness has.
 fn Basis.add_crossings(self, edit crossings: Heap<Int>, edges: [Int], end: Int) {
-  for edge in edges {
-    for number in @closed_at[edge] {
+  proved require is_queue_below(crossings, end)
+  claim is_queue_below(crossings, end)
+  claim every number in 0..end {
+    crossings.items().count_of(number)
+      == (old crossings).items().count_of(number) + shared_count(@closed_at, edges, number)
+  }
+
+  for at, edge in edges {
+    invariant is_queue_below(crossings, end) and every number in 0..end {
+      crossings.items().count_of(number)
+        == (old crossings).items().count_of(number) + shared_count(@closed_at, edges[..at], number)
+    }
+
+    spec before = crossings.items()
+    for done, number in @closed_at[edge] {
+      invariant is_queue_below(crossings, end) and every other in 0..end {
+        crossings.items().count_of(other)
+          == before.count_of(other) + Int(@closed_at[edge][..done].has(other))
+      }
+
       if number < end { crossings.push(number, is_later) }
     }
   }
+}
+
+spec fn is_queue_below(crossings: Heap<Int>, end: Int) -> Bool {
+  is_heap(crossings.items(), is_later) and every number in crossings.items() { 0 <= number < end }
+}
+
+proof fn first_is_latest(items: [Int]) {
+  require is_heap(items, is_later)
+  claim every at in 0..items.size { items[at] <= items[0] }
 }
 
 fn is_later(a: Int, b: Int) -> Bool { a > b }
 
 // The basis judges loops by this graph's edges, and has the right number of rings for it.
 pub spec fn Basis.is_for(self, graph: Graph) -> Bool {
-  @edges == graph.edges and @rings.size == graph.edges.size - graph.node_count + graph.piece_count
+  @edges == graph.edges
+    and @rings.size
+      == graph.edges.size - graph.node_count + piece_count_of(graph.node_count, graph.edges)
 }

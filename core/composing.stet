@@ -97,3 +97,14 @@ pub proof fn any_numbers_count(rings: [Ring], numbers: [Int], edges: [Int]) {
     compose_nothing(rings, edges)
   }
 }
+
+// Rings that don't have an edge can't compose a list that has it once.
+pub proof fn edge_is_new(rings: [Ring], edges: [Int], edge: Int) {
+  require edges.count_of(edge) == 1, every ring in rings { ring.edges.count_of(edge) == 0 }
+  claim not can_compose(rings, edges)
+
+  if rings.last() is some(last) {
+    edge_is_new(rings[..rings.size - 1], edges, edge)
+    edge_is_new(rings[..rings.size - 1], edges + last.edges, edge)
+  }
+}

@@ -12,28 +12,37 @@ import ./path_trees
 import ./pieces { Pieces, are_chords }
 import ./ring { Ring }
 import ./shortlist { Shortlist }
-import ./sieve { Sieve }
+import ./sieve { Sieve, none_missing }
 import ./walks
 
 // Dense graphs have far more light candidates than rings, so a round keeps only a few for each ring
 // that's missing. These numbers affect the time and memory, and never the weight of the basis.
 internal fn choose_rings(graph: Graph) -> Sieve {
+  claim result.is_for(graph) and result.missing_count() == 0
+
   choose_with_room(graph, missing => 2 * missing + 500)
 }
 
 fn choose_with_room(graph: Graph, room_for: fn(Int) -> Int) -> Sieve {
+  claim result.is_for(graph) and result.missing_count() == 0
+
   var sieve = Sieve(graph, heavy_chords(graph)), limit = 0
   while sieve.missing_count() > 0 {
+    invariant sieve.is_for(graph)
+
     var shortlist = Shortlist(limit, room_for(sieve.missing_count()))
     path_trees.find_candidates(graph, sieve, roots(graph, sieve, limit), edit shortlist)
     was_trimmed = shortlist.limit < limit
     for candidate in shortlist.lightest_first() {
+      invariant sieve.is_for(graph)
+
       _ = sieve.offer(Ring.along(graph, candidate.start, candidate.edges))
     }
 
     if sieve.missing_count() > 0 and not was_trimmed { limit = next_limit(graph, limit) }
   }
 
+  proof none_missing(sieve)
   sieve
 }
 

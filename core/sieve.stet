@@ -31,7 +31,9 @@ internal type Sieve {
   claim is_index_of(@open_at, @witnesses)
   // No chosen ring crosses an open witness.
   claim every ring in @rings { crosses_none(@open_at, ring.edges) }
+  claim every ring in @rings { is_loop(@graph.edges, ring.edges) }
   claim compose_the_rest(@rings, @graph.edges, @open_at)
+  claim is_triangular(@closed_at, @rings) and @closed_at.size == @graph.edges.size
   claim @closed.size == @rings.size and are_closed(@open_at, @witnesses.size, @closed)
 
 // Starts with a witness for each chord of a spanning forest, since every loop has some chord.
@@ -102,7 +104,9 @@ internal fn Sieve.offer(edit self, take ring: Ring) -> Bool {
   proof crossing_is_new(@open_at, @rings, ring.edges, closing)
   proof crossed_has_an_edge(@open_at, ring.edges, closing)
   edges = copy @witnesses[closing]
-  for edge in edges { @closed_at[edge].push(@rings.size) }
+  spec closed_before = @closed_at
+  mark_closed(edit @closed_at, edges, @rings.size)
+  proof still_triangular(@rings, ring, closed_before, @closed_at, @open_at, closing)
 
   // This empties the closing witness, and stops the ring crossing the rest.
   spec before = @open_at
@@ -117,6 +121,33 @@ internal fn Sieve.offer(edit self, take ring: Ring) -> Bool {
   }
 
   true
+}
+
+// Lists a ring under each edge of the witness that it closed.
+fn mark_closed(edit closed_at: List<List<Int>>, edges: Set<Int>, number: Size) {
+  proved require lists_below(closed_at, number)
+  claim lists_below(closed_at, number + 1) and closed_at.size == old closed_at.size
+  claim every edge: Int {
+    every other: Int {
+      has_edge(closed_at, other, edge)
+        == (has_edge(old closed_at, other, edge) or (other == number and edges.has(edge)))
+    }
+  }
+
+  for edge in edges {
+    invariant closed_at.size == old closed_at.size
+    invariant every other in edges { _rest.has(other) or 0 <= other < closed_at.size }
+    invariant every other in 0..closed_at.size {
+      closed_at[other]
+        == if edges.has(other) and not _rest.has(other) {
+          (old closed_at)[other] + [number]
+        } else {
+          (old closed_at)[other]
+        }
+    }
+
+    closed_at[edge].push(number)
+  }
 }
 
 // Adds a set of edges to each of the target witnesses, which loses those that it already had.
@@ -174,5 +205,8 @@ fn toggle_all(edit witness: Set<Int>, edges: Set<Int>) {
 
 // Gives up `rings` and `closed_at`, which are all that a basis needs.
 internal fn Sieve.finish(take self) -> (List<Ring>, List<List<Int>>) {
+  claim identical(result.0, old @rings)
+  claim is_triangular(result.1, result.0) and result.1.size == old @graph.edges.size
+
   (take @rings, take @closed_at)
 }

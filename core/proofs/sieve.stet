@@ -226,3 +226,79 @@ internal proof fn none_missing(sieve: Sieve) {
     }
   }
 }
+
+// Each ring crosses the witness that it closed, and none that was closed later.
+internal spec fn is_triangular(closed_at: [List<Int>], rings: [Ring]) -> Bool {
+  lists_below(closed_at, rings.size) and every number, ring in rings {
+    crosses(closed_at, ring.edges, number)
+      and every later in number + 1..rings.size { not crosses(closed_at, ring.edges, later) }
+  }
+}
+
+internal spec fn lists_below(closed_at: [List<Int>], end: Int) -> Bool {
+  every closed in closed_at {
+    parity.is_ascending(closed) and every number in closed { 0 <= number < end }
+  }
+}
+
+proof fn still_triangular(
+  rings: [Ring],
+  ring: Ring,
+  before: [List<Int>],
+  after: [List<Int>],
+  open_at: [List<Int>],
+  closing: Size,
+) {
+  require is_triangular(before, rings),
+    lists_below(after, rings.size + 1),
+    rings.size <= Int.max_value()
+  require every kept in rings { not crosses(open_at, kept.edges, closing) }
+  require crosses(open_at, ring.edges, closing)
+  require every edge: Int {
+    every other in 0..rings.size + 1 {
+      has_edge(after, other, edge)
+        == if other == rings.size {
+          has_edge(open_at, closing, edge)
+        } else {
+          has_edge(before, other, edge)
+        }
+    }
+  }
+
+  claim is_triangular(after, rings + [ring])
+
+  prove every kept in rings + [ring] {
+    crosses(after, kept.edges, rings.size) == crosses(open_at, kept.edges, closing)
+  } by {
+    count_same(
+      kept.edges,
+      edge => has_edge(after, rings.size, edge),
+      edge => has_edge(open_at, closing, edge),
+    )
+  }
+
+  prove every kept in rings {
+    every other in 0..rings.size {
+      crosses(after, kept.edges, other) == crosses(before, kept.edges, other)
+    }
+  } by {
+    count_same(
+      kept.edges,
+      edge => has_edge(after, other, edge),
+      edge => has_edge(before, other, edge),
+    )
+  }
+}
+
+// The last ring that a combination uses is the only one in it that crosses that ring's witness.
+internal proof fn nothing_is_left(closed_at: [List<Int>], rings: [Ring], end: Int, edges: [Int]) {
+  require is_triangular(closed_at, rings), 0 <= end <= rings.size, can_compose(rings[..end], edges)
+  require every number in 0..end { not crosses(closed_at, edges, number) }
+  claim parity.cancels(edges)
+  decreases end
+
+  if end > 0 {
+    crossing_is_new(closed_at, rings[..end - 1], edges + rings[end - 1].edges, end - 1)
+    nothing_is_left(closed_at, rings, end - 1, edges)
+  }
+}
