@@ -94,7 +94,11 @@ fn Basis.of_sieve(graph: Graph, take sieve: Sieve) -> Basis {
 pub fn Basis.weight(self) -> i128 { @rings.sum(ring => i128(ring.weight)) }
 
 // Groups the rings into systems that share edges, in the order of their first rings.
-pub fn Basis.systems(self) -> List<RingSystem> { systems.group(@rings, @edges.size) }
+pub fn Basis.systems(self) -> List<RingSystem> {
+  claim systems.are_systems_of(@rings, result)
+
+  systems.group(@rings, @edges.size)
+}
 
 // Combines the rings that have these numbers. It returns the edges that appear an odd number of
 // times in them, in ascending order. It panics if a number isn't a ring's.
