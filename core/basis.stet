@@ -22,7 +22,7 @@ pub type Basis {
 }
   claim are_independent(@rings)
   claim compose_every_loop(@rings, @edges)
-  claim every ring in @rings { is_loop(@edges, ring.edges) }
+  claim every ring in @rings { ring.is_in(@edges) }
   claim is_triangular(@closed_at, @rings) and @closed_at.size == @edges.size
 
 // `loose_end` has a node that an odd number of the edges meet.
@@ -83,6 +83,7 @@ fn Basis.of_forest(graph: Graph, forest: Forest) -> Basis {
 
 fn Basis.of_sieve(graph: Graph, take sieve: Sieve) -> Basis {
   proved require sieve.is_for(graph) and sieve.missing_count() == 0
+  proved require every ring in sieve.rings { ring.is_in(graph.edges) }
   claim result.is_for(graph) and identical(result.rings, old sieve.rings)
 
   proof none_missing(sieve)

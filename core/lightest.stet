@@ -8,42 +8,53 @@
 
 import ./forest { Forest }
 import ./graphs { Graph }
-import ./path_trees
+import ./path_trees { are_candidates }
 import ./pieces { Pieces, are_chords }
 import ./ring { Ring }
 import ./shortlist { Shortlist }
 import ./sieve { Sieve, none_missing }
-import ./walks
+import ./walks { is_circuit }
 
 // Dense graphs have far more light candidates than rings, so a round keeps only a few for each ring
 // that's missing. These numbers affect the time and memory, and never the weight of the basis.
 internal fn choose_rings(graph: Graph) -> Sieve {
   claim result.is_for(graph) and result.missing_count() == 0
+  claim every ring in result.rings { ring.is_in(graph.edges) }
 
   choose_with_room(graph, missing => 2 * missing + 500)
 }
 
 fn choose_with_room(graph: Graph, room_for: fn(Int) -> Int) -> Sieve {
   claim result.is_for(graph) and result.missing_count() == 0
+  claim every ring in result.rings { ring.is_in(graph.edges) }
 
   var sieve = Sieve(graph, heavy_chords(graph)), limit = 0
   while sieve.missing_count() > 0 {
-    invariant sieve.is_for(graph)
+    invariant sieve.is_for(graph) and every ring in sieve.rings { ring.is_in(graph.edges) }
 
     var shortlist = Shortlist(limit, room_for(sieve.missing_count()))
     path_trees.find_candidates(graph, sieve, roots(graph, sieve, limit), edit shortlist)
     was_trimmed = shortlist.limit < limit
-    for candidate in shortlist.lightest_first() {
-      invariant sieve.is_for(graph)
-
-      _ = sieve.offer(Ring.along(graph, candidate.start, candidate.edges))
-    }
-
+    offer_all(graph, edit sieve, shortlist)
     if sieve.missing_count() > 0 and not was_trimmed { limit = next_limit(graph, limit) }
   }
 
   proof none_missing(sieve)
   sieve
+}
+
+fn offer_all(graph: Graph, edit sieve: Sieve, take shortlist: Shortlist) {
+  proved require sieve.is_for(graph) and are_candidates(graph, sieve, shortlist)
+  proved require every ring in sieve.rings { ring.is_in(graph.edges) }
+  claim sieve.is_for(graph) and every ring in sieve.rings { ring.is_in(graph.edges) }
+
+  candidates = shortlist.lightest_first()
+  prove every candidate in candidates { is_circuit(graph.edges, candidate.start, candidate.edges) }
+  for candidate in candidates {
+    invariant sieve.is_for(graph) and every ring in sieve.rings { ring.is_in(graph.edges) }
+
+    _ = sieve.offer(Ring.along(graph, candidate.start, candidate.edges))
+  }
 }
 
 // The edges outside a minimum spanning forest. Any forest would do, but witnesses are made of its
@@ -95,6 +106,8 @@ fn lightest_first(graph: Graph) -> List<Int> {
 // and is within the limit. Hubs are roots too, and go first, or else every tree near one would scan
 // all its edges.
 fn roots(graph: Graph, sieve: Sieve, limit: Int) -> List<Int> {
+  claim result.all_distinct(root => root)
+
   var roots = Set<Int>()
   hub_degree = graph.edges.size.isqrt()
   for node in 0..graph.node_count {

@@ -1,10 +1,13 @@
 // Generates candidates from shortest-path trees. Each is a path out from the root, an edge that
 // isn't in the tree, and a different branch's path back.
 
+part proofs/path_trees
+
 import ./graphs { Graph }
 import ./parity
 import ./shortlist { Candidate, Shortlist }
-import ./sieve { Sieve }
+import ./sieve { Sieve, crosses, has_edge, lists_crossed }
+import ./walks { across, ends_at, is_circuit, joins, leads, weight_of }
 
 // A node is `removed` once it has been a root, since every ring through it is then accounted for.
 type Stage = unreached | queued | settled | removed
@@ -18,54 +21,113 @@ type Label {
   branch: Int = 0,
   // The open witnesses that its path crosses.
   crossed: List<Int> = [],
+  // The edges that lead to it from the root.
+  path: ProofOnly<List<Int>> = proof_only([]),
 }
 
 type Queued { distance: Int, node: Int }
 
 // This is kept from one root to the next, so that a tree costs only as much as it reaches.
-type Search { labels: List<Label>, reached: List<Int> = [], queue: Heap<Queued> = Heap() }
+type Search {
+  labels: List<Label>,
+  reached: List<Int> = [],
+  queue: Heap<Queued> = Heap(),
+  // The earlier roots.
+  removed: ProofOnly<List<Int>> = proof_only([]),
+}
 
 // Fills the shortlist. Any ring that's within its limit and passes through a root can then be
 // composed of candidates and chosen rings, with no candidate heavier than that ring.
 internal fn find_candidates(graph: Graph, sieve: Sieve, roots: [Int], edit shortlist: Shortlist) {
+  proved require roots.all_distinct(root => root) and are_candidates(graph, sieve, shortlist)
+  claim are_candidates(graph, sieve, shortlist)
+
   var search = Search { labels: List.filled(graph.node_count, Label {}) }
-  for root in roots {
+  for at, root in roots {
+    invariant search.is_clear(graph) and search.removed == roots[..at]
+    invariant are_candidates(graph, sieve, shortlist)
+
     search.grow_tree(graph, sieve, root, edit shortlist)
-    search.clear()
-    search.labels[root].stage = :removed
+    search.clear(graph, root)
   }
 }
 
 // Dijkstra's algorithm. No node of a ring is further from another than half the ring's weight, so
 // the tree stops at half the limit.
 fn Search.grow_tree(edit self, graph: Graph, sieve: Sieve, root: Int, edit shortlist: Shortlist) {
+  proved require @is_clear(graph) and not @removed.has(root)
+  proved require are_candidates(graph, sieve, shortlist)
+  claim @has_tree(graph, sieve, root) and @removed == old @removed
+  claim are_candidates(graph, sieve, shortlist)
+
   @reach(root, Label { stage: :queued, branch: root })
+  spec var radius = 0
   while @queue.pop(is_nearer) is some(Queued { distance, node }) {
+    invariant @has_tree(graph, sieve, root) and @removed == old @removed
+    invariant @has_queue(radius)
+    invariant are_candidates(graph, sieve, shortlist)
+
     if distance > shortlist.limit / 2 { break }
     if @labels[node].stage is :settled { continue }
-    @settle(graph, sieve, node)
-    branch = @labels[node].branch
+    prove is_queued(@labels, node) and @labels[node].distance == distance
+    spec radius = distance
+    @settle(graph, sieve, root, node)
     for at in 0..graph.degree(node) {
-      (neighbor, edge) = graph.neighbor(node, at)
-      stage = @labels[neighbor].stage
-      if stage is :removed or @labels[node].parent_edge == edge { continue }
+      invariant @has_tree(graph, sieve, root) and @removed == old @removed
+      invariant @has_queue(distance)
+        and is_settled(@labels, node)
+        and @labels[node].distance == distance
+      invariant are_candidates(graph, sieve, shortlist)
 
-      // The edge isn't on this node's path, so the sum is at most the graph's total weight.
-      through = distance + graph.edges[edge].weight
-      if stage is :settled {
-        if node == root or @labels[neighbor].branch != branch {
-          @propose(graph, sieve, root, edge, edit shortlist)
-        }
-      } else if through <= shortlist.limit / 2
-          and (stage is :unreached or through < @labels[neighbor].distance) {
-        @reach(neighbor, Label {
-          stage: :queued,
-          distance: through,
-          parent_edge: edge,
-          branch: if node == root { neighbor } else { branch },
-        })
-      }
+      (neighbor, edge) = graph.neighbor(node, at)
+      @follow(graph, sieve, root, node, edge, neighbor, edit shortlist)
     }
+  }
+}
+
+// Follows an edge from the node that was settled last, to close a ring or to extend the tree.
+inline fn Search.follow(
+  edit self,
+  graph: Graph,
+  sieve: Sieve,
+  root: Int,
+  node: Int,
+  edge: Int,
+  neighbor: Int,
+  edit shortlist: Shortlist,
+) {
+  proved require @has_tree(graph, sieve, root)
+    and is_settled(@labels, node)
+    and @has_queue(@labels[node].distance)
+  proved require joins(graph.edges, edge, node, neighbor)
+    and are_candidates(graph, sieve, shortlist)
+  claim @has_tree(graph, sieve, root) and @removed == old @removed
+  claim is_settled(@labels, node) and @labels[node].distance == old @labels[node].distance
+  claim @has_queue(@labels[node].distance)
+  claim are_candidates(graph, sieve, shortlist)
+
+  stage = @labels[neighbor].stage
+  if stage is :removed or @labels[node].parent_edge == edge { return }
+
+  // The edge isn't on this node's path, so the sum is at most the graph's total weight.
+  through = @labels[node].distance + graph.edges[edge].weight
+  branch = @labels[node].branch
+  if stage is :settled {
+    if node == root or @labels[neighbor].branch != branch {
+      @propose(graph, sieve, root, edge, edit shortlist)
+    }
+  } else if through <= shortlist.limit / 2
+      and (stage is :unreached or through < @labels[neighbor].distance) {
+    spec before = self
+    @reach(neighbor, Label {
+      stage: :queued,
+      distance: through,
+      parent_edge: edge,
+      branch: if node == root { neighbor } else { branch },
+      path: proof_only(@labels[node].path + [edge]),
+    })
+
+    proof relabel(graph, sieve, root, before.labels, @labels, neighbor)
   }
 }
 
@@ -77,11 +139,22 @@ fn Search.reach(edit self, node: Int, take label: Label) {
   @labels[node] = label
 }
 
-fn Search.settle(edit self, graph: Graph, sieve: Sieve, node: Int) {
+fn Search.settle(edit self, graph: Graph, sieve: Sieve, _root: Int, node: Int) {
+  proved require @has_tree(graph, sieve, _root) and is_queued(@labels, node)
+  claim @has_tree(graph, sieve, _root)
+    and @removed == old @removed
+    and identical(@queue, old @queue)
+  claim is_settled(@labels, node) and @labels[node].distance == old @labels[node].distance
+  claim same_except(old @labels, @labels, node)
+
+  spec before = @labels
   @labels[node].stage = :settled
-  edge = @labels[node].parent_edge else return
-  parent = graph.edges[edge].other_end(node)
-  @labels[node].crossed = parity.add(@labels[parent].crossed, sieve.open_at[edge])
+  if @labels[node].parent_edge is some(edge) {
+    parent = graph.edges[edge].other_end(node)
+    @labels[node].crossed = parity.add(@labels[parent].crossed, sieve.open_at[edge])
+  }
+
+  proof relabel(graph, sieve, _root, before, @labels, node)
 }
 
 // Shortlists the ring that an edge closes. Most aren't wanted, and their paths are never walked.
@@ -93,12 +166,20 @@ fn Search.propose(
   edge: Int,
   edit shortlist: Shortlist,
 ) {
+  proved require @has_tree(graph, sieve, root) and joins_branches(graph, @labels, root, edge)
+  proved require are_candidates(graph, sieve, shortlist)
+  claim are_candidates(graph, sieve, shortlist)
+
   closing = graph.edges[edge]
   a = @labels[closing.a]
   b = @labels[closing.b]
   weight = a.distance + closing.weight + b.distance
   if weight > shortlist.limit { return }
   crossed = parity.add(parity.add(a.crossed, b.crossed), sieve.open_at[edge])
+  prove lists_crossed(sieve.open_at, closed_by(graph, @labels, edge), crossed) by {
+    cross_both_ways(sieve.open_at, a.path, a.crossed, b.path, b.crossed, edge, crossed)
+  }
+
   if not shortlist.wants(crossed, weight) { return }
 
   var edges = List<Int>()
@@ -106,19 +187,40 @@ fn Search.propose(
   edges.reverse()
   edges.push(edge)
   @add_path_to_root(graph, closing.b, edit edges)
+  prove edges == closed_by(graph, @labels, edge)
+  proof branches_make_circuit(graph, sieve, root, @labels, edge)
   shortlist.add(crossed, Candidate { weight, start: root, edges })
 }
 
 fn Search.add_path_to_root(self, graph: Graph, start: Int, edit edges: List<Int>) {
+  proved require is_settled(@labels, start) and have_parents(graph, @labels)
+  claim edges == old edges + @labels[start].path.reversed()
+
   var node = start
   while @labels[node].parent_edge is some(edge) {
+    invariant is_settled(@labels, node)
+    invariant edges + @labels[node].path.reversed() == old edges + @labels[start].path.reversed()
+
     edges.push(edge)
     node = graph.edges[edge].other_end(node)
   }
 }
 
-fn Search.clear(edit self) {
-  for node in @reached { @labels[node] = Label {} }
+// Forgets the tree, and removes its root from the graph.
+fn Search.clear(edit self, _graph: Graph, root: Int) {
+  proved require @has_stages(_graph)
+  claim @is_clear(_graph) and @removed == old @removed + [root]
+
+  for at, node in @reached {
+    invariant @labels.size == old @labels.size and every other, label in @labels {
+      label.stage == if @reached[..at].has(other) { :unreached } else { (old @labels)[other].stage }
+    }
+
+    @labels[node] = Label {}
+  }
+
   @reached.clear()
   @queue.clear()
+  @labels[root].stage = :removed
+  @removed = proof_only(@removed + [root])
 }

@@ -28,6 +28,12 @@ internal spec fn crosses(open_at: [List<Int>], edges: [Int], witness: Int) -> Bo
   shared_count(open_at, edges, witness) % 2 == 1
 }
 
+// Whether `crossed` has exactly the witnesses that these edges cross.
+internal spec fn lists_crossed(open_at: [List<Int>], edges: [Int], crossed: [Int]) -> Bool {
+  parity.is_ascending(crossed)
+    and every witness: Int { crossed.has(witness) == crosses(open_at, edges, witness) }
+}
+
 internal spec fn crosses_none(open_at: [List<Int>], edges: [Int]) -> Bool {
   every witness: Int { not crosses(open_at, edges, witness) }
 }
