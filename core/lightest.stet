@@ -8,7 +8,7 @@
 
 import ./forest { Forest }
 import ./graphs { Graph }
-import ./path_trees { are_candidates }
+import ./path_trees { are_candidates, are_enough_roots }
 import ./pieces { Pieces, are_chords }
 import ./ring { Ring }
 import ./shortlist { Shortlist }
@@ -106,7 +106,7 @@ fn lightest_first(graph: Graph) -> List<Int> {
 // and is within the limit. Hubs are roots too, and go first, or else every tree near one would scan
 // all its edges.
 fn roots(graph: Graph, sieve: Sieve, limit: Int) -> List<Int> {
-  claim result.all_distinct(root => root)
+  claim result.all_distinct(root => root) and are_enough_roots(graph, sieve, result, limit)
 
   var roots = Set<Int>()
   hub_degree = graph.edges.size.isqrt()
@@ -115,6 +115,11 @@ fn roots(graph: Graph, sieve: Sieve, limit: Int) -> List<Int> {
   }
 
   for number, edge in graph.edges {
+    invariant every done, each in graph.edges[..number] {
+      sieve.open_at.get(done) is some(open)
+        and (open.is_empty() or each.weight > limit or roots.has(each.a) or roots.has(each.b))
+    }
+
     if sieve.open_at[number].is_empty() or edge.weight > limit { continue }
     if roots.has(edge.a) or roots.has(edge.b) { continue }
     roots.add(if graph.degree(edge.a) >= graph.degree(edge.b) { edge.a } else { edge.b })

@@ -1,13 +1,17 @@
 // Generates candidates from shortest-path trees. Each is a path out from the root, an edge that
 // isn't in the tree, and a different branch's path back.
 
-part proofs/path_trees
+part proofs/path_trees, proofs/candidates
 
+import ./composing { can_compose }
+import ./exchange { compose_up_to }
 import ./graphs { Graph }
+import ./horton { Tree, avoids, compose_avoiding }
 import ./parity
+import ./ring { Ring }
 import ./shortlist { Candidate, Shortlist }
-import ./sieve { Sieve, crosses, has_edge, lists_crossed }
-import ./walks { across, ends_at, is_circuit, joins, leads, weight_of }
+import ./sieve { Sieve, crosses, crosses_none, has_edge, lists_crossed }
+import ./walks { Path, across, ends_at, is_circuit, is_loop, joins, leads, weight_of }
 
 // A node is `removed` once it has been a root, since every ring through it is then accounted for.
 type Stage = unreached | queued | settled | removed
@@ -40,16 +44,24 @@ type Search {
 // composed of candidates and chosen rings, with no candidate heavier than that ring.
 internal fn find_candidates(graph: Graph, sieve: Sieve, roots: [Int], edit shortlist: Shortlist) {
   proved require roots.all_distinct(root => root) and are_candidates(graph, sieve, shortlist)
-  claim are_candidates(graph, sieve, shortlist)
+  proved require are_enough_roots(graph, sieve, roots, shortlist.limit)
+  claim are_candidates(graph, sieve, shortlist) and shortlist.keeps(old shortlist)
+  claim is_complete(graph, sieve, shortlist)
 
+  proof start_search(graph, sieve, shortlist)
   var search = Search { labels: List.filled(graph.node_count, Label {}) }
   for at, root in roots {
     invariant search.is_clear(graph) and search.removed == roots[..at]
-    invariant are_candidates(graph, sieve, shortlist)
+    invariant are_candidates(graph, sieve, shortlist) and shortlist.keeps(old shortlist)
+    invariant is_complete_through(graph, sieve, shortlist, search.removed)
 
+    spec before = shortlist
     search.grow_tree(graph, sieve, root, edit shortlist)
+    proof add_root(graph, sieve, search, root, before, shortlist)
     search.clear(graph, root)
   }
+
+  proof end_search(graph, sieve, shortlist, search.removed)
 }
 
 // Dijkstra's algorithm. No node of a ring is further from another than half the ring's weight, so
@@ -58,29 +70,55 @@ fn Search.grow_tree(edit self, graph: Graph, sieve: Sieve, root: Int, edit short
   proved require @is_clear(graph) and not @removed.has(root)
   proved require are_candidates(graph, sieve, shortlist)
   claim @has_tree(graph, sieve, root) and @removed == old @removed
-  claim are_candidates(graph, sieve, shortlist)
+  claim are_candidates(graph, sieve, shortlist) and shortlist.keeps(old shortlist)
+  claim has_followed(graph, sieve, root, @labels, shortlist, root, [])
+  claim has_settled_within(@labels, shortlist.limit / 2)
 
   @reach(root, Label { stage: :queued, branch: root })
   spec var radius = 0
   while @queue.pop(is_nearer) is some(Queued { distance, node }) {
     invariant @has_tree(graph, sieve, root) and @removed == old @removed
     invariant @has_queue(radius)
-    invariant are_candidates(graph, sieve, shortlist)
+    invariant are_candidates(graph, sieve, shortlist) and shortlist.keeps(old shortlist)
+    invariant has_followed(graph, sieve, root, @labels, shortlist, root, [])
 
     if distance > shortlist.limit / 2 { break }
     if @labels[node].stage is :settled { continue }
     prove is_queued(@labels, node) and @labels[node].distance == distance
     spec radius = distance
+    spec unsettled = @labels
     @settle(graph, sieve, root, node)
+    proof start_node(graph, sieve, root, unsettled, @labels, shortlist, node)
     for at in 0..graph.degree(node) {
       invariant @has_tree(graph, sieve, root) and @removed == old @removed
       invariant @has_queue(distance)
         and is_settled(@labels, node)
         and @labels[node].distance == distance
-      invariant are_candidates(graph, sieve, shortlist)
+      invariant are_candidates(graph, sieve, shortlist) and shortlist.keeps(old shortlist)
+      invariant has_followed(
+        graph,
+        sieve,
+        root,
+        @labels,
+        shortlist,
+        node,
+        graph.edges_at(node)[at..],
+      )
 
       (neighbor, edge) = graph.neighbor(node, at)
+      spec (labels, listed) = (@labels, shortlist)
       @follow(graph, sieve, root, node, edge, neighbor, edit shortlist)
+      proof follow_one(
+        graph,
+        sieve,
+        root,
+        labels,
+        @labels,
+        listed,
+        shortlist,
+        node,
+        graph.edges_at(node)[at..],
+      )
     }
   }
 }
@@ -104,7 +142,10 @@ inline fn Search.follow(
   claim @has_tree(graph, sieve, root) and @removed == old @removed
   claim is_settled(@labels, node) and @labels[node].distance == old @labels[node].distance
   claim @has_queue(@labels[node].distance)
-  claim are_candidates(graph, sieve, shortlist)
+  claim are_candidates(graph, sieve, shortlist) and shortlist.keeps(old shortlist)
+  claim only_queues(old @labels, @labels)
+  claim is_no_shortcut(@labels, shortlist.limit, node, neighbor, graph.edges[edge].weight)
+  claim is_dealt_with(graph, sieve, root, @labels, shortlist, edge)
 
   stage = @labels[neighbor].stage
   if stage is :removed or @labels[node].parent_edge == edge { return }
@@ -168,7 +209,13 @@ fn Search.propose(
 ) {
   proved require @has_tree(graph, sieve, root) and joins_branches(graph, @labels, root, edge)
   proved require are_candidates(graph, sieve, shortlist)
-  claim are_candidates(graph, sieve, shortlist)
+  claim are_candidates(graph, sieve, shortlist) and shortlist.keeps(old shortlist)
+  claim covers(
+    sieve,
+    shortlist,
+    closed_by(graph, @labels, edge),
+    closed_weight(graph, @labels, edge),
+  )
 
   closing = graph.edges[edge]
   a = @labels[closing.a]

@@ -145,6 +145,13 @@ spec fn closed_by(graph: Graph, labels: [Label], number: Int) -> [Int] {
   a.path + [number] + b.path.reversed()
 }
 
+spec fn closed_weight(graph: Graph, labels: [Label], number: Int) -> Int {
+  edge = graph.edges.get(number) else return 0
+  a = labels.get(edge.a) else return 0
+  b = labels.get(edge.b) else return 0
+  a.distance + edge.weight + b.distance
+}
+
 // Whether an edge has settled ends, whose paths meet only at the root.
 spec fn joins_branches(graph: Graph, labels: [Label], root: Int, number: Int) -> Bool {
   graph.edges.get(number) is some(edge)
