@@ -1,6 +1,7 @@
 // Rings from which every loop of a graph can be composed, each in just one way.
 
 import ./composing { are_independent, can_compose, compose_every_loop, composes, uses_of }
+import ./exchange { are_lightest, are_lightest_first }
 import ./forest { Forest, TreeError }
 import ./graphs { Edge, Graph }
 import ./lightest
@@ -11,7 +12,7 @@ import ./sieve {
   Sieve, crosses, crossing_is_new, is_triangular, none_missing, nothing_is_left, shared_count,
 }
 import ./systems { RingSystem }
-import ./walks { Path, are_edges, ends_at, is_loop }
+import ./walks { Path, are_edges, ends_at, is_loop, weight_of }
 
 // A ring's number is its position in `rings`.
 pub type Basis {
@@ -41,8 +42,11 @@ pub LoopError is Shown {
 // them, and always the same one for the same list of edges.
 pub fn Basis.minimum(graph: Graph) -> Basis {
   claim result.is_for(graph)
+  claim are_lightest(result.rings, graph.edges) and are_lightest_first(result.rings)
 
-  Basis.of_sieve(graph, lightest.choose_rings(graph))
+  sieve = lightest.choose_rings(graph)
+  proof exchange.greedy_is_lightest(graph, sieve.rings)
+  Basis.of_sieve(graph, sieve)
 }
 
 // A basis from a breadth-first spanning tree of each piece. Its rings may be far from the lightest.
@@ -92,7 +96,11 @@ fn Basis.of_sieve(graph: Graph, take sieve: Sieve) -> Basis {
 }
 
 // The sum of the rings' weights. It may not fit in an Int, since rings share edges.
-pub fn Basis.weight(self) -> i128 { @rings.sum(ring => i128(ring.weight)) }
+pub fn Basis.weight(self) -> i128 {
+  claim result == @rings.sum(ring => weight_of(@edges, ring.edges))
+
+  @rings.sum(ring => i128(ring.weight))
+}
 
 // Groups the rings into systems that share edges, in the order of their first rings.
 pub fn Basis.systems(self) -> List<RingSystem> {

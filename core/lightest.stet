@@ -6,20 +6,25 @@
 // small trees, and the later ones grow large trees from the few roots that can still give a new
 // ring.
 
+part proofs/lightest
+
+import ./composing { can_compose }
+import ./exchange { are_greedy, compose_up_to }
 import ./forest { Forest }
 import ./graphs { Graph }
-import ./path_trees { are_candidates, are_enough_roots }
+import ./path_trees { are_candidates, are_enough_roots, is_complete }
 import ./pieces { Pieces, are_chords }
 import ./ring { Ring }
 import ./shortlist { Shortlist }
-import ./sieve { Sieve, none_missing }
-import ./walks { is_circuit }
+import ./sieve { Sieve, compose_the_rest, compose_uncaught, lists_crossed, none_missing }
+import ./walks { Path, is_circuit, is_loop }
 
 // Dense graphs have far more light candidates than rings, so a round keeps only a few for each ring
 // that's missing. These numbers affect the time and memory, and never the weight of the basis.
 internal fn choose_rings(graph: Graph) -> Sieve {
   claim result.is_for(graph) and result.missing_count() == 0
   claim every ring in result.rings { ring.is_in(graph.edges) }
+  claim are_greedy(result.rings, graph.edges)
 
   choose_with_room(graph, missing => 2 * missing + 500)
 }
@@ -27,10 +32,11 @@ internal fn choose_rings(graph: Graph) -> Sieve {
 fn choose_with_room(graph: Graph, room_for: fn(Int) -> Int) -> Sieve {
   claim result.is_for(graph) and result.missing_count() == 0
   claim every ring in result.rings { ring.is_in(graph.edges) }
+  claim are_greedy(result.rings, graph.edges)
 
   var sieve = Sieve(graph, heavy_chords(graph)), limit = 0
   while sieve.missing_count() > 0 {
-    invariant sieve.is_for(graph) and every ring in sieve.rings { ring.is_in(graph.edges) }
+    invariant is_greedy(graph, sieve)
 
     var shortlist = Shortlist(limit, room_for(sieve.missing_count()))
     path_trees.find_candidates(graph, sieve, roots(graph, sieve, limit), edit shortlist)
@@ -44,16 +50,30 @@ fn choose_with_room(graph: Graph, room_for: fn(Int) -> Int) -> Sieve {
 }
 
 fn offer_all(graph: Graph, edit sieve: Sieve, take shortlist: Shortlist) {
-  proved require sieve.is_for(graph) and are_candidates(graph, sieve, shortlist)
-  proved require every ring in sieve.rings { ring.is_in(graph.edges) }
-  claim sieve.is_for(graph) and every ring in sieve.rings { ring.is_in(graph.edges) }
+  proved require is_greedy(graph, sieve)
+  proved require are_candidates(graph, sieve, shortlist) and is_complete(graph, sieve, shortlist)
+  claim is_greedy(graph, sieve)
 
+  spec listed = shortlist
   candidates = shortlist.lightest_first()
-  prove every candidate in candidates { is_circuit(graph.edges, candidate.start, candidate.edges) }
-  for candidate in candidates {
-    invariant sieve.is_for(graph) and every ring in sieve.rings { ring.is_in(graph.edges) }
+  prove every candidate in candidates {
+    is_circuit(graph.edges, candidate.start, candidate.edges)
+      and candidate.weight == walks.weight_of(graph.edges, candidate.edges)
+      and 0 <= candidate.weight <= listed.limit + 1
+  }
 
-    _ = sieve.offer(Ring.along(graph, candidate.start, candidate.edges))
+  prove every _, candidate in listed.by_crossed { candidates.has(candidate) }
+  for at, candidate in candidates {
+    invariant is_greedy(graph, sieve)
+      and compose_the_rest(sieve.rings, graph.edges, (old sieve).open_at)
+    invariant every done in candidates[..at] { can_compose(sieve.rings, done.edges) }
+
+    proof compose_lighter(graph, old sieve, listed, sieve, candidate.weight - 1)
+    ring = Ring.along(graph, candidate.start, candidate.edges)
+    prove ring.weight == candidate.weight
+    spec (before, offered) = (sieve.rings, ring)
+    _ = sieve.offer(ring)
+    proof compose_offered(before, sieve.rings, offered, candidate.edges)
   }
 }
 

@@ -1,0 +1,69 @@
+// Why each ring that a round keeps is the lightest new one. None of this is compiled.
+
+part of lightest
+
+// Whether the sieve's rings are real rings of the graph, and each was the lightest new one.
+spec fn is_greedy(graph: Graph, sieve: Sieve) -> Bool {
+  sieve.is_for(graph)
+    and are_greedy(sieve.rings, graph.edges)
+    and every ring in sieve.rings { ring.is_in(graph.edges) }
+}
+
+// Whether the rings compose each candidate that's no heavier than the bound.
+spec fn compose_listed(rings: [Ring], shortlist: Shortlist, bound: Int) -> Bool {
+  every _, candidate in shortlist.by_crossed {
+    candidate.weight > bound or can_compose(rings, candidate.edges)
+  }
+}
+
+// `start` is the sieve as it was when the round began.
+proof fn compose_lighter(
+  graph: Graph,
+  start: Sieve,
+  shortlist: Shortlist,
+  sieve: Sieve,
+  bound: Int,
+) {
+  require are_candidates(graph, start, shortlist), is_complete(graph, start, shortlist)
+  require compose_the_rest(sieve.rings, graph.edges, start.open_at)
+  require bound <= shortlist.limit,
+    compose_listed(sieve.rings, shortlist, bound),
+    Int.min_value() <= bound
+  claim compose_up_to(sieve.rings, graph.edges, bound)
+
+  prove every path: Path {
+    every crossed, candidate in shortlist.by_crossed {
+      if is_loop(graph.edges, path.edges)
+          and candidate.weight <= bound
+          and lists_crossed(start.open_at, path.edges, crossed) {
+        can_compose(sieve.rings, path.edges)
+      }
+    }
+  } by {
+    prove path_trees.is_candidate(graph, start, crossed, candidate)
+    walks.walk_ends(graph.edges, candidate.start, candidate.edges, candidate.start)
+    compose_uncaught(sieve.rings, graph.edges, start.open_at, path.edges + candidate.edges)
+    composing.compose_sum(sieve.rings, path.edges + candidate.edges, candidate.edges, path.edges)
+  }
+
+  prove path_trees.compose_covered(sieve.rings, graph, start, shortlist, bound)
+}
+
+// After an offer, the sieve composes that candidate, and all that it did before.
+proof fn compose_offered(before: [Ring], after: [Ring], ring: Ring, edges: [Int]) {
+  require is_permutation(ring.edges, edges)
+  require if can_compose(before, ring.edges) {
+    identical(after, before)
+  } else {
+    identical(after, before + [ring])
+  }
+
+  claim can_compose(after, edges)
+  claim every path: Path {
+    if can_compose(before, path.edges) { can_compose(after, path.edges) }
+  }
+
+  if after.size > before.size { composing.compose_member(after, before.size) }
+  composing.compose_nothing(after, [])
+  composing.compose_sum(after, ring.edges, [], edges)
+}
