@@ -23,6 +23,8 @@ pub type LoopError = basis.LoopError
 // Combines loops, each given by its edges' numbers. It returns the edges that appear an odd number
 // of times, in ascending order.
 pub fn combine(loops: [List<Int>]) -> List<Int> {
+  claim never panics
+  claim terminates
   claim parity.is_ascending(result)
   claim every edge: Int {
     result.has(edge) == (loops.sum(each => each.count_of(edge)) % 2 == 1)

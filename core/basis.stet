@@ -24,7 +24,7 @@ pub type Basis {
   claim are_independent(@rings)
   claim compose_every_loop(@rings, @edges)
   claim every ring in @rings { ring.is_in(@edges) }
-  claim is_triangular(@closed_at, @rings) and @closed_at.size == @edges.size
+  claim is_triangular(@closed_at, @rings) and @closed_at.size == @edges.size <= 1 << 30
 
 // `loose_end` has a node that an odd number of the edges meet.
 pub type LoopError = no_such_edge(Int) | loose_end(Int)
@@ -97,6 +97,7 @@ fn Basis.of_sieve(graph: Graph, take sieve: Sieve) -> Basis {
 
 // The sum of the rings' weights. It may not fit in an Int, since rings share edges.
 pub fn Basis.weight(self) -> i128 {
+  claim never panics
   claim result == @rings.sum(ring => weight_of(@edges, ring.edges))
 
   @rings.sum(ring => i128(ring.weight))
@@ -104,6 +105,8 @@ pub fn Basis.weight(self) -> i128 {
 
 // Groups the rings into systems that share edges, in the order of their first rings.
 pub fn Basis.systems(self) -> List<RingSystem> {
+  claim never panics
+  claim terminates
   claim systems.are_systems_of(@rings, result)
 
   systems.group(@rings, @edges.size)

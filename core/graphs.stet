@@ -52,8 +52,9 @@ pub type Graph {
   internal readonly total_weight: Int,
   internal readonly network: Network,
 }
-  claim are_within(@edges, @node_count)
+  claim are_within(@edges, @node_count) and @node_count <= 1 << 30 and @edges.size <= 1 << 30
   claim @piece_count == piece_count_of(@node_count, @edges)
+  claim @total_weight == @edges.sum(edge => edge.weight)
   claim is_network_of(@network, @node_count, @edges)
 
 // Whether each edge joins two of the nodes, and has a weight that isn't negative.
@@ -82,6 +83,8 @@ spec fn is_network_of(network: Network, node_count: Size, edges: [Edge]) -> Bool
 }
 
 pub fn Graph.new(node_count: Int, edges: [Edge]) -> Graph fails GraphError {
+  claim never panics
+  claim terminates
   claim if succeeds { result.node_count == node_count and result.edges == edges }
   claim succeeds
     == (0 <= node_count <= 1 << 30
@@ -105,6 +108,7 @@ pub fn Graph.new(node_count: Int, edges: [Edge]) -> Graph fails GraphError {
 
 // The number of rings in any basis. It takes no search.
 pub fn Graph.ring_count(self) -> Int {
+  claim never panics
   claim result == @edges.size - @node_count + piece_count_of(@node_count, @edges)
 
   @edges.size - @node_count + @piece_count
@@ -114,6 +118,8 @@ pub fn Graph.ring_count(self) -> Int {
 // last node to the first, unless they're the same. It won't choose between parallel edges.
 pub fn Graph.edges_around(self, nodes: [Int]) -> List<Int> fails RouteError {
   spec step_count = nodes.size - Int(nodes.size > 1 and nodes[0] == nodes[nodes.size - 1])
+  claim never panics
+  claim terminates
   claim succeeds
     == ((every node in nodes { 0 <= node < @node_count }) and every at in 0..step_count {
       has_one_edge(@edges, nodes[at], nodes[if at + 1 < nodes.size { at + 1 } else { 0 }])
