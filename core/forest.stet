@@ -233,6 +233,7 @@ internal fn Forest.ring_closed_by(self, graph: Graph, chord: Int) -> Ring {
     walks.walks_join(graph.edges, a, above_a.reversed() + [chord], graph.edges[chord].b, above_b, a)
   }
 
+  proof walks.circuit_has_no_repeat(graph.edges, a, above_a.reversed() + [chord] + above_b, chord)
   Ring.along(graph, a, above_a.reversed() + [chord] + above_b)
 }
 

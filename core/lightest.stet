@@ -58,6 +58,7 @@ fn offer_all(graph: Graph, edit sieve: Sieve, take shortlist: Shortlist) {
   candidates = shortlist.lightest_first()
   prove every candidate in candidates {
     is_circuit(graph.edges, candidate.start, candidate.edges)
+      and walks.has_no_repeat(candidate.edges)
       and candidate.weight == walks.weight_of(graph.edges, candidate.edges)
       and 0 <= candidate.weight <= listed.limit + 1
   }

@@ -11,7 +11,9 @@ import ./parity
 import ./ring { Ring }
 import ./shortlist { Candidate, Shortlist }
 import ./sieve { Sieve, crosses, crosses_none, has_edge, lists_crossed }
-import ./walks { Path, across, ends_at, is_circuit, is_loop, joins, leads, weight_of }
+import ./walks {
+  Path, across, ends_at, has_no_repeat, is_circuit, is_loop, joins, leads, weight_of,
+}
 
 // A node is `removed` once it has been a root, since every ring through it is then accounted for.
 type Stage = unreached | queued | settled | removed
@@ -92,6 +94,7 @@ fn Search.grow_tree(edit self, graph: Graph, sieve: Sieve, root: Int, edit short
     for at in 0..graph.degree(node) {
       invariant @has_tree(graph, sieve, root) and @removed == old @removed
       invariant @has_queue(distance)
+        and is_newest(graph, @labels, node)
         and is_settled(@labels, node)
         and @labels[node].distance == distance
       invariant are_candidates(graph, sieve, shortlist) and shortlist.keeps(old shortlist)
@@ -137,11 +140,12 @@ inline fn Search.follow(
   proved require @has_tree(graph, sieve, root)
     and is_settled(@labels, node)
     and @has_queue(@labels[node].distance)
+  proved require is_newest(graph, @labels, node)
   proved require joins(graph.edges, edge, node, neighbor)
     and are_candidates(graph, sieve, shortlist)
   claim @has_tree(graph, sieve, root) and @removed == old @removed
   claim is_settled(@labels, node) and @labels[node].distance == old @labels[node].distance
-  claim @has_queue(@labels[node].distance)
+  claim @has_queue(@labels[node].distance) and is_newest(graph, @labels, node)
   claim are_candidates(graph, sieve, shortlist) and shortlist.keeps(old shortlist)
   claim only_queues(old @labels, @labels)
   claim is_no_shortcut(@labels, shortlist.limit, node, neighbor, graph.edges[edge].weight)
@@ -208,6 +212,7 @@ fn Search.propose(
   edit shortlist: Shortlist,
 ) {
   proved require @has_tree(graph, sieve, root) and joins_branches(graph, @labels, root, edge)
+  proved require is_chord(graph, @labels, edge)
   proved require are_candidates(graph, sieve, shortlist)
   claim are_candidates(graph, sieve, shortlist) and shortlist.keeps(old shortlist)
   claim covers(
@@ -217,6 +222,7 @@ fn Search.propose(
     closed_weight(graph, @labels, edge),
   )
 
+  proof ring_has_no_repeat(graph, sieve, root, @labels, edge)
   closing = graph.edges[edge]
   a = @labels[closing.a]
   b = @labels[closing.b]

@@ -1,7 +1,7 @@
 // The loops that a basis is made of.
 
 import ./graphs { Edge, Graph }
-import ./walks { ends_at, is_circuit, is_loop, joins, weight_of }
+import ./walks { ends_at, has_no_repeat, is_circuit, is_loop, joins, leads, weight_of }
 
 // A loop that visits no node twice. `edges[i]` leads from `nodes[i]` to the next node, and the last
 // edge leads back to the first node. It starts at its lowest node, along the lower of its two edges
@@ -16,6 +16,7 @@ pub type Ring {
 pub spec fn Ring.is_in(self, edges: [Edge]) -> Bool {
   goes_round(edges, @nodes, @edges)
     and is_loop(edges, @edges)
+    and has_no_repeat(@edges)
     and (every node: Int { @nodes.count_of(node) <= 1 })
     and (every node in @nodes { @nodes[0] <= node })
     and @edges[0] <= @edges[@edges.size - 1]
@@ -32,8 +33,14 @@ pub spec fn goes_round(edges: [Edge], nodes: [Int], path: [Int]) -> Bool {
 
 // The ring that leaves `start` along these edges, in order.
 internal fn Ring.along(graph: Graph, start: Int, edges: [Int]) -> Ring {
-  claim is_permutation(result.edges, edges)
-  claim if is_circuit(graph.edges, start, edges) { result.is_in(graph.edges) }
+  proved require is_circuit(graph.edges, start, edges) and has_no_repeat(edges)
+  claim never panics
+  claim is_permutation(result.edges, edges) and result.is_in(graph.edges)
+
+  proof {
+    walks.walk_ends(graph.edges, start, edges, start)
+    walks.no_heavier_than_graph(graph.edges, edges)
+  }
 
   nodes = nodes_along(graph, start, edges)
   lowest = nodes.find_min_by(each => each) else panic("a ring has a node")
@@ -58,13 +65,16 @@ internal fn Ring.along(graph: Graph, start: Int, edges: [Int]) -> Ring {
 }
 
 fn nodes_along(graph: Graph, start: Int, edges: [Int]) -> List<Int> {
-  claim if edges.size > 0 { goes_round(graph.edges, result, edges) } else { result.is_empty() }
+  proved require edges.size > 0 and leads(graph.edges, start, edges, start)
+  claim never panics
+  claim goes_round(graph.edges, result, edges)
   claim every node: Int {
     ends_at(node, graph.edges, edges) == 2 * result.count_of(node)
   }
 
   var nodes = List<Int>(), node = start
   for at, edge in edges {
+    invariant leads(graph.edges, node, edges[at..], start)
     invariant nodes.size == at and (if at == 0 { node } else { nodes[0] }) == start
     invariant every step in 0..at {
       joins(graph.edges, edges[step], nodes[step], nodes.get(step + 1) else node)
@@ -75,11 +85,11 @@ fn nodes_along(graph: Graph, start: Int, edges: [Int]) -> List<Int> {
         == 2 * nodes.count_of(other) + Int(other == node) - Int(other == start)
     }
 
+    proof walks.first_step(graph.edges, node, edges[at..], start)
     nodes.push(node)
     node = graph.edges[edge].other_end(node)
   }
 
-  if node != start { panic("a ring ends where it starts") }
   nodes
 }
 

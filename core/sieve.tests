@@ -14,7 +14,8 @@ test "the third way round three parallel edges is composed of the other two" {
   expect sieve.missing_count() == 0
 }
 
-// The ring that has exactly these edges, if they form one closed walk.
+// The ring that has exactly these edges, if they form one closed walk. It may cross itself, which
+// the search's rings never do, since the sieve is meant to handle any loop.
 fn ring_of(graph: Graph, mask: Int) -> Ring? {
   var left = model.edges_of(mask), walk = List<Int>()
   start = graph.edges[try left.first()].a

@@ -67,6 +67,17 @@ pub proof fn walk_ends(edges: [Edge], from: Int, path: [Int], to: Int) {
   }
 }
 
+pub proof fn first_step(edges: [Edge], from: Int, path: [Int], to: Int) {
+  require leads(edges, from, path, to), path.size > 0
+
+  spec next = across(edges, path[0], from)
+  claim joins(edges, path[0], from, next) and leads(edges, next, path[1..], to)
+
+  if path.size > 1 {
+    first_step(edges, from, path[..path.size - 1], across(edges, path[path.size - 1], to))
+  }
+}
+
 pub proof fn walks_join(edges: [Edge], from: Int, first: [Int], via: Int, second: [Int], to: Int) {
   require leads(edges, from, first, via), leads(edges, via, second, to)
   claim leads(edges, from, first + second, to)
@@ -139,4 +150,84 @@ pub proof fn loop_comes_back(edges: [Edge], numbers: [Int], is_inside: fn(Int) -
 
   count_ends_inside(edges, numbers, is_inside)
   parity.sum_of_pairs(ends_of(edges, numbers), node => Int(is_inside(node)))
+}
+
+// Whether no edge appears twice.
+pub spec fn has_no_repeat(path: [Int]) -> Bool {
+  every number in path { path.count_of(number) <= 1 }
+}
+
+pub proof fn ends_of_two(edges: [Edge], path: [Int], first: Int, second: Int, node: Int) {
+  require are_edges(edges, path), first != second
+  claim ends_at(node, edges, path)
+    >= (if touches(edges, first, node) { path.count_of(first) } else { 0 })
+      + if touches(edges, second, node) { path.count_of(second) } else { 0 }
+
+  if path.size > 0 {
+    ends_of_two(edges, path[..path.size - 1], first, second, node)
+  }
+}
+
+pub spec fn touches(edges: [Edge], number: Int, node: Int) -> Bool {
+  edges.get(number) is some(edge) and (edge.a == node or edge.b == node)
+}
+
+// A walk can't get on or off an edge that no other touches.
+proof fn stay_on_edge(edges: [Edge], from: Int, path: [Int], to: Int, only: Int) {
+  require leads(edges, from, path, to)
+  require every other in path {
+    other == only
+      or not (0 <= other < edges.size
+        and (touches(edges, only, edges[other].a) or touches(edges, only, edges[other].b)))
+  }
+
+  claim every number in path { (number == only) == touches(edges, only, to) }
+
+  if path.last() is some(last) {
+    stay_on_edge(edges, from, path[..path.size - 1], across(edges, last, to), only)
+  }
+}
+
+// A circuit can only repeat an edge by going straight back along it, and then it has no other.
+pub proof fn circuit_has_no_repeat(edges: [Edge], start: Int, path: [Int], once: Int) {
+  require is_circuit(edges, start, path), path.count_of(once) == 1
+  claim has_no_repeat(path)
+
+  walk_ends(edges, start, path, start)
+  prove every number in path { path.count_of(number) <= 1 } by {
+    prove every other in path {
+      other == number
+        or not (touches(edges, number, edges[other].a) or touches(edges, number, edges[other].b))
+    } by {
+      count_of_positive(path, other)
+      ends_of_two(edges, path, number, other, edges[other].a)
+      ends_of_two(edges, path, number, other, edges[other].b)
+    }
+
+    stay_on_edge(edges, start, path, start, number)
+    count_of_positive(path, once)
+  }
+}
+
+proof fn weigh_last_edge(edges: [Edge], path: [Int]) {
+  require edges.size > 0, path.count_of(edges.size - 1) <= 1
+
+  spec last = edges.size - 1
+  claim weight_of(edges, path)
+    == weight_of(edges[..last], path)
+      + if path.count_of(last) == 1 { edges[last].weight } else { 0 }
+
+  if path.size > 0 { weigh_last_edge(edges, path[..path.size - 1]) }
+}
+
+// So the weight of a path or a ring fits in an Int if the whole graph's does.
+pub proof fn no_heavier_than_graph(edges: [Edge], path: [Int]) {
+  require has_no_repeat(path), every edge in edges { edge.weight >= 0 }
+  claim 0 <= weight_of(edges, path) <= edges.sum(edge => edge.weight)
+
+  if edges.size > 0 {
+    count_of_positive(path, edges.size - 1)
+    weigh_last_edge(edges, path)
+    no_heavier_than_graph(edges[..edges.size - 1], path)
+  }
 }

@@ -19,6 +19,7 @@ internal spec fn is_candidate(
 ) -> Bool {
   opaque
   is_circuit(graph.edges, candidate.start, candidate.edges)
+    and has_no_repeat(candidate.edges)
     and candidate.weight == weight_of(graph.edges, candidate.edges)
     and lists_crossed(sieve.open_at, candidate.edges, crossed)
     and not crossed.is_empty()
@@ -86,6 +87,15 @@ spec fn is_labeled(graph: Graph, sieve: Sieve, root: Int, labels: [Label], node:
     and label.branch == (if parent == root { node } else { labels[parent].branch })
     and label.branch != root
     and is_settled(labels, root)
+}
+
+// Whether none of a node's children has been settled.
+spec fn is_newest(graph: Graph, labels: [Label], node: Int) -> Bool {
+  every other, label in labels {
+    if label.stage is :settled and label.parent_edge is some(edge) {
+      across(graph.edges, edge, other) != node
+    }
+  }
 }
 
 // All that's needed to follow a path back to the root.
@@ -233,4 +243,48 @@ proof fn branches_make_circuit(
         + ends_at(node, graph.edges, b.path)
         + Int(node == edge.b)
   }
+}
+
+// The only edge of a node's path that touches that node is the last one.
+proof fn only_last_edge(
+  graph: Graph,
+  sieve: Sieve,
+  root: Int,
+  labels: [Label],
+  node: Int,
+  number: Int,
+) {
+  require is_tree(graph, sieve, root, labels),
+    is_settled(labels, node),
+    labels[node].parent_edge != some(number)
+  require joins(graph.edges, number, node, across(graph.edges, number, node))
+  claim labels[node].path.count_of(number) == 0
+
+  if labels[node].parent_edge is some(last) {
+    path_is_simple(graph, sieve, root, labels, node)
+    walks.walk_ends(graph.edges, root, labels[node].path, node)
+    walks.ends_of_two(graph.edges, labels[node].path, last, number, node)
+  }
+}
+
+proof fn ring_has_no_repeat(graph: Graph, sieve: Sieve, root: Int, labels: [Label], number: Int) {
+  require is_tree(graph, sieve, root, labels),
+    joins_branches(graph, labels, root, number),
+    is_chord(graph, labels, number)
+  claim has_no_repeat(closed_by(graph, labels, number))
+  claim 0 <= closed_weight(graph, labels, number) <= graph.total_weight
+
+  branches_make_circuit(graph, sieve, root, labels, number)
+  only_last_edge(graph, sieve, root, labels, graph.edges[number].a, number)
+  only_last_edge(graph, sieve, root, labels, graph.edges[number].b, number)
+  walks.circuit_has_no_repeat(graph.edges, root, closed_by(graph, labels, number), number)
+  walks.no_heavier_than_graph(graph.edges, closed_by(graph, labels, number))
+}
+
+// Whether an edge is outside the tree.
+spec fn is_chord(graph: Graph, labels: [Label], number: Int) -> Bool {
+  edge = graph.edges.get(number) else return false
+  a = labels.get(edge.a) else return false
+  b = labels.get(edge.b) else return false
+  a.parent_edge != some(number) and b.parent_edge != some(number)
 }
