@@ -52,6 +52,8 @@ pub fn Basis.minimum(graph: Graph) -> Basis {
 // A basis from a breadth-first spanning tree of each piece. Its rings may be far from the lightest.
 // It takes time and memory in proportion to the graph and the rings' total length.
 pub fn Basis.quick(graph: Graph) -> Basis {
+  claim never panics
+  claim terminates
   claim result.is_for(graph)
 
   Basis.of_forest(graph, Forest.breadth_first(graph))
@@ -60,6 +62,8 @@ pub fn Basis.quick(graph: Graph) -> Basis {
 // The basis from a spanning tree of your own, given as edge numbers, with a tree for each piece of
 // the graph. There's a ring for each other edge, in the order of those edges.
 pub fn Basis.of_tree(graph: Graph, tree: [Int]) -> Basis fails TreeError {
+  claim never panics
+  claim terminates
   claim if succeeds { result.is_for(graph) }
 
   Basis.of_forest(graph, Forest.of(graph, tree))

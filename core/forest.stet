@@ -28,12 +28,16 @@ internal type Forest {
   places: List<Place>,
   // The edges that are left out of the trees, in ascending order. Each closes one ring.
   internal readonly chords: List<Int>,
+  // The root of each node's tree.
+  roots: ProofOnly<List<Int>>,
 }
   claim parity.is_ascending(@chords)
 
 // Whether this is a spanning forest of the graph.
 internal spec fn Forest.spans(self, graph: Graph) -> Bool {
-  are_chords(graph, @chords) and are_places_in(graph, @places, @chords)
+  are_chords(graph, @chords)
+    and are_places_in(graph, @places, @chords)
+    and are_rooted(graph, @places, @roots)
 }
 
 // Shallow trees, which tend to give short rings.
@@ -105,10 +109,13 @@ fn grow(graph: Graph, may_use: [Bool]) -> Growth {
     growth.plant(graph, root)
     queue.push_back(root)
     while queue.pop_front() is some(node) {
+      decreases growth.unreached_count() + queue.size
       invariant growth.is_growing(graph, root, queue.items())
       invariant growth.is_closed_except(graph, may_use, queue.items())
 
+      spec work = growth.unreached_count() + queue.size
       for at in 0..graph.degree(node) {
+        invariant growth.unreached_count() + queue.size == work
         invariant growth.is_growing(graph, root, [node] + queue.items())
         invariant growth.is_closed_except(graph, may_use, [node] + queue.items())
         invariant every seen in 0..at {
@@ -194,7 +201,7 @@ fn Growth.finish(take self, graph: Graph) -> Forest {
     pieces.leave_out(graph, @tree, chords)
   }
 
-  Forest { places: take @places, chords }
+  Forest { places: take @places, chords, roots: @roots }
 }
 
 // The ring that a chord makes with the tree's path between its ends.
@@ -206,7 +213,8 @@ internal fn Forest.ring_closed_by(self, graph: Graph, chord: Int) -> Ring {
   var a = graph.edges[chord].a, b = graph.edges[chord].b
   var above_a = List<Int>(), above_b = List<Int>()
   while a != b {
-    invariant 0 <= a < graph.node_count and 0 <= b < graph.node_count
+    decreases @places[a].depth + @places[b].depth
+    invariant 0 <= a < graph.node_count and 0 <= b < graph.node_count and @roots[a] == @roots[b]
     invariant leads(graph.edges, graph.edges[chord].a, above_a, a)
     invariant leads(graph.edges, graph.edges[chord].b, above_b, b)
     invariant every other in @chords {

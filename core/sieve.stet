@@ -33,7 +33,8 @@ internal type Sieve {
   claim every ring in @rings { crosses_none(@open_at, ring.edges) }
   claim every ring in @rings { is_loop(@graph.edges, ring.edges) }
   claim compose_the_rest(@rings, @graph.edges, @open_at)
-  claim is_triangular(@closed_at, @rings) and @closed_at.size == @graph.edges.size
+  claim is_triangular(@closed_at, @rings)
+  claim @open_at.size == @graph.edges.size and @closed_at.size == @graph.edges.size
   claim @closed.size == @rings.size and are_closed(@open_at, @witnesses.size, @closed)
 
 // Starts with a witness for each chord of a spanning forest, since every loop has some chord.
@@ -45,7 +46,9 @@ internal fn Sieve.new(graph: Graph, chords: [Int]) -> Sieve {
   var open_at = List.filled(edge_count, List<Int>())
   var witnesses = List<Set<Int>>()
   for at, chord in chords {
-    invariant witnesses.size == at and is_index_of(open_at, witnesses)
+    invariant open_at.size == edge_count
+      and witnesses.size == at
+      and is_index_of(open_at, witnesses)
     invariant is_one_chord_each(open_at, chords[..at])
 
     witnesses.push(Set())
@@ -91,6 +94,7 @@ fn Sieve.crossed_by(self, edges: [Int]) -> List<Int> {
 // Keeps the ring and returns true, unless the rings already chosen can compose it.
 internal fn Sieve.offer(edit self, take ring: Ring) -> Bool {
   proved require is_loop(@graph.edges, ring.edges)
+  claim never panics
   claim result == not can_compose(old @rings, (old ring).edges)
   claim identical(@graph, old @graph) and @witnesses.size == old @witnesses.size
   claim identical(@rings, if result { old @rings + [old ring] } else { old @rings })
@@ -158,7 +162,7 @@ fn add_to_each(
   targets: [Int],
 ) {
   proved require is_index_of(open_at, witnesses) and parity.is_ascending(targets)
-  claim is_index_of(open_at, witnesses)
+  claim is_index_of(open_at, witnesses) and open_at.size == old open_at.size
   claim every edge: Int {
     every witness: Int {
       has_edge(open_at, witness, edge)

@@ -11,6 +11,25 @@ spec fn are_places_in(graph: Graph, places: [Place], chords: [Int]) -> Bool {
   }
 }
 
+// Both ends of each edge have the same root, and only a root has no parent.
+spec fn are_rooted(graph: Graph, places: [Place], roots: [Int]) -> Bool {
+  roots.size == graph.node_count
+    and (every edge in graph.edges { roots[edge.a] == roots[edge.b] })
+    and have_depths(places, roots)
+}
+
+spec fn have_depths(places: [Place], roots: [Int]) -> Bool {
+  roots.size == places.size and every node, place in places {
+    if place.parent_edge is none {
+      place.depth == 0 and roots[node] == node
+    } else {
+      place.depth > 0
+    }
+  }
+}
+
+spec fn Growth.unreached_count(self) -> Int { @is_reached.count(is_reached => not is_reached) }
+
 spec fn is_child(graph: Graph, places: [Place], node: Int, edge: Int) -> Bool {
   spec parent = across(graph.edges, edge, node)
   joins(graph.edges, edge, node, parent)
@@ -45,6 +64,8 @@ spec fn Growth.is_in(self, graph: Graph) -> Bool {
     and @has_tree(graph)
     and @has_roots(graph)
     and @has_places(graph)
+    and have_depths(@places, @roots)
+    and every place in @places { place.depth <= @tree.size }
 }
 
 // The tree has the edges that aren't chords, and they make no loop.
