@@ -41,6 +41,8 @@ pub LoopError is Shown {
 // A minimum cycle basis, with its lightest ring first. If several bases tie, it returns one of
 // them, and always the same one for the same list of edges.
 pub fn Basis.minimum(graph: Graph) -> Basis {
+  claim never panics
+  claim terminates
   claim result.is_for(graph)
   claim are_lightest(result.rings, graph.edges) and are_lightest_first(result.rings)
 

@@ -175,3 +175,40 @@ pub proof fn greedy_is_lightest(graph: Graph, rings: [Ring]) {
     compose_with_more(rings[..i], rings[..j], rings[j].edges)
   }
 }
+
+// A loop weighs no more than its whole graph, once the edges that it repeats have canceled.
+proof fn compose_without_repeats(graph: Graph, rings: [Ring], path: [Int]) {
+  require compose_up_to(rings, graph.edges, graph.total_weight), is_loop(graph.edges, path)
+  claim can_compose(rings, path)
+  decreases path.size
+
+  if path.find_where(number => path.count_of(number) > 1) is some(first) {
+    count_of_positive(path.without(first), path[first])
+    if path.without(first).find(path[first]) is some(second) {
+      spec rest = path.without(first).without(second)
+      prove every node: Int {
+        walks.ends_at(node, graph.edges, path)
+          == walks.ends_at(node, graph.edges, rest)
+            + 2 * walks.ends_at(node, graph.edges, [path[first]])
+      }
+
+      compose_without_repeats(graph, rings, rest)
+      compose_nothing(rings, [])
+      compose_sum(rings, rest, [], path)
+    }
+  } else {
+    walks.no_heavier_than_graph(graph.edges, path)
+    compose_light(rings, graph.edges, graph.total_weight, path)
+  }
+}
+
+pub proof fn compose_all(graph: Graph, rings: [Ring]) {
+  require compose_up_to(rings, graph.edges, graph.total_weight)
+  claim compose_every_loop(rings, graph.edges)
+
+  prove every path: Path {
+    if is_loop(graph.edges, path.edges) { can_compose(rings, path.edges) }
+  } by {
+    compose_without_repeats(graph, rings, path.edges)
+  }
+}

@@ -145,6 +145,7 @@ pub fn Graph.edges_around(self, nodes: [Int]) -> List<Int> fails RouteError {
 }
 
 fn Graph.edge_between(self, a: Int, b: Int) -> Int fails RouteError {
+  proved require 0 <= a < @node_count
   claim succeeds == has_one_edge(@edges, a, b)
   claim if succeeds { joins(@edges, result, a, b) }
 
@@ -186,6 +187,8 @@ internal spec fn Graph.edges_at(self, node: Int) -> [Int] {
 }
 
 internal inline fn Graph.degree(self, node: Int) -> Size {
+  require 0 <= node < @node_count
+  claim never panics
   claim result == @edges_at(node).size
 
   @network.out_edges(node).size
@@ -193,7 +196,9 @@ internal inline fn Graph.degree(self, node: Int) -> Size {
 
 // The far end and the number of one of a node's edges.
 internal inline fn Graph.neighbor(self, node: Int, at: Int) -> (Int, Int) {
-  claim 0 <= at < @edges_at(node).size and result.1 == @edges_at(node)[at]
+  proved require 0 <= node < @node_count and 0 <= at < @edges_at(node).size
+  claim never panics
+  claim result.1 == @edges_at(node)[at]
   claim joins(@edges, result.1, node, result.0)
 
   (@network.successors(node)[at], @network.out_edges(node)[at])

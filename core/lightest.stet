@@ -13,10 +13,13 @@ import ./exchange { are_greedy, compose_up_to }
 import ./forest { Forest }
 import ./graphs { Graph }
 import ./path_trees { are_candidates, are_enough_roots, is_complete }
-import ./pieces { Pieces, are_chords }
+import ./pieces { Pieces, are_chords, each_closes_a_loop }
 import ./ring { Ring }
-import ./shortlist { Shortlist }
-import ./sieve { Sieve, compose_the_rest, compose_uncaught, lists_crossed, none_missing }
+import ./shortlist { Candidate, Room, Shortlist }
+import ./sieve {
+  Sieve, compose_the_rest, compose_uncaught, crossing_is_new, lists_crossed, none_missing,
+  some_missing,
+}
 import ./walks { Path, is_circuit, is_loop }
 
 // Dense graphs have far more light candidates than rings, so a round keeps only a few for each ring
@@ -29,20 +32,31 @@ internal fn choose_rings(graph: Graph) -> Sieve {
   choose_with_room(graph, missing => 2 * missing + 500)
 }
 
-fn choose_with_room(graph: Graph, room_for: fn(Int) -> Int) -> Sieve {
+// A graph has no more rings than edges.
+type RingCount = Int where 0 <= it <= 1 << 30
+
+fn choose_with_room(graph: Graph, room_for: fn(RingCount) -> Room) -> Sieve {
   claim result.is_for(graph) and result.missing_count() == 0
   claim every ring in result.rings { ring.is_in(graph.edges) }
   claim are_greedy(result.rings, graph.edges)
 
   var sieve = Sieve(graph, heavy_chords(graph)), limit = 0
   while sieve.missing_count() > 0 {
-    invariant is_greedy(graph, sieve)
+    decreases (sieve.missing_count(), graph.total_weight - limit)
+    invariant is_greedy(graph, sieve) and sieve.can_be_filled() and 0 <= limit <= graph.total_weight
 
     var shortlist = Shortlist(limit, room_for(sieve.missing_count()))
     path_trees.find_candidates(graph, sieve, roots(graph, sieve, limit), edit shortlist)
     was_trimmed = shortlist.limit < limit
     offer_all(graph, edit sieve, shortlist)
-    if sieve.missing_count() > 0 and not was_trimmed { limit = next_limit(graph, limit) }
+    if sieve.missing_count() > 0 and not was_trimmed {
+      proof if limit == graph.total_weight {
+        exchange.compose_all(graph, sieve.rings)
+        some_missing(sieve)
+      }
+
+      limit = next_limit(graph, limit)
+    }
   }
 
   proof none_missing(sieve)
@@ -52,7 +66,10 @@ fn choose_with_room(graph: Graph, room_for: fn(Int) -> Int) -> Sieve {
 fn offer_all(graph: Graph, edit sieve: Sieve, take shortlist: Shortlist) {
   proved require is_greedy(graph, sieve)
   proved require are_candidates(graph, sieve, shortlist) and is_complete(graph, sieve, shortlist)
-  claim is_greedy(graph, sieve)
+  claim is_greedy(graph, sieve) and compose_up_to(sieve.rings, graph.edges, old shortlist.limit)
+  claim sieve.missing_count()
+    <= (old sieve).missing_count() - Int(not (old shortlist).by_crossed.is_empty())
+  claim if (old sieve).can_be_filled() { sieve.can_be_filled() }
 
   spec listed = shortlist
   candidates = shortlist.lightest_first()
@@ -67,27 +84,40 @@ fn offer_all(graph: Graph, edit sieve: Sieve, take shortlist: Shortlist) {
   for at, candidate in candidates {
     invariant is_greedy(graph, sieve)
       and compose_the_rest(sieve.rings, graph.edges, (old sieve).open_at)
+    invariant if at == 0 {
+      identical(sieve, old sieve)
+    } else {
+      sieve.missing_count() < (old sieve).missing_count()
+    }
+
+    invariant if (old sieve).can_be_filled() { sieve.can_be_filled() }
     invariant every done in candidates[..at] { can_compose(sieve.rings, done.edges) }
 
     proof compose_lighter(graph, old sieve, listed, sieve, candidate.weight - 1)
     ring = Ring.along(graph, candidate.start, candidate.edges)
     prove ring.weight == candidate.weight
+    proof if at == 0 { first_is_new(graph, sieve, listed, candidate, ring) }
     spec (before, offered) = (sieve.rings, ring)
     _ = sieve.offer(ring)
     proof compose_offered(before, sieve.rings, offered, candidate.edges)
   }
+
+  proof compose_lighter(graph, old sieve, listed, sieve, listed.limit)
 }
 
 // The edges outside a minimum spanning forest. Any forest would do, but witnesses are made of its
 // chords, and shortest paths seldom cross these heavy ones. Ties go to a breadth-first forest,
 // which keeps the witnesses small.
 fn heavy_chords(graph: Graph) -> List<Int> {
-  claim are_chords(graph, result)
+  claim are_chords(graph, result) and each_closes_a_loop(graph, result)
 
   order = lightest_first(graph)
   var joined = Pieces(graph.node_count, graph.edges), chords = List<Int>()
   for at, edge in order {
     invariant joined.edges == graph.edges and joined.node_count == graph.node_count
+    invariant chords.all_distinct(chord => chord)
+      and every chord in chords { order[..at].has(chord) and not joined.tree.has(chord) }
+    invariant every number in joined.tree { order[..at].has(number) }
     invariant joined.tree.size + chords.size == at and walks.are_edges(graph.edges, chords)
     invariant every done in order[..at] {
       joined.has_joined(done) and (joined.tree.has(done) or chords.has(done))
@@ -99,6 +129,7 @@ fn heavy_chords(graph: Graph) -> List<Int> {
   proof {
     pieces.all_joined(joined)
     pieces.leave_out(graph, joined.tree, chords)
+    pieces.close_loops(graph, joined, chords)
   }
 
   chords
@@ -106,13 +137,14 @@ fn heavy_chords(graph: Graph) -> List<Int> {
 
 fn lightest_first(graph: Graph) -> List<Int> {
   claim result.size == graph.edges.size and walks.are_edges(graph.edges, result)
-  claim every edge in 0..graph.edges.size { result.has(edge) }
+  claim result.all_distinct(edge => edge) and every edge in 0..graph.edges.size { result.has(edge) }
 
   var is_shallow = List.filled(graph.edges.size, true)
   for chord in Forest.breadth_first(graph).chords { is_shallow[chord] = false }
   var order = List<Int>(), deep = List<Int>()
   for edge in 0..graph.edges.size {
     invariant order.size + deep.size == edge and every number in order + deep { 0 <= number < edge }
+    invariant (order + deep).all_distinct(number => number)
     invariant every number in 0..edge { order.has(number) or deep.has(number) }
 
     if is_shallow[edge] { order.push(edge) } else { deep.push(edge) }
@@ -127,7 +159,10 @@ fn lightest_first(graph: Graph) -> List<Int> {
 // and is within the limit. Hubs are roots too, and go first, or else every tree near one would scan
 // all its edges.
 fn roots(graph: Graph, sieve: Sieve, limit: Int) -> List<Int> {
+  proved require sieve.is_for(graph)
+  claim never panics
   claim result.all_distinct(root => root) and are_enough_roots(graph, sieve, result, limit)
+  claim every root in result { 0 <= root < graph.node_count }
 
   var roots = Set<Int>()
   hub_degree = graph.edges.size.isqrt()
@@ -136,6 +171,7 @@ fn roots(graph: Graph, sieve: Sieve, limit: Int) -> List<Int> {
   }
 
   for number, edge in graph.edges {
+    invariant every root in roots { 0 <= root < graph.node_count }
     invariant every done, each in graph.edges[..number] {
       sieve.open_at.get(done) is some(open)
         and (open.is_empty() or each.weight > limit or roots.has(each.a) or roots.has(each.b))
@@ -146,10 +182,14 @@ fn roots(graph: Graph, sieve: Sieve, limit: Int) -> List<Int> {
     roots.add(if graph.degree(edge.a) >= graph.degree(edge.b) { edge.a } else { edge.b })
   }
 
-  roots.keys().sorted_by(node => -graph.degree(node))
+  nodes = roots.keys()
+  prove every node in nodes { 0 <= node < graph.node_count }
+  nodes.sorted_by(node => -graph.degree(node))
 }
 
 fn next_limit(graph: Graph, limit: Int) -> Int {
-  if limit == graph.total_weight { panic("no ring is heavier than its whole graph") }
+  proved require 0 <= limit < graph.total_weight
+  claim limit < result <= graph.total_weight
+
   limit + min(max(limit, 1), graph.total_weight - limit)
 }

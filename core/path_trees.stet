@@ -45,10 +45,13 @@ type Search {
 // Fills the shortlist. Any ring that's within its limit and passes through a root can then be
 // composed of candidates and chosen rings, with no candidate heavier than that ring.
 internal fn find_candidates(graph: Graph, sieve: Sieve, roots: [Int], edit shortlist: Shortlist) {
+  proved require sieve.is_for(graph) and every root in roots { 0 <= root < graph.node_count }
   proved require roots.all_distinct(root => root) and are_candidates(graph, sieve, shortlist)
   proved require are_enough_roots(graph, sieve, roots, shortlist.limit)
   claim are_candidates(graph, sieve, shortlist) and shortlist.keeps(old shortlist)
   claim is_complete(graph, sieve, shortlist)
+  claim never panics
+  claim terminates
 
   proof start_search(graph, sieve, shortlist)
   var search = Search { labels: List.filled(graph.node_count, Label {}) }
@@ -70,15 +73,19 @@ internal fn find_candidates(graph: Graph, sieve: Sieve, roots: [Int], edit short
 // the tree stops at half the limit.
 fn Search.grow_tree(edit self, graph: Graph, sieve: Sieve, root: Int, edit shortlist: Shortlist) {
   proved require @is_clear(graph) and not @removed.has(root)
+  proved require sieve.is_for(graph) and 0 <= root < graph.node_count
   proved require are_candidates(graph, sieve, shortlist)
   claim @has_tree(graph, sieve, root) and @removed == old @removed
   claim are_candidates(graph, sieve, shortlist) and shortlist.keeps(old shortlist)
   claim has_followed(graph, sieve, root, @labels, shortlist, root, [])
   claim has_settled_within(@labels, shortlist.limit / 2)
+  claim never panics
+  claim terminates
 
   @reach(root, Label { stage: :queued, branch: root })
   spec var radius = 0
   while @queue.pop(is_nearer) is some(Queued { distance, node }) {
+    decreases (@unsettled_count(), @queue.size)
     invariant @has_tree(graph, sieve, root) and @removed == old @removed
     invariant @has_queue(radius)
     invariant are_candidates(graph, sieve, shortlist) and shortlist.keeps(old shortlist)
@@ -91,7 +98,9 @@ fn Search.grow_tree(edit self, graph: Graph, sieve: Sieve, root: Int, edit short
     spec unsettled = @labels
     @settle(graph, sieve, root, node)
     proof start_node(graph, sieve, root, unsettled, @labels, shortlist, node)
+    spec unsettled_count = @unsettled_count()
     for at in 0..graph.degree(node) {
+      invariant @unsettled_count() == unsettled_count
       invariant @has_tree(graph, sieve, root) and @removed == old @removed
       invariant @has_queue(distance)
         and is_newest(graph, @labels, node)
@@ -140,14 +149,16 @@ inline fn Search.follow(
   proved require @has_tree(graph, sieve, root)
     and is_settled(@labels, node)
     and @has_queue(@labels[node].distance)
-  proved require is_newest(graph, @labels, node)
+  proved require is_newest(graph, @labels, node) and sieve.is_for(graph)
   proved require joins(graph.edges, edge, node, neighbor)
     and are_candidates(graph, sieve, shortlist)
   claim @has_tree(graph, sieve, root) and @removed == old @removed
   claim is_settled(@labels, node) and @labels[node].distance == old @labels[node].distance
   claim @has_queue(@labels[node].distance) and is_newest(graph, @labels, node)
   claim are_candidates(graph, sieve, shortlist) and shortlist.keeps(old shortlist)
-  claim only_queues(old @labels, @labels)
+  claim only_queues(old @labels, @labels) and @unsettled_count() == (old self).unsettled_count()
+  claim never panics
+  claim terminates
   claim is_no_shortcut(@labels, shortlist.limit, node, neighbor, graph.edges[edge].weight)
   claim is_dealt_with(graph, sieve, root, @labels, shortlist, edge)
 
@@ -155,6 +166,7 @@ inline fn Search.follow(
   if stage is :removed or @labels[node].parent_edge == edge { return }
 
   // The edge isn't on this node's path, so the sum is at most the graph's total weight.
+  proof step_fits(graph, sieve, root, @labels, node, edge)
   through = @labels[node].distance + graph.edges[edge].weight
   branch = @labels[node].branch
   if stage is :settled {
@@ -179,6 +191,8 @@ inline fn Search.follow(
 fn is_nearer(a: Queued, b: Queued) -> Bool { a.distance < b.distance }
 
 fn Search.reach(edit self, node: Int, take label: Label) {
+  proved require 0 <= node < @labels.size
+
   if @labels[node].stage is :unreached { @reached.push(node) }
   @queue.push(Queued { distance: label.distance, node }, is_nearer)
   @labels[node] = label
@@ -186,11 +200,14 @@ fn Search.reach(edit self, node: Int, take label: Label) {
 
 fn Search.settle(edit self, graph: Graph, sieve: Sieve, _root: Int, node: Int) {
   proved require @has_tree(graph, sieve, _root) and is_queued(@labels, node)
+  proved require sieve.is_for(graph)
+  claim never panics
   claim @has_tree(graph, sieve, _root)
     and @removed == old @removed
     and identical(@queue, old @queue)
   claim is_settled(@labels, node) and @labels[node].distance == old @labels[node].distance
   claim same_except(old @labels, @labels, node)
+    and @unsettled_count() < (old self).unsettled_count()
 
   spec before = @labels
   @labels[node].stage = :settled
@@ -212,7 +229,9 @@ fn Search.propose(
   edit shortlist: Shortlist,
 ) {
   proved require @has_tree(graph, sieve, root) and joins_branches(graph, @labels, root, edge)
-  proved require is_chord(graph, @labels, edge)
+  proved require is_chord(graph, @labels, edge) and sieve.is_for(graph)
+  claim never panics
+  claim terminates
   proved require are_candidates(graph, sieve, shortlist)
   claim are_candidates(graph, sieve, shortlist) and shortlist.keeps(old shortlist)
   claim covers(
@@ -251,6 +270,7 @@ fn Search.add_path_to_root(self, graph: Graph, start: Int, edit edges: List<Int>
 
   var node = start
   while @labels[node].parent_edge is some(edge) {
+    decreases @labels[node].path.size
     invariant is_settled(@labels, node)
     invariant edges + @labels[node].path.reversed() == old edges + @labels[start].path.reversed()
 
@@ -261,7 +281,8 @@ fn Search.add_path_to_root(self, graph: Graph, start: Int, edit edges: List<Int>
 
 // Forgets the tree, and removes its root from the graph.
 fn Search.clear(edit self, _graph: Graph, root: Int) {
-  proved require @has_stages(_graph)
+  proved require @has_stages(_graph) and 0 <= root < _graph.node_count
+  claim never panics
   claim @is_clear(_graph) and @removed == old @removed + [root]
 
   for at, node in @reached {

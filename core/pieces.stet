@@ -34,6 +34,18 @@ internal spec fn are_chords(graph: Graph, chords: [Int]) -> Bool {
     }
 }
 
+// Whether each chord is in some loop that has none of the others.
+internal spec fn each_closes_a_loop(graph: Graph, chords: [Int]) -> Bool {
+  every at in 0..chords.size {
+    any path: Path { has_only_chord(graph, chords, at, path.edges) }
+  }
+}
+
+internal spec fn has_only_chord(graph: Graph, chords: [Int], at: Int, path: [Int]) -> Bool {
+  is_loop(graph.edges, path)
+    and every other, chord in chords { path.count_of(chord) == Int(other == at) }
+}
+
 internal type Pieces {
   internal readonly node_count: Size,
   internal readonly edges: [Edge],

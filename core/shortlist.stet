@@ -12,10 +12,10 @@ internal type Shortlist {
   // How many candidates are kept when the list gets too long.
   room: Room,
 }
-  claim every _, candidate in @by_crossed { candidate.weight - 1 <= @limit }
+  claim every _, candidate in @by_crossed { 0 <= candidate.weight <= @limit + 1 }
 
 // With room for one, a round still finds the lightest ring that's missing.
-internal type Room = Int where it >= 1
+internal type Room = Int where 1 <= it <= 1 << 32
 
 internal fn Shortlist.new(limit: Int, room: Room) -> Shortlist {
   claim result.limit == limit and result.by_crossed.is_empty()
@@ -32,7 +32,8 @@ internal fn Shortlist.wants(self, crossed: [Int], weight: Int) -> Bool {
 
 // Whether this has all that an earlier list had, or something lighter, as far as its limit goes.
 internal spec fn Shortlist.keeps(self, earlier: Shortlist) -> Bool {
-  @limit <= earlier.limit
+  (not @by_crossed.is_empty() or (@limit == earlier.limit and earlier.by_crossed.is_empty()))
+    and @limit <= earlier.limit
     and every crossed, candidate in earlier.by_crossed { @has_up_to(crossed, candidate.weight) }
 }
 
@@ -41,7 +42,8 @@ internal spec fn Shortlist.has_up_to(self, crossed: [Int], weight: Int) -> Bool 
 }
 
 internal fn Shortlist.add(edit self, take crossed: List<Int>, take candidate: Candidate) {
-  proved require @wants(crossed, candidate.weight)
+  proved require @wants(crossed, candidate.weight) and candidate.weight >= 0
+  claim never panics
   claim @keeps(old self) and @has_up_to(old crossed, old candidate.weight)
   claim every key, kept in @by_crossed {
     (key == old crossed and kept == old candidate) or (old @by_crossed).get(key) == kept

@@ -10,7 +10,7 @@ part proofs/sieve
 import ./composing { are_independent, can_compose, compose_every_loop }
 import ./graphs { Edge, Graph }
 import ./parity
-import ./pieces { are_chords }
+import ./pieces { are_chords, each_closes_a_loop, has_only_chord }
 import ./ring { Ring }
 import ./walks { Path, is_loop }
 
@@ -41,6 +41,7 @@ internal type Sieve {
 internal fn Sieve.new(graph: Graph, chords: [Int]) -> Sieve {
   proved require are_chords(graph, chords)
   claim result.is_for(graph) and result.rings.is_empty()
+  claim if each_closes_a_loop(graph, chords) { result.can_be_filled() }
 
   edge_count = graph.edges.size
   var open_at = List.filled(edge_count, List<Int>())
@@ -56,6 +57,7 @@ internal fn Sieve.new(graph: Graph, chords: [Int]) -> Sieve {
   }
 
   proof chords_catch_all(graph, chords, open_at)
+  proof if each_closes_a_loop(graph, chords) { chords_have_loops(graph, chords, open_at) }
   Sieve {
     rings: [],
     witnesses,
@@ -69,6 +71,11 @@ internal fn Sieve.new(graph: Graph, chords: [Int]) -> Sieve {
 // Whether the sieve has this graph's edges, and began with a witness for each of its rings.
 internal spec fn Sieve.is_for(self, graph: Graph) -> Bool {
   identical(@graph, graph) and @witnesses.size == graph.ring_count()
+}
+
+// Whether each open witness has a loop that crosses it and no other.
+internal spec fn Sieve.can_be_filled(self) -> Bool {
+  have_loops(@graph, @open_at, @witnesses.size, @closed)
 }
 
 // How many more rings it takes to compose every loop.
@@ -96,6 +103,7 @@ internal fn Sieve.offer(edit self, take ring: Ring) -> Bool {
   proved require is_loop(@graph.edges, ring.edges)
   claim never panics
   claim result == not can_compose(old @rings, (old ring).edges)
+  claim if (old self).can_be_filled() { @can_be_filled() }
   claim identical(@graph, old @graph) and @witnesses.size == old @witnesses.size
   claim identical(@rings, if result { old @rings + [old ring] } else { old @rings })
 
@@ -116,6 +124,10 @@ internal fn Sieve.offer(edit self, take ring: Ring) -> Bool {
   spec before = @open_at
   add_to_each(edit @witnesses, edit @open_at, edges, crossed)
   proof still_catch_all(@rings, ring, @graph, before, @open_at, closing, crossed)
+  proof if (old self).can_be_filled() {
+    still_have_loops(@graph, before, @open_at, @witnesses.size, @closed, closing, crossed)
+  }
+
   @rings.push(ring)
   @closed = proof_only(@closed + [closing])
   prove every kept in @rings {

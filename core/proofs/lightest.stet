@@ -49,6 +49,26 @@ proof fn compose_lighter(
   prove path_trees.compose_covered(sieve.rings, graph, start, shortlist, bound)
 }
 
+// Each candidate crosses an open witness, so a round keeps at least its first.
+proof fn first_is_new(
+  graph: Graph,
+  sieve: Sieve,
+  shortlist: Shortlist,
+  candidate: Candidate,
+  ring: Ring,
+) {
+  require are_candidates(graph, sieve, shortlist), shortlist.by_crossed.values().has(candidate)
+  require is_permutation(ring.edges, candidate.edges)
+  claim not can_compose(sieve.rings, ring.edges)
+
+  prove every crossed, listed in shortlist.by_crossed {
+    if listed == candidate { not can_compose(sieve.rings, ring.edges) }
+  } by {
+    prove path_trees.is_candidate(graph, sieve, crossed, candidate)
+    crossing_is_new(sieve.open_at, sieve.rings, ring.edges, crossed[0])
+  }
+}
+
 // After an offer, the sieve composes that candidate, and all that it did before.
 proof fn compose_offered(before: [Ring], after: [Ring], ring: Ring, edges: [Int]) {
   require is_permutation(ring.edges, edges)

@@ -42,12 +42,16 @@ spec fn same_except(before: [Label], after: [Label], node: Int) -> Bool {
     and every other in 0..before.size { other == node or identical(before[other], after[other]) }
 }
 
+spec fn Search.unsettled_count(self) -> Int { @labels.count(label => label.stage is not :settled) }
+
 // The lists of reached and removed nodes agree with the labels.
 spec fn Search.has_stages(self, graph: Graph) -> Bool {
-  @labels.size == graph.node_count and every node, label in @labels {
-    (label.stage is :removed) == @removed.has(node)
-      and is_reached(@labels, node) == @reached.has(node)
-  }
+  @labels.size == graph.node_count
+    and (every node in @reached { 0 <= node < @labels.size })
+    and every node, label in @labels {
+      (label.stage is :removed) == @removed.has(node)
+        and is_reached(@labels, node) == @reached.has(node)
+    }
 }
 
 spec fn Search.is_clear(self, graph: Graph) -> Bool {
@@ -267,13 +271,41 @@ proof fn only_last_edge(
   }
 }
 
+proof fn path_has_no_repeat(graph: Graph, sieve: Sieve, root: Int, labels: [Label], node: Int) {
+  require is_tree(graph, sieve, root, labels), is_settled(labels, node)
+  claim has_no_repeat(labels[node].path)
+  decreases labels[node].path.size
+
+  if labels[node].parent_edge is some(last) {
+    path_has_no_repeat(graph, sieve, root, labels, across(graph.edges, last, node))
+    only_last_edge(graph, sieve, root, labels, across(graph.edges, last, node), last)
+  }
+}
+
+// A path and one more edge from its end weigh no more than the whole graph.
+proof fn step_fits(graph: Graph, sieve: Sieve, root: Int, labels: [Label], node: Int, number: Int) {
+  require is_tree(graph, sieve, root, labels),
+    is_settled(labels, node),
+    labels[node].parent_edge != some(number)
+  require joins(graph.edges, number, node, across(graph.edges, number, node))
+  claim 0 <= labels[node].distance + graph.edges[number].weight <= graph.total_weight
+
+  path_is_simple(graph, sieve, root, labels, node)
+  path_has_no_repeat(graph, sieve, root, labels, node)
+  only_last_edge(graph, sieve, root, labels, node, number)
+  walks.no_heavier_than_graph(graph.edges, labels[node].path + [number])
+}
+
 proof fn ring_has_no_repeat(graph: Graph, sieve: Sieve, root: Int, labels: [Label], number: Int) {
   require is_tree(graph, sieve, root, labels),
     joins_branches(graph, labels, root, number),
     is_chord(graph, labels, number)
   claim has_no_repeat(closed_by(graph, labels, number))
-  claim 0 <= closed_weight(graph, labels, number) <= graph.total_weight
+  claim closed_weight(graph, labels, number) <= graph.total_weight
+  claim labels[graph.edges[number].a].distance >= 0 and labels[graph.edges[number].b].distance >= 0
 
+  path_is_simple(graph, sieve, root, labels, graph.edges[number].a)
+  path_is_simple(graph, sieve, root, labels, graph.edges[number].b)
   branches_make_circuit(graph, sieve, root, labels, number)
   only_last_edge(graph, sieve, root, labels, graph.edges[number].a, number)
   only_last_edge(graph, sieve, root, labels, graph.edges[number].b, number)

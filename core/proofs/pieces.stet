@@ -276,3 +276,43 @@ internal proof fn leave_out(graph: Graph, tree: [Int], chords: [Int]) {
   require chords.size == graph.edges.size - graph.node_count + graph.piece_count
   claim are_chords(graph, chords)
 }
+
+// The tree has a way between a chord's ends.
+internal proof fn close_loops(graph: Graph, pieces: Pieces, chords: [Int]) {
+  require pieces.edges == graph.edges, chords.all_distinct(chord => chord)
+  require every chord in chords { pieces.has_joined(chord) and not pieces.tree.has(chord) }
+  claim each_closes_a_loop(graph, chords)
+
+  prove every at in 0..chords.size {
+    any path: Path { has_only_chord(graph, chords, at, path.edges) }
+  } by {
+    spec edge = graph.edges[chords[at]]
+    spec root = pieces.sets.smallest_in_set(edge.a)
+    go_back(graph.edges, pieces.tree, edge.b, root)
+    go_on(graph.edges, pieces.tree, edge.a, root, edge.b)
+    close_loop(graph, pieces.tree, chords, at)
+  }
+}
+
+proof fn close_loop(graph: Graph, tree: [Int], chords: [Int], at: Int) {
+  require 0 <= at < chords.size,
+    chords.all_distinct(chord => chord),
+    walks.are_edges(graph.edges, chords)
+  require every chord in chords { not tree.has(chord) }
+
+  spec edge = graph.edges[chords[at]]
+
+  require connects(graph.edges, tree, edge.a, edge.b)
+
+  claim any path: Path { has_only_chord(graph, chords, at, path.edges) }
+
+  prove every way: Path {
+    if is_tree_walk(graph.edges, tree, edge.a, way.edges, edge.b) {
+      any path: Path { has_only_chord(graph, chords, at, path.edges) }
+    }
+  } by {
+    walks.walk_ends(graph.edges, edge.a, way.edges, edge.b)
+    spec closed = Path { edges: way.edges + [chords[at]] }
+    prove has_only_chord(graph, chords, at, closed.edges)
+  }
+}

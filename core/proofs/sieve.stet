@@ -308,3 +308,87 @@ internal proof fn nothing_is_left(closed_at: [List<Int>], rings: [Ring], end: In
     nothing_is_left(closed_at, rings, end - 1, edges)
   }
 }
+
+spec fn have_loops(graph: Graph, open_at: [List<Int>], witness_count: Size, closed: [Int]) -> Bool {
+  opaque
+  every witness in 0..witness_count { closed.has(witness) or has_loop(graph, open_at, witness) }
+}
+
+spec fn has_loop(graph: Graph, open_at: [List<Int>], witness: Int) -> Bool {
+  any path: Path { crosses_only(graph, open_at, path.edges, witness) }
+}
+
+spec fn crosses_only(graph: Graph, open_at: [List<Int>], path: [Int], witness: Int) -> Bool {
+  is_loop(graph.edges, path)
+    and every other: Int { crosses(open_at, path, other) == (other == witness) }
+}
+
+proof fn chords_have_loops(graph: Graph, chords: [Int], open_at: [List<Int>]) {
+  require each_closes_a_loop(graph, chords),
+    is_one_chord_each(open_at, chords),
+    chords.size <= graph.edges.size
+  claim have_loops(graph, open_at, chords.size, [])
+
+  prove every at in 0..chords.size {
+    every path: Path {
+      if has_only_chord(graph, chords, at, path.edges) {
+        crosses_only(graph, open_at, path.edges, at)
+      }
+    }
+  } by {
+    prove every other: Int { crosses(open_at, path.edges, other) == (other == at) } by {
+      if 0 <= other < chords.size {
+        count_one_edge(open_at, path.edges, other, chords[other])
+      } else {
+        pairs_miss(open_at, path.edges, other)
+      }
+    }
+  }
+}
+
+// Another witness's loop misses the closing one, so adding that changes none of its crossings.
+proof fn still_have_loops(
+  graph: Graph,
+  before: [List<Int>],
+  after: [List<Int>],
+  witness_count: Size,
+  closed: [Int],
+  closing: Size,
+  crossed: [Int],
+) {
+  require have_loops(graph, before, witness_count, closed),
+    is_added(before, after, closing, crossed)
+  claim have_loops(graph, after, witness_count, closed + [closing])
+
+  prove every witness in 0..witness_count {
+    every path: Path {
+      if witness != closing and crosses_only(graph, before, path.edges, witness) {
+        crosses_only(graph, after, path.edges, witness)
+      }
+    }
+  } by {
+    prove every other: Int { crosses(after, path.edges, other) == (other == witness) } by {
+      crossings_add(before, after, closing, crossed, path.edges, other)
+    }
+  }
+}
+
+// While a witness is open, its loop is new.
+internal proof fn some_missing(sieve: Sieve) {
+  require sieve.can_be_filled(), sieve.missing_count() > 0
+  claim not compose_every_loop(sieve.rings, sieve.graph.edges)
+
+  if every witness in 0..sieve.witnesses.size { sieve.closed.has(witness) } {
+    pigeonhole(range_list(0, sieve.witnesses.size), witness => witness, sieve.closed)
+  }
+
+  prove every witness in 0..sieve.witnesses.size {
+    every path: Path {
+      if crosses_only(sieve.graph, sieve.open_at, path.edges, witness) {
+        not can_compose(sieve.rings, path.edges)
+      }
+    }
+  } by {
+    crossing_is_new(sieve.open_at, sieve.rings, path.edges, witness)
+  }
+}
