@@ -6,7 +6,7 @@ import ./forest { Forest, TreeError }
 import ./graphs { Edge, Graph }
 import ./lightest
 import ./parity
-import ./pieces { piece_count_of }
+import ./pieces { is_spanning_tree, piece_count_of }
 import ./ring { Ring }
 import ./sieve {
   Sieve, crosses, crossing_is_new, is_triangular, none_missing, nothing_is_left, shared_count,
@@ -66,6 +66,7 @@ pub fn Basis.quick(graph: Graph) -> Basis {
 pub fn Basis.of_tree(graph: Graph, tree: [Int]) -> Basis fails TreeError {
   claim never panics
   claim terminates
+  claim succeeds == is_spanning_tree(graph.edges, tree)
   claim if succeeds { result.is_for(graph) }
 
   Basis.of_forest(graph, Forest.of(graph, tree))

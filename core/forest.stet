@@ -4,7 +4,7 @@ part proofs/forest
 
 import ./graphs { Edge, Graph }
 import ./parity
-import ./pieces { Pieces, are_connected, are_chords, has_no_loop, keeps_label }
+import ./pieces { Pieces, are_connected, are_chords, has_no_loop, is_spanning_tree, keeps_label }
 import ./ring { Ring }
 import ./walks { Path, across, ends_at, is_circuit, joins, leads }
 
@@ -50,29 +50,39 @@ internal fn Forest.breadth_first(graph: Graph) -> Forest {
 
 // The forest that has exactly these edges.
 internal fn Forest.of(graph: Graph, tree: [Int]) -> Forest fails TreeError {
+  claim succeeds == is_spanning_tree(graph.edges, tree)
   claim if succeeds { result.spans(graph) }
 
   var is_in_tree = List.filled(graph.edges.size, false)
   var joined = Pieces(graph.node_count, graph.edges)
-  for number in tree {
+  for at, number in tree {
+    invariant every edge in tree[..at] { joined.tree.has(edge) }
+    invariant every edge in joined.tree { tree.has(edge) }
+    invariant every edge, is_in in is_in_tree {
+      if is_in { joined.tree.has(edge) }
+    }
+
     invariant joined.edges == graph.edges and is_in_tree.size == graph.edges.size
     invariant every edge in joined.tree { 0 <= edge < is_in_tree.size and is_in_tree[edge] }
 
     if not 0 <= number < graph.edges.size { fail :no_such_edge(number) }
     if is_in_tree[number] { continue }
+    proof pieces.loop_if_joined(graph, joined, tree, number)
     if not joined.join(number) { fail :closes_loop(number) }
     is_in_tree[number] = true
   }
 
   // An edge that would join two pieces is one whose ends the tree doesn't connect.
   for number in 0..graph.edges.size {
-    invariant joined.edges == graph.edges
+    invariant joined.edges == graph.edges and joined.has_edges_of(tree)
     invariant every edge in joined.tree { 0 <= edge < is_in_tree.size and is_in_tree[edge] }
     invariant every done in 0..number { joined.has_joined(done) }
 
+    proof pieces.joined_if_connected(joined, tree, number)
     if joined.join(number) { fail :not_spanning(number) }
   }
 
+  proof pieces.tree_spans(joined, tree)
   growth = grow(graph, is_in_tree)
   proof pieces.label_pieces(joined, node => growth.root_of(node))
   growth.finish(graph)

@@ -21,6 +21,36 @@ pub spec fn is_lowest_in_piece(edges: [Edge], node: Int) -> Bool {
   every lower in 0..node { not are_connected(edges, node, lower) }
 }
 
+// Whether these edges have no loop, and connect the ends of every edge of the graph.
+pub spec fn is_spanning_tree(edges: [Edge], tree: [Int]) -> Bool {
+  walks.are_edges(edges, tree)
+    and has_no_loop(edges, tree)
+    and every edge in edges { connects(edges, tree, edge.a, edge.b) }
+}
+
+// Whether some walk leads from one node to the other, using only the tree's edges.
+pub spec fn connects(edges: [Edge], tree: [Int], from: Int, to: Int) -> Bool {
+  opaque
+  any path: Path { is_tree_walk(edges, tree, from, path.edges, to) }
+}
+
+pub spec fn is_tree_walk(edges: [Edge], tree: [Int], from: Int, path: [Int], to: Int) -> Bool {
+  leads(edges, from, path, to) and every number in path { tree.has(number) }
+}
+
+// Whether the only loops in a tree are those whose edges all cancel.
+pub spec fn has_no_loop(edges: [Edge], tree: [Int]) -> Bool {
+  opaque
+  every path: Path {
+    if is_loop(edges, path.edges) and is_inside(tree, path.edges) { parity.cancels(path.edges) }
+  }
+}
+
+// Whether the tree has all the edges that are left once pairs cancel.
+pub spec fn is_inside(tree: [Int], path: [Int]) -> Bool {
+  every number in path { tree.has(number) or path.count_of(number) % 2 == 0 }
+}
+
 // Whether these are the edges that a spanning forest leaves out. There's one for each ring, and
 // every loop has some of them.
 internal spec fn are_chords(graph: Graph, chords: [Int]) -> Bool {
@@ -73,7 +103,7 @@ internal fn Pieces.new(node_count: Size, edges: [Edge]) -> Pieces {
 internal fn Pieces.join(edit self, number: Int) -> Bool {
   claim @node_count == old @node_count and @edges == old @edges
   claim @tree == if result { old @tree + [number] } else { old @tree }
-  claim @has_joined(number)
+  claim result == not (old self).has_joined(number) and @has_joined(number)
   claim every other in 0..@edges.size {
     if (old self).has_joined(other) { @has_joined(other) }
   }

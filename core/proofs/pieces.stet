@@ -2,16 +2,6 @@
 
 part of pieces
 
-// Whether some walk leads from one node to the other, using only the tree's edges.
-internal spec fn connects(edges: [Edge], tree: [Int], from: Int, to: Int) -> Bool {
-  opaque
-  any path: Path { is_tree_walk(edges, tree, from, path.edges, to) }
-}
-
-spec fn is_tree_walk(edges: [Edge], tree: [Int], from: Int, path: [Int], to: Int) -> Bool {
-  leads(edges, from, path, to) and every number in path { tree.has(number) }
-}
-
 proof fn name_walk(edges: [Edge], tree: [Int], from: Int, path: Path, to: Int) {
   require is_tree_walk(edges, tree, from, path.edges, to)
   claim connects(edges, tree, from, to)
@@ -77,19 +67,6 @@ internal spec fn keeps_label(edges: [Edge], tree: [Int], label: fn(Int) -> Int) 
   every number in tree {
     0 <= number < edges.size and label(edges[number].a) == label(edges[number].b)
   }
-}
-
-// Whether the only loops in a tree are those whose edges all cancel.
-internal spec fn has_no_loop(edges: [Edge], tree: [Int]) -> Bool {
-  opaque
-  every path: Path {
-    if is_loop(edges, path.edges) and is_inside(tree, path.edges) { parity.cancels(path.edges) }
-  }
-}
-
-// Whether the tree has all the edges that are left once pairs cancel.
-internal spec fn is_inside(tree: [Int], path: [Int]) -> Bool {
-  every number in path { tree.has(number) or path.count_of(number) % 2 == 0 }
 }
 
 // A loop that went along an edge between two trees would have no other way back.
@@ -286,10 +263,7 @@ internal proof fn close_loops(graph: Graph, pieces: Pieces, chords: [Int]) {
   prove every at in 0..chords.size {
     any path: Path { has_only_chord(graph, chords, at, path.edges) }
   } by {
-    spec edge = graph.edges[chords[at]]
-    spec root = pieces.sets.smallest_in_set(edge.a)
-    go_back(graph.edges, pieces.tree, edge.b, root)
-    go_on(graph.edges, pieces.tree, edge.a, root, edge.b)
+    connect_ends(pieces, chords[at])
     close_loop(graph, pieces.tree, chords, at)
   }
 }
@@ -314,5 +288,71 @@ proof fn close_loop(graph: Graph, tree: [Int], chords: [Int], at: Int) {
     walks.walk_ends(graph.edges, edge.a, way.edges, edge.b)
     spec closed = Path { edges: way.edges + [chords[at]] }
     prove has_only_chord(graph, chords, at, closed.edges)
+  }
+}
+
+internal spec fn Pieces.has_edges_of(self, tree: [Int]) -> Bool {
+  (every number in tree { @tree.has(number) }) and every number in @tree { tree.has(number) }
+}
+
+// Another edge within one piece would make a loop.
+internal proof fn loop_if_joined(graph: Graph, pieces: Pieces, tree: [Int], number: Int) {
+  require pieces.edges == graph.edges, every edge in pieces.tree { tree.has(edge) }
+  require tree.has(number), not pieces.tree.has(number)
+  claim if pieces.has_joined(number) { not has_no_loop(graph.edges, tree) }
+
+  if pieces.has_joined(number) {
+    spec edge = graph.edges[number]
+    connect_ends(pieces, number)
+    prove every way: Path {
+      if is_tree_walk(graph.edges, pieces.tree, edge.a, way.edges, edge.b) {
+        not has_no_loop(graph.edges, tree)
+      }
+    } by {
+      walks.walk_ends(graph.edges, edge.a, way.edges, edge.b)
+      spec closed = Path { edges: way.edges + [number] }
+      prove is_loop(graph.edges, closed.edges) and is_inside(tree, closed.edges)
+      prove closed.edges.count_of(number) == 1 and not parity.cancels(closed.edges)
+    }
+  }
+}
+
+proof fn connect_ends(pieces: Pieces, number: Int) {
+  require pieces.has_joined(number)
+
+  spec edge = pieces.edges[number]
+  claim connects(pieces.edges, pieces.tree, edge.a, edge.b)
+
+  spec root = pieces.sets.smallest_in_set(edge.a)
+  go_back(pieces.edges, pieces.tree, edge.b, root)
+  go_on(pieces.edges, pieces.tree, edge.a, root, edge.b)
+}
+
+internal proof fn joined_if_connected(pieces: Pieces, tree: [Int], number: Int) {
+  require pieces.has_edges_of(tree), 0 <= number < pieces.edges.size
+
+  spec edge = pieces.edges[number]
+  claim if connects(pieces.edges, tree, edge.a, edge.b) { pieces.has_joined(number) }
+
+  prove every way: Path {
+    if is_tree_walk(pieces.edges, tree, edge.a, way.edges, edge.b) { pieces.has_joined(number) }
+  } by {
+    walks.walk_keeps_label(
+      pieces.edges,
+      edge.a,
+      way.edges,
+      edge.b,
+      node => pieces.sets.smallest_in_set(node),
+    )
+  }
+}
+
+internal proof fn tree_spans(pieces: Pieces, tree: [Int]) {
+  require pieces.has_edges_of(tree),
+    every number in 0..pieces.edges.size { pieces.has_joined(number) }
+  claim is_spanning_tree(pieces.edges, tree)
+
+  prove every number, edge in pieces.edges { connects(pieces.edges, tree, edge.a, edge.b) } by {
+    connect_ends(pieces, number)
   }
 }
