@@ -29,9 +29,12 @@ test "every spanning tree gives a basis, and all else is refused" (sketch: Sketc
     tree = model.edges_of(mask)
     others = model.edges_of(has_loop.size - 1 - mask)
     if has_loop[mask] {
-      expect Basis.of_tree(graph, tree) fails :closes_loop(_)
-    } else if others.any(edge => not has_loop[mask | (1 << edge)]) {
-      expect Basis.of_tree(graph, tree) fails :not_spanning(_)
+      // The edge at fault is the first that makes a loop with those before it.
+      closing =
+        tree.first_where(edge => has_loop[mask & ((2 << edge) - 1)]) else panic("it has a loop")
+      expect Basis.of_tree(graph, tree) fails TreeError.closes_loop(closing)
+    } else if others.first_where(edge => not has_loop[mask | (1 << edge)]) is some(apart) {
+      expect Basis.of_tree(graph, tree) fails TreeError.not_spanning(apart)
     } else {
       rings = Basis.of_tree(graph, tree).rings
       model.check_basis(graph, rings)

@@ -122,6 +122,8 @@ pub fn Basis.systems(self) -> List<RingSystem> {
 // Combines the rings that have these numbers. It returns the edges that appear an odd number of
 // times in them, in ascending order. It panics if a number isn't a ring's.
 pub fn Basis.combine(self, numbers: [Int]) -> List<Int> {
+  // It never returns if given any other number.
+  claim every number in numbers { 0 <= number < @rings.size }
   claim parity.is_ascending(result)
   claim every edge: Int {
     result.has(edge) == (uses_of(edge, @rings, numbers) % 2 == 1)
@@ -143,6 +145,8 @@ pub fn Basis.combine(self, numbers: [Int]) -> List<Int> {
 // an edge that's listed twice cancels out.
 pub fn Basis.express(self, edges: [Int]) -> List<Int> fails LoopError {
   claim fails == not is_loop(@edges, edges)
+  claim if fails :no_such_edge(number) { edges.has(number) and not 0 <= number < @edges.size }
+  claim if fails :loose_end(node) { ends_at(node, @edges, edges) % 2 == 1 }
   claim never panics
   claim terminates
   claim if succeeds { composes(@rings, result, edges) }
@@ -156,6 +160,8 @@ pub fn Basis.express(self, edges: [Int]) -> List<Int> fails LoopError {
 
 fn Basis.check_loop(self, edges: [Int]) fails LoopError {
   claim fails == not is_loop(@edges, edges)
+  claim if fails :no_such_edge(number) { edges.has(number) and not 0 <= number < @edges.size }
+  claim if fails :loose_end(node) { ends_at(node, @edges, edges) % 2 == 1 }
 
   var ends = List<Int>()
   for at, number in edges {

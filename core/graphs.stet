@@ -91,6 +91,13 @@ pub fn Graph.new(node_count: Int, edges: [Edge]) -> Graph fails GraphError {
       and edges.size <= 1 << 30
       and are_within(edges, node_count)
       and edges.sum(edge => edge.weight) <= Int.max_value())
+  claim if fails :no_such_node(number) {
+    edges.get(number) is some(edge) and not (0 <= edge.a < node_count and 0 <= edge.b < node_count)
+  }
+
+  claim if fails :negative_weight(number) { edges.get(number) is some(edge) and edge.weight < 0 }
+  claim if fails :too_heavy { edges.sum(edge => max(edge.weight, 0)) > Int.max_value() }
+  claim if fails :bad_size { not 0 <= node_count <= 1 << 30 or edges.size > 1 << 30 }
 
   if Size.of(node_count) is none { fail :bad_size }
   var total_weight = 0
@@ -131,6 +138,13 @@ pub fn Graph.edges_around(self, nodes: [Int]) -> List<Int> fails RouteError {
     }
   }
 
+  claim if fails :no_such_node(node) { nodes.has(node) and not 0 <= node < @node_count }
+  claim if fails :no_edge(a, b) {
+    is_step(nodes, a, b) and every number in 0..@edges.size { not joins(@edges, number, a, b) }
+  }
+
+  claim if fails :several_edges(a, b) { is_step(nodes, a, b) and has_several_edges(@edges, a, b) }
+
   if nodes.first_where(node => not 0 <= node < @node_count) is some(node) {
     fail :no_such_node(node)
   }
@@ -148,6 +162,14 @@ fn Graph.edge_between(self, a: Int, b: Int) -> Int fails RouteError {
   proved require 0 <= a < @node_count
   claim succeeds == has_one_edge(@edges, a, b)
   claim if succeeds { joins(@edges, result, a, b) }
+  claim never fails :no_such_node(_)
+  claim if fails :no_edge(from, to) {
+    from == a and to == b and every number in 0..@edges.size { not joins(@edges, number, a, b) }
+  }
+
+  claim if fails :several_edges(from, to) {
+    from == a and to == b and has_several_edges(@edges, a, b)
+  }
 
   var found: Int? = none
   for at in 0..@degree(a) {
@@ -172,6 +194,20 @@ pub spec fn has_one_edge(edges: [Edge], a: Int, b: Int) -> Bool {
   any number in 0..edges.size {
     joins(edges, number, a, b)
       and every other in 0..edges.size { other == number or not joins(edges, other, a, b) }
+  }
+}
+
+pub spec fn has_several_edges(edges: [Edge], a: Int, b: Int) -> Bool {
+  any number in 0..edges.size {
+    joins(edges, number, a, b)
+      and any other in 0..edges.size { other != number and joins(edges, other, a, b) }
+  }
+}
+
+// Whether a closed route goes straight from one node to the other.
+pub spec fn is_step(nodes: [Int], from: Int, to: Int) -> Bool {
+  any at, node in nodes {
+    node == from and nodes[if at + 1 < nodes.size { at + 1 } else { 0 }] == to
   }
 }
 
