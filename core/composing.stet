@@ -93,8 +93,6 @@ pub proof fn any_numbers_count(rings: [Ring], numbers: [Int], edges: [Int]) {
     } else {
       any_numbers_count(rings, earlier, edges)
     }
-  } else {
-    compose_nothing(rings, edges)
   }
 }
 

@@ -42,9 +42,6 @@ pub spec fn are_greedy(rings: [Ring], edges: [Edge]) -> Bool {
 pub proof fn compose_light(rings: [Ring], edges: [Edge], bound: Int, path: [Int]) {
   require compose_up_to(rings, edges, bound), is_loop(edges, path), weight_of(edges, path) <= bound
   claim can_compose(rings, path)
-
-  spec named = Path { edges: path }
-  prove can_compose(rings, named.edges)
 }
 
 // If some rings compose each of the others, then they compose all that the others do.
@@ -60,8 +57,6 @@ proof fn compose_through(rings: [Ring], others: [Ring], path: [Int]) {
       compose_through(rings, earlier, path + last.edges)
       compose_sum(rings, path + last.edges, last.edges, path)
     }
-  } else {
-    compose_nothing(rings, path)
   }
 }
 
@@ -106,6 +101,7 @@ proof fn swap_in(kept: [Ring], others: [Ring], ring: Ring, at: Int) {
     compose_sum(kept + others[..at], both, others[at].edges, ring.edges)
   }
 
+  // The one that's swapped out is the sum of the ring and of others that stay.
   compose_with_more(kept + others[..at], swapped, both)
   compose_member(swapped, kept.size)
   compose_sum(swapped, both, ring.edges, others[at].edges)
@@ -135,7 +131,6 @@ proof fn swap_all_in(graph: Graph, rings: [Ring], start: Int, others: [Ring]) {
       compose_light(kept, graph.edges, ring.weight - 1, others[at].edges)
     }
 
-    prove kept + [ring] == rings[..start + 1]
     prove every each in rings {
       can_compose(rings[..start + 1] + others.without(at), each.edges)
     } by {
@@ -143,8 +138,6 @@ proof fn swap_all_in(graph: Graph, rings: [Ring], start: Int, others: [Ring]) {
     }
 
     swap_all_in(graph, rings, start + 1, others.without(at))
-  } else {
-    prove every other in others { weight_of(graph.edges, other.edges) >= 0 }
   }
 }
 
@@ -160,17 +153,13 @@ pub proof fn greedy_is_lightest(graph: Graph, rings: [Ring]) {
       rings.sum(ring => ring.weight) <= others.sum(other => weight_of(graph.edges, other.edges))
     }
   } by {
-    prove every ring in rings { can_compose(others, ring.edges) } by {
-      spec named = Path { edges: ring.edges }
-      prove can_compose(others, named.edges)
-    }
-
     swap_all_in(graph, rings, 0, others)
   }
 
   prove every j in 0..rings.size {
     every i in 0..j { rings[i].weight <= rings[j].weight }
   } by {
+    // A later ring that was lighter would have been composed already.
     compose_light(rings[..i], graph.edges, rings[i].weight - 1, rings[j].edges)
     compose_with_more(rings[..i], rings[..j], rings[j].edges)
   }
@@ -183,14 +172,8 @@ proof fn compose_without_repeats(graph: Graph, rings: [Ring], path: [Int]) {
   decreases path.size
 
   if path.find_where(number => path.count_of(number) > 1) is some(first) {
-    count_of_positive(path.without(first), path[first])
     if path.without(first).find(path[first]) is some(second) {
       spec rest = path.without(first).without(second)
-      prove every node: Int {
-        walks.ends_at(node, graph.edges, path)
-          == walks.ends_at(node, graph.edges, rest)
-            + 2 * walks.ends_at(node, graph.edges, [path[first]])
-      }
 
       compose_without_repeats(graph, rings, rest)
       compose_nothing(rings, [])
@@ -198,7 +181,6 @@ proof fn compose_without_repeats(graph: Graph, rings: [Ring], path: [Int]) {
     }
   } else {
     walks.no_heavier_than_graph(graph.edges, path)
-    compose_light(rings, graph.edges, graph.total_weight, path)
   }
 }
 

@@ -62,7 +62,6 @@ internal fn Forest.of(graph: Graph, tree: [Int]) -> Forest fails TreeError {
       if is_in { joined.tree.has(edge) }
     }
 
-    invariant joined.edges == graph.edges and is_in_tree.size == graph.edges.size
     invariant every edge in joined.tree { 0 <= edge < is_in_tree.size and is_in_tree[edge] }
 
     if not 0 <= number < graph.edges.size { fail :no_such_edge(number) }
@@ -199,9 +198,6 @@ fn Growth.finish(take self, graph: Graph) -> Forest {
   for edge in 0..graph.edges.size {
     invariant parity.is_ascending(chords) and chords.size == @is_chord[..edge].count(it => it)
     invariant every chord in chords { 0 <= chord < edge and @is_chord[chord] }
-    invariant every other in 0..edge {
-      if @is_chord[other] { chords.has(other) }
-    }
 
     if @is_chord[edge] { chords.push(edge) }
   }
@@ -225,6 +221,8 @@ internal fn Forest.ring_closed_by(self, graph: Graph, chord: Int) -> Ring {
   while a != b {
     decreases @places[a].depth + @places[b].depth
     invariant 0 <= a < graph.node_count and 0 <= b < graph.node_count and @roots[a] == @roots[b]
+
+    // Each list is the way up from one end of the chord.
     invariant leads(graph.edges, graph.edges[chord].a, above_a, a)
     invariant leads(graph.edges, graph.edges[chord].b, above_b, b)
     invariant every other in @chords {

@@ -33,9 +33,6 @@ pub spec fn is_light_loop(graph: Graph, path: [Int], avoided: [Int], bound: Int)
 pub proof fn compose_avoider(rings: [Ring], graph: Graph, nodes: [Int], bound: Int, path: [Int]) {
   require compose_avoiding(rings, graph, nodes, bound), is_light_loop(graph, path, nodes, bound)
   claim can_compose(rings, path)
-
-  spec named = Path { edges: path }
-  prove can_compose(rings, named.edges)
 }
 
 // A tree in what's left of a graph once some nodes are removed. It has a path and a distance for
@@ -107,11 +104,6 @@ proof fn take_step(graph: Graph, path: [Int], at: Int, from: Int, next: Int, to:
   claim runs_between(graph, path.without(at), next, to)
   claim weight_of(graph.edges, path)
     == weight_of(graph.edges, path.without(at)) + graph.edges[path[at]].weight
-
-  prove every node: Int {
-    ends_at(node, graph.edges, path)
-      == ends_at(node, graph.edges, path.without(at)) + Int(node == from) + Int(node == next)
-  }
 }
 
 // No way back to the root is lighter than a node's distance.
@@ -124,11 +116,7 @@ proof fn no_shortcut(graph: Graph, tree: Tree, path: [Int], from: Int) {
 
   if edge_at(graph, path, from) is some(at) {
     spec next = across(graph.edges, path[at], from)
-    take_step(graph, path, at, from, next, tree.root)
     no_shortcut(graph, tree, path.without(at), next)
-  } else {
-    prove from == tree.root
-    prove weight_of(graph.edges, path) >= 0
   }
 }
 

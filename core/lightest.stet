@@ -80,17 +80,18 @@ fn offer_all(graph: Graph, edit sieve: Sieve, take shortlist: Shortlist) {
       and 0 <= candidate.weight <= listed.limit + 1
   }
 
-  prove every _, candidate in listed.by_crossed { candidates.has(candidate) }
   for at, candidate in candidates {
+    // The candidates were listed by the witnesses that were open when the round began.
     invariant is_greedy(graph, sieve)
       and compose_the_rest(sieve.rings, graph.edges, (old sieve).open_at)
+
+    // The first candidate is always kept, so a round that was trimmed still makes progress.
     invariant if at == 0 {
       identical(sieve, old sieve)
     } else {
       sieve.missing_count() < (old sieve).missing_count()
     }
 
-    invariant if (old sieve).can_be_filled() { sieve.can_be_filled() }
     invariant every done in candidates[..at] { can_compose(sieve.rings, done.edges) }
 
     proof compose_lighter(graph, old sieve, listed, sieve, candidate.weight - 1)
@@ -114,7 +115,6 @@ fn heavy_chords(graph: Graph) -> List<Int> {
   order = lightest_first(graph)
   var joined = Pieces(graph.node_count, graph.edges), chords = List<Int>()
   for at, edge in order {
-    invariant joined.edges == graph.edges and joined.node_count == graph.node_count
     invariant chords.all_distinct(chord => chord)
       and every chord in chords { order[..at].has(chord) and not joined.tree.has(chord) }
     invariant every number in joined.tree { order[..at].has(number) }
@@ -145,7 +145,6 @@ fn lightest_first(graph: Graph) -> List<Int> {
   for edge in 0..graph.edges.size {
     invariant order.size + deep.size == edge and every number in order + deep { 0 <= number < edge }
     invariant (order + deep).all_distinct(number => number)
-    invariant every number in 0..edge { order.has(number) or deep.has(number) }
 
     if is_shallow[edge] { order.push(edge) } else { deep.push(edge) }
   }

@@ -66,11 +66,9 @@ pub proof fn sum_of_pairs(items: [Int], term: fn(Int) -> Int) {
     if term(last) % 2 == 0 {
       sum_of_pairs(rest, term)
     } else {
-      count_of_positive(rest, last)
       if rest.find(last) is some(twin) {
         sum_of_pairs(rest.without(twin), term)
         sum_without(rest, twin, term)
-        prove items.sum(term) == rest.without(twin).sum(term) + 2 * term(last)
       }
     }
   }

@@ -74,7 +74,6 @@ fn nodes_along(graph: Graph, start: Int, edges: [Int]) -> List<Int> {
 
   var nodes = List<Int>(), node = start
   for at, edge in edges {
-    invariant leads(graph.edges, node, edges[at..], start)
     invariant nodes.size == at and (if at == 0 { node } else { nodes[0] }) == start
     invariant every step in 0..at {
       joins(graph.edges, edges[step], nodes[step], nodes.get(step + 1) else node)

@@ -66,7 +66,6 @@ fn Shortlist.trim(edit self) {
   prove any _, candidate in @by_crossed { candidate.weight == cutoff }
   room_for_ties = @room - @by_crossed.count((_, candidate) => candidate.weight < cutoff)
   ties = @first_of_weight(cutoff, room_for_ties)
-  prove room_for_ties > 0 or any _, candidate in @by_crossed { candidate.weight < cutoff }
   prove any crossed, candidate in @by_crossed { candidate.weight < cutoff or ties.has(crossed) }
   spec before = @by_crossed
   @by_crossed.retain(

@@ -95,7 +95,6 @@ pub proof fn walk_back(edges: [Edge], from: Int, path: [Int], to: Int) {
     spec before = across(edges, last, to)
     walk_back(edges, from, path[..path.size - 1], before)
     walks_join(edges, to, [last], before, path[..path.size - 1].reversed(), from)
-    prove path.reversed() == [last] + path[..path.size - 1].reversed()
   }
 }
 
@@ -199,25 +198,12 @@ pub proof fn circuit_has_no_repeat(edges: [Edge], start: Int, path: [Int], once:
       other == number
         or not (touches(edges, number, edges[other].a) or touches(edges, number, edges[other].b))
     } by {
-      count_of_positive(path, other)
       ends_of_two(edges, path, number, other, edges[other].a)
       ends_of_two(edges, path, number, other, edges[other].b)
     }
 
     stay_on_edge(edges, start, path, start, number)
-    count_of_positive(path, once)
   }
-}
-
-proof fn weigh_last_edge(edges: [Edge], path: [Int]) {
-  require edges.size > 0, path.count_of(edges.size - 1) <= 1
-
-  spec last = edges.size - 1
-  claim weight_of(edges, path)
-    == weight_of(edges[..last], path)
-      + if path.count_of(last) == 1 { edges[last].weight } else { 0 }
-
-  if path.size > 0 { weigh_last_edge(edges, path[..path.size - 1]) }
 }
 
 // So the weight of a path or a ring fits in an Int if the whole graph's does.
@@ -227,7 +213,6 @@ pub proof fn no_heavier_than_graph(edges: [Edge], path: [Int]) {
 
   if edges.size > 0 {
     count_of_positive(path, edges.size - 1)
-    weigh_last_edge(edges, path)
     no_heavier_than_graph(edges[..edges.size - 1], path)
   }
 }

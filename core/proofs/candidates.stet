@@ -163,13 +163,6 @@ proof fn start_node(
     is_settled(after, node),
     before[node].distance == after[node].distance
   claim has_followed(graph, sieve, root, after, shortlist, node, graph.edges_at(node))
-
-  prove every number, edge in graph.edges {
-    edge.a == node or edge.b == node or is_dealt_with(graph, sieve, root, after, shortlist, number)
-  } by {
-    prove is_dealt_with(graph, sieve, root, before, shortlist, number)
-    prove closed_by(graph, before, number) == closed_by(graph, after, number)
-  }
 }
 
 proof fn follow_one(
@@ -197,9 +190,6 @@ proof fn follow_one(
   prove every number in 0..graph.edges.size {
     waiting.has(number) or is_dealt_with(graph, sieve, root, after, shortlist, number)
   } by {
-    prove is_dealt_with(graph, sieve, root, before, listed, number)
-    prove joins_branches(graph, before, root, number)
-    prove closed_by(graph, before, number) == closed_by(graph, after, number)
     spec weight = closed_weight(graph, before, number)
     still_covers(sieve, listed, shortlist, closed_by(graph, before, number), weight, weight)
   }
@@ -221,7 +211,6 @@ proof fn path_avoids_root(graph: Graph, sieve: Sieve, search: Search, root: Int,
   path_is_simple(graph, sieve, root, search.labels, node)
   if label.parent_edge is some(edge) and across(graph.edges, edge, node) != root {
     path_avoids_root(graph, sieve, search, root, across(graph.edges, edge, node))
-    prove label.path[1..] == search.labels[across(graph.edges, edge, node)].path[1..] + [edge]
   }
 }
 
@@ -255,7 +244,6 @@ proof fn compose_within_branch(
   prove is_loop(graph.edges, inner)
   horton.compose_avoider(rings, graph, search.removed + [root], bound, inner)
   composing.compose_nothing(rings, a.path[..1] + b.path[..1])
-  prove a.path == a.path[..1] + a.path[1..] and b.path == b.path[..1] + b.path[1..]
   composing.compose_sum(rings, inner, a.path[..1] + b.path[..1], a.path + [number] + b.path)
 }
 
@@ -271,9 +259,6 @@ proof fn compose_if_covered(
     is_loop(graph.edges, path),
     covers(sieve, shortlist, path, bound)
   claim can_compose(rings, path)
-
-  spec named = Path { edges: path }
-  prove can_compose(rings, named.edges)
 }
 
 // An edge between settled nodes is in the tree, is within one branch, or has been proposed.
@@ -302,15 +287,12 @@ proof fn compose_closed(
   claim can_compose(rings, a.path + [number] + b.path)
 
   if a.parent_edge == some(number) or b.parent_edge == some(number) {
-    prove a.path == b.path + [number] or b.path == a.path + [number]
     composing.compose_nothing(rings, a.path + [number] + b.path)
   } else if joins_branches(graph, labels, root, number) {
     spec ring = closed_by(graph, labels, number)
     branches_make_circuit(graph, sieve, root, labels, number)
     walks.walk_ends(graph.edges, root, ring, root)
-    still_covers(sieve, shortlist, shortlist, ring, closed_weight(graph, labels, number), bound)
     compose_if_covered(rings, graph, sieve, shortlist, bound, ring)
-    composing.compose_nothing(rings, [])
     composing.compose_sum(rings, ring, [], a.path + [number] + b.path)
   } else {
     compose_within_branch(rings, graph, sieve, search, root, number, bound)
@@ -350,6 +332,8 @@ proof fn use_tree(
   if bound >= 0 {
     spec tree = search.tree(root, shortlist.limit / 2)
     prove bound <= shortlist.limit and is_settled(search.labels, root)
+
+    // This is what Dijkstra's algorithm has established.
     prove tree.is_shortest(graph)
     prove every number, edge in graph.edges {
       if tree.closes_within(graph, number, bound) {
@@ -360,8 +344,6 @@ proof fn use_tree(
     }
 
     horton.restore_root(rings, graph, tree, bound)
-  } else {
-    prove every path: Path { weight_of(graph.edges, path.edges) >= 0 }
   }
 }
 
@@ -379,12 +361,6 @@ proof fn covered_before(
 ) {
   require after.keeps(before), compose_covered(rings, graph, sieve, after, bound)
   claim compose_covered(rings, graph, sieve, before, bound)
-
-  prove every path: Path {
-    if covers(sieve, before, path.edges, bound) { covers(sieve, after, path.edges, bound) }
-  } by {
-    still_covers(sieve, before, after, path.edges, bound, bound)
-  }
 }
 
 proof fn add_root(
@@ -425,12 +401,6 @@ proof fn avoider_is_covered(
   require are_enough_roots(graph, sieve, roots, shortlist.limit), bound <= shortlist.limit
   require horton.is_light_loop(graph, path, roots, bound)
   claim covers(sieve, shortlist, path, bound)
-
-  prove every at in 0..path.size { graph.edges[path[at]].weight <= bound } by {
-    prove weight_of(graph.edges, path.without(at)) >= 0
-  }
-
-  prove crosses_none(sieve.open_at, path)
 }
 
 proof fn end_search(graph: Graph, sieve: Sieve, shortlist: Shortlist, roots: [Int]) {
@@ -449,7 +419,6 @@ proof fn end_search(graph: Graph, sieve: Sieve, shortlist: Shortlist, roots: [In
       if horton.is_light_loop(graph, path.edges, roots, bound) { can_compose(rings, path.edges) }
     } by {
       avoider_is_covered(graph, sieve, shortlist, roots, bound, path.edges)
-      compose_if_covered(rings, graph, sieve, shortlist, bound, path.edges)
     }
   }
 }

@@ -40,7 +40,6 @@ proof fn compose_lighter(
       }
     }
   } by {
-    prove path_trees.is_candidate(graph, start, crossed, candidate)
     walks.walk_ends(graph.edges, candidate.start, candidate.edges, candidate.start)
     compose_uncaught(sieve.rings, graph.edges, start.open_at, path.edges + candidate.edges)
     composing.compose_sum(sieve.rings, path.edges + candidate.edges, candidate.edges, path.edges)
@@ -84,6 +83,5 @@ proof fn compose_offered(before: [Ring], after: [Ring], ring: Ring, edges: [Int]
   }
 
   if after.size > before.size { composing.compose_member(after, before.size) }
-  composing.compose_nothing(after, [])
   composing.compose_sum(after, ring.edges, [], edges)
 }

@@ -9,8 +9,6 @@ proof fn name_walk(edges: [Edge], tree: [Int], from: Int, path: Path, to: Int) {
 
 internal proof fn stay(edges: [Edge], tree: [Int], node: Int) {
   claim connects(edges, tree, node, node)
-
-  name_walk(edges, tree, node, Path { edges: [] }, node)
 }
 
 internal proof fn step(edges: [Edge], tree: [Int], number: Int, from: Int, to: Int) {
@@ -28,7 +26,6 @@ proof fn go_back(edges: [Edge], tree: [Int], from: Int, to: Int) {
     if is_tree_walk(edges, tree, from, path.edges, to) { connects(edges, tree, to, from) }
   } by {
     walks.walk_back(edges, from, path.edges, to)
-    name_walk(edges, tree, to, Path { edges: path.edges.reversed() }, from)
   }
 }
 
@@ -45,21 +42,12 @@ internal proof fn go_on(edges: [Edge], tree: [Int], from: Int, via: Int, to: Int
     }
   } by {
     walks.walks_join(edges, from, first.edges, via, second.edges, to)
-    name_walk(edges, tree, from, Path { edges: first.edges + second.edges }, to)
   }
 }
 
 proof fn still_connects(edges: [Edge], tree: [Int], number: Int, from: Int, to: Int) {
   require connects(edges, tree, from, to)
   claim connects(edges, tree + [number], from, to)
-
-  prove every path: Path {
-    if is_tree_walk(edges, tree, from, path.edges, to) {
-      connects(edges, tree + [number], from, to)
-    }
-  } by {
-    name_walk(edges, tree + [number], from, path, to)
-  }
 }
 
 // Whether each of the tree's edges has the same label at both ends.
@@ -150,19 +138,15 @@ proof fn join_sets(
     still_connects(edges, tree, number, node, before.smallest_in_set(node))
   }
 
+  // The way between the two roots goes through the new edge.
   prove connects(edges, grown, high, low) by {
     step(edges, grown, number, a, b)
     go_back(edges, grown, a, before.smallest_in_set(a))
     go_on(edges, grown, before.smallest_in_set(a), a, b)
     go_on(edges, grown, before.smallest_in_set(a), b, before.smallest_in_set(b))
-    go_back(edges, grown, before.smallest_in_set(a), before.smallest_in_set(b))
   }
 
-  prove every node in 0..node_count {
-    connects(edges, grown, node, after.smallest_in_set(node))
-  } by {
-    if before.smallest_in_set(node) == high { go_on(edges, grown, node, high, low) }
-  }
+  prove every node in 0..node_count { connects(edges, grown, node, after.smallest_in_set(node)) }
 }
 
 // Labels count the pieces, if each is a node that's connected and no higher, and no edge changes
@@ -186,12 +170,6 @@ internal proof fn count_labels(node_count: Size, edges: [Edge], label: fn(Int) -
     walks.walk_ends(edges, node, path.edges, lower)
     walks.walk_keeps_label(edges, node, path.edges, lower, label)
   }
-
-  count_same(
-    range_list(0, node_count),
-    node => label(node) == node,
-    node => is_lowest_in_piece(edges, node),
-  )
 }
 
 internal proof fn all_joined(pieces: Pieces) {
@@ -204,10 +182,6 @@ internal proof fn all_joined(pieces: Pieces) {
 // Before any edge is used, each node is connected to itself, and there's no loop.
 internal proof fn start_apart(node_count: Size, edges: [Edge]) {
   claim has_no_loop(edges, []) and every node in 0..node_count { are_connected(edges, node, node) }
-
-  prove every node in 0..node_count { are_connected(edges, node, node) } by {
-    stay(edges, [], node)
-  }
 }
 
 internal proof fn connect_neighbor(edges: [Edge], number: Int, node: Int, neighbor: Int, far: Int) {
@@ -218,8 +192,6 @@ internal proof fn connect_neighbor(edges: [Edge], number: Int, node: Int, neighb
     if leads(edges, neighbor, path.edges, far) { are_connected(edges, node, far) }
   } by {
     walks.walks_join(edges, node, [number], neighbor, path.edges, far)
-    spec longer = Path { edges: [number] + path.edges }
-    prove leads(edges, node, longer.edges, far)
   }
 }
 

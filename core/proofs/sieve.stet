@@ -56,9 +56,6 @@ internal proof fn compose_uncaught(
 ) {
   require compose_the_rest(rings, edges, open_at), is_loop(edges, path), crosses_none(open_at, path)
   claim can_compose(rings, path)
-
-  spec named = Path { edges: path }
-  prove can_compose(rings, named.edges)
 }
 
 // The source witness has been added to each of the targets, and the rest are as they were.
@@ -93,17 +90,7 @@ proof fn crossings_add(
 
   if edges.size > 0 {
     crossings_add(before, after, source, targets, edges[..edges.size - 1], witness)
-    cross_last(after, edges, witness)
-    cross_last(before, edges, witness)
-    cross_last(before, edges, source)
   }
-}
-
-proof fn cross_last(open_at: [List<Int>], edges: [Int], witness: Int) {
-  require edges.size > 0
-  claim crosses(open_at, edges, witness)
-    == (crosses(open_at, edges[..edges.size - 1], witness)
-      != has_edge(open_at, witness, edges[edges.size - 1]))
 }
 
 // Rings that all miss a witness can't compose a loop that crosses it.
@@ -129,8 +116,6 @@ proof fn pairs_miss(open_at: [List<Int>], edges: [Int], witness: Int) {
   claim not crosses(open_at, edges, witness)
 
   parity.sum_of_pairs(edges, edge => Int(has_edge(open_at, witness, edge)))
-  prove shared_count(open_at, edges, witness)
-    == edges.sum(edge => Int(has_edge(open_at, witness, edge)))
 }
 
 // Each witness has just one chord, and every loop has some chord.
@@ -144,8 +129,6 @@ proof fn chords_catch_all(graph: Graph, chords: [Int], open_at: [List<Int>]) {
         shared_count(open_at, path.edges, at) == path.edges.count_of(chords[at])
       }
     }
-  } by {
-    count_one_edge(open_at, path.edges, at, chords[at])
   }
 }
 
@@ -154,15 +137,6 @@ spec fn is_one_chord_each(open_at: [List<Int>], chords: [Int]) -> Bool {
     every witness: Int {
       has_edge(open_at, witness, edge) == (0 <= witness < chords.size and chords[witness] == edge)
     }
-  }
-}
-
-proof fn count_one_edge(open_at: [List<Int>], edges: [Int], witness: Int, only: Int) {
-  require every edge in edges { has_edge(open_at, witness, edge) == (edge == only) }
-  claim shared_count(open_at, edges, witness) == edges.count_of(only)
-
-  if edges.size > 0 {
-    count_one_edge(open_at, edges[..edges.size - 1], witness, only)
   }
 }
 
@@ -196,8 +170,6 @@ proof fn still_catch_all(
 
     if crosses(before, path.edges, closing) {
       compose_uncaught(rings, graph.edges, before, path.edges + ring.edges)
-    } else {
-      compose_uncaught(rings, graph.edges, before, path.edges)
     }
   }
 }
@@ -224,11 +196,7 @@ internal proof fn none_missing(sieve: Sieve) {
     prove every path: Path {
       if is_loop(sieve.graph.edges, path.edges) { can_compose(sieve.rings, path.edges) }
     } by {
-      prove every witness: Int { not crosses(sieve.open_at, path.edges, witness) } by {
-        crossed_has_an_edge(sieve.open_at, path.edges, witness)
-      }
-
-      compose_uncaught(sieve.rings, sieve.graph.edges, sieve.open_at, path.edges)
+      prove every witness: Int { not crosses(sieve.open_at, path.edges, witness) }
     }
   }
 }
@@ -275,24 +243,6 @@ proof fn still_triangular(
 
   prove every kept in rings + [ring] {
     crosses(after, kept.edges, rings.size) == crosses(open_at, kept.edges, closing)
-  } by {
-    count_same(
-      kept.edges,
-      edge => has_edge(after, rings.size, edge),
-      edge => has_edge(open_at, closing, edge),
-    )
-  }
-
-  prove every kept in rings {
-    every other in 0..rings.size {
-      crosses(after, kept.edges, other) == crosses(before, kept.edges, other)
-    }
-  } by {
-    count_same(
-      kept.edges,
-      edge => has_edge(after, other, edge),
-      edge => has_edge(before, other, edge),
-    )
   }
 }
 
@@ -336,13 +286,7 @@ proof fn chords_have_loops(graph: Graph, chords: [Int], open_at: [List<Int>]) {
       }
     }
   } by {
-    prove every other: Int { crosses(open_at, path.edges, other) == (other == at) } by {
-      if 0 <= other < chords.size {
-        count_one_edge(open_at, path.edges, other, chords[other])
-      } else {
-        pairs_miss(open_at, path.edges, other)
-      }
-    }
+    prove every other: Int { crosses(open_at, path.edges, other) == (other == at) }
   }
 }
 

@@ -61,7 +61,6 @@ proof fn link_on(rings: [Ring], from: Int, via: Int, to: Int) {
     }
   } by {
     chains_join(rings, from, first.rings, via, second.rings, to)
-    name_chain(rings, from, Chain { rings: first.rings + second.rings }, to)
   }
 }
 
@@ -101,10 +100,7 @@ proof fn link_through(rings: [Ring], before: UnionFind, after: UnionFind, number
       if share_set(rings, after, a, b) { are_linked(rings, a, b) }
     }
   } by {
-    if not share_set(rings, before, a, b) {
-      prove share_set(rings, before, a, number) and share_set(rings, before, number, b)
-      link_on(rings, a, number, b)
-    }
+    if not share_set(rings, before, a, b) { link_on(rings, a, number, b) }
   }
 }
 
