@@ -1,6 +1,6 @@
 // Rings from which every loop of a graph can be composed, each in just one way.
 
-import ./composing { are_independent, can_compose, compose_every_loop, composes, uses_of }
+import ./composing { are_independent, compose_every_loop, composes, uses_of }
 import ./exchange { are_lightest, are_lightest_first }
 import ./forest { Forest, TreeError }
 import ./graphs { Edge, Graph }
@@ -8,11 +8,9 @@ import ./lightest
 import ./parity
 import ./pieces { is_spanning_tree, piece_count_of }
 import ./ring { Ring }
-import ./sieve {
-  Sieve, crosses, crossing_is_new, is_triangular, none_missing, nothing_is_left, shared_count,
-}
+import ./sieve { Sieve, crosses, is_triangular, none_missing, nothing_is_left, shared_count }
 import ./systems { RingSystem }
-import ./walks { Path, are_edges, ends_at, is_loop, weight_of }
+import ./walks { Path, ends_at, is_loop, weight_of }
 
 // A ring's number is its position in `rings`.
 pub type Basis {
@@ -122,7 +120,7 @@ pub fn Basis.systems(self) -> List<RingSystem> {
 // Combines the rings that have these numbers. It returns the edges that appear an odd number of
 // times in them, in ascending order. It panics if a number isn't a ring's.
 pub fn Basis.combine(self, numbers: [Int]) -> List<Int> {
-  // It never returns if given any other number.
+  // It never returns if it's given a number that isn't a ring's.
   claim every number in numbers { 0 <= number < @rings.size }
   claim parity.is_ascending(result)
   claim every edge: Int {
@@ -184,6 +182,8 @@ fn Basis.solve(self, edges: [Int]) -> List<Int> {
 
   var crossings = Heap<Int>(), needed = List<Int>()
   @add_crossings(edit crossings, edges, @rings.size)
+
+  // What's left of the loop once the needed rings are taken out. It only needs rings before `end`.
   spec var rest = Path { edges }, end = @rings.size
   while crossings.pop(is_later) is some(number) {
     decreases (end, crossings.size)

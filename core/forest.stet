@@ -2,11 +2,11 @@
 
 part proofs/forest
 
-import ./graphs { Edge, Graph }
+import ./graphs { Graph }
 import ./parity
 import ./pieces { Pieces, are_connected, are_chords, has_no_loop, is_spanning_tree, keeps_label }
 import ./ring { Ring }
-import ./walks { Path, across, ends_at, is_circuit, joins, leads }
+import ./walks { across, ends_at, joins, leads }
 
 // A case's number is that of the edge at fault.
 pub type TreeError = no_such_edge(Int) | closes_loop(Int) | not_spanning(Int)
@@ -156,6 +156,7 @@ fn Growth.new(graph: Graph) -> Growth {
   }
 }
 
+// Starts a tree at a node.
 inline fn Growth.plant(edit self, _graph: Graph, root: Int) {
   proved require @is_in(_graph)
   claim @is_in(_graph)
@@ -229,6 +230,7 @@ internal fn Forest.ring_closed_by(self, graph: Graph, chord: Int) -> Ring {
       above_a.count_of(other) == 0 and above_b.count_of(other) == 0
     }
 
+    // A node that the path has passed through can't be met again, since the climbs are above it.
     invariant every node: Int {
       spec ends = ends_at(node, graph.edges, above_a)
         + ends_at(node, graph.edges, [chord])
@@ -247,9 +249,9 @@ internal fn Forest.ring_closed_by(self, graph: Graph, chord: Int) -> Ring {
   proof {
     walks.walk_back(graph.edges, graph.edges[chord].a, above_a, a)
     walks.walks_join(graph.edges, a, above_a.reversed() + [chord], graph.edges[chord].b, above_b, a)
+    walks.circuit_has_no_repeat(graph.edges, a, above_a.reversed() + [chord] + above_b, chord)
   }
 
-  proof walks.circuit_has_no_repeat(graph.edges, a, above_a.reversed() + [chord] + above_b, chord)
   Ring.along(graph, a, above_a.reversed() + [chord] + above_b)
 }
 

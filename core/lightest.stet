@@ -63,6 +63,7 @@ fn choose_with_room(graph: Graph, room_for: fn(RingCount) -> Room) -> Sieve {
   sieve
 }
 
+// Offers a round's candidates, lightest first.
 fn offer_all(graph: Graph, edit sieve: Sieve, take shortlist: Shortlist) {
   proved require is_greedy(graph, sieve)
   proved require are_candidates(graph, sieve, shortlist) and is_complete(graph, sieve, shortlist)
@@ -135,6 +136,7 @@ fn heavy_chords(graph: Graph) -> List<Int> {
   chords
 }
 
+// All the edges' numbers by weight, with ties going to the edges of a breadth-first forest.
 fn lightest_first(graph: Graph) -> List<Int> {
   claim result.size == graph.edges.size and walks.are_edges(graph.edges, result)
   claim result.all_distinct(edge => edge) and every edge in 0..graph.edges.size { result.has(edge) }

@@ -10,7 +10,7 @@ import ./horton { Tree, avoids, compose_avoiding }
 import ./parity
 import ./ring { Ring }
 import ./shortlist { Candidate, Shortlist }
-import ./sieve { Sieve, crosses, crosses_none, has_edge, lists_crossed }
+import ./sieve { Sieve, crosses_none, has_edge, lists_crossed }
 import ./walks {
   Path, across, ends_at, has_no_repeat, is_circuit, is_loop, joins, leads, weight_of,
 }
@@ -99,6 +99,7 @@ fn Search.grow_tree(edit self, graph: Graph, sieve: Sieve, root: Int, edit short
     @settle(graph, sieve, root, node)
     proof start_node(graph, sieve, root, unsettled, @labels, shortlist, node)
     spec unsettled_count = @unsettled_count()
+    spec edges = graph.edges_at(node)
     for at in 0..graph.degree(node) {
       invariant @unsettled_count() == unsettled_count
       invariant @has_tree(graph, sieve, root) and @removed == old @removed
@@ -107,30 +108,12 @@ fn Search.grow_tree(edit self, graph: Graph, sieve: Sieve, root: Int, edit short
         and is_settled(@labels, node)
         and @labels[node].distance == distance
       invariant are_candidates(graph, sieve, shortlist) and shortlist.keeps(old shortlist)
-      invariant has_followed(
-        graph,
-        sieve,
-        root,
-        @labels,
-        shortlist,
-        node,
-        graph.edges_at(node)[at..],
-      )
+      invariant has_followed(graph, sieve, root, @labels, shortlist, node, edges[at..])
 
       (neighbor, edge) = graph.neighbor(node, at)
       spec (labels, listed) = (@labels, shortlist)
       @follow(graph, sieve, root, node, edge, neighbor, edit shortlist)
-      proof follow_one(
-        graph,
-        sieve,
-        root,
-        labels,
-        @labels,
-        listed,
-        shortlist,
-        node,
-        graph.edges_at(node)[at..],
-      )
+      proof follow_one(graph, sieve, root, labels, @labels, listed, shortlist, node, edges[at..])
     }
   }
 }
@@ -152,13 +135,13 @@ inline fn Search.follow(
   proved require is_newest(graph, @labels, node) and sieve.is_for(graph)
   proved require joins(graph.edges, edge, node, neighbor)
     and are_candidates(graph, sieve, shortlist)
+  claim never panics
+  claim terminates
   claim @has_tree(graph, sieve, root) and @removed == old @removed
   claim is_settled(@labels, node) and @labels[node].distance == old @labels[node].distance
   claim @has_queue(@labels[node].distance) and is_newest(graph, @labels, node)
   claim are_candidates(graph, sieve, shortlist) and shortlist.keeps(old shortlist)
   claim only_queues(old @labels, @labels) and @unsettled_count() == (old self).unsettled_count()
-  claim never panics
-  claim terminates
   claim is_no_shortcut(@labels, shortlist.limit, node, neighbor, graph.edges[edge].weight)
   claim is_dealt_with(graph, sieve, root, @labels, shortlist, edge)
 
@@ -230,9 +213,9 @@ fn Search.propose(
 ) {
   proved require @has_tree(graph, sieve, root) and joins_branches(graph, @labels, root, edge)
   proved require is_chord(graph, @labels, edge) and sieve.is_for(graph)
+  proved require are_candidates(graph, sieve, shortlist)
   claim never panics
   claim terminates
-  proved require are_candidates(graph, sieve, shortlist)
   claim are_candidates(graph, sieve, shortlist) and shortlist.keeps(old shortlist)
   claim covers(
     sieve,

@@ -31,6 +31,7 @@ internal fn Shortlist.wants(self, crossed: [Int], weight: Int) -> Bool {
 }
 
 // Whether this has all that an earlier list had, or something lighter, as far as its limit goes.
+// A list's limit only falls once it has a candidate, and it never becomes empty again.
 internal spec fn Shortlist.keeps(self, earlier: Shortlist) -> Bool {
   (not @by_crossed.is_empty() or (@limit == earlier.limit and earlier.by_crossed.is_empty()))
     and @limit <= earlier.limit
