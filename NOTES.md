@@ -9,9 +9,10 @@
 2. No ring is redundant: the rings before it can't compose it.
 3. Combining the rings that I get for a loop gives exactly that loop's edges, and one parallel edge never stands in for another.
 4. No other set of rings that composes every loop is lighter than the minimum basis.
-5. Every ring is a real loop of my graph, which visits no node twice.
+5. Every ring is a real loop of my graph, which visits no node twice, and its nodes and weight are those of its edges.
 6. Two rings are in the same system exactly when a chain of shared edges links them.
 7. A graph, a tree or a loop that makes no sense is refused with the reason, and never answered with a guess.
+8. One that does make sense always gets an answer, if there's the memory for it.
 
 ## Other rules
 - A ring is written from its lowest node, leaving along the lower-numbered of its two edges there.

@@ -50,20 +50,44 @@ A weight is a whole number that isn't negative, and is 1 if you leave it out. Sc
 A graph may have several lightest bases. Cubane's is any five of its six faces. You get one of them, which is always the same for the same list of edges.
 
 ## What's proved
-These hold for every call that returns.
-- In any basis, no ring can be composed of the rings before it.
-- Both `combine` calls return exactly the edges that appear an odd number of times, in ascending order.
-- `express` fails exactly when an edge isn't in the graph, or an odd number of the edges' ends meet at some node.
+These hold for every graph. The package doesn't check its own answers as it runs.
 
-## What's checked on every call
-The package tests these itself, and would panic rather than return an answer that broke one.
-- The rings that `express` returns combine to give exactly the loop's edges, with parallel edges kept distinct.
-- A basis has edges minus nodes plus `piece_count` rings.
+**Every basis**
+- It has edges minus nodes plus connected pieces rings, which is what `ring_count` returns. A piece is the nodes that walks connect.
+- Its rings compose every loop of the graph, and none can be composed of the rings before it.
+- Each ring is a closed walk in the graph that repeats no node or edge. Its `nodes` are those that its `edges` pass, its `weight` is their total, and it's written from its lowest node, along the lower-numbered of its two edges there. `basis.weight()` is the rings' total.
+
+**The minimum basis**
+- No other loops that compose every loop weigh less in total. Its rings are in order of weight.
+
+**Using a basis**
+- The rings that `express` returns combine to give exactly the loop's edges, with parallel edges kept distinct. Their numbers are in ascending order.
+- Both `combine` calls return exactly the edges that appear an odd number of times, in ascending order.
+- Each ring is in one system, with exactly the rings that a chain of shared edges links it to. A system has just its rings' edges and nodes. Each list is in ascending order, and the systems are in the order of their first rings.
+- `edges_around` returns the edge for each step of the route, in order.
+
+**Refusals**
+- `Graph` fails exactly when an edge ends outside the graph, a weight is negative, the weights' total doesn't fit, or a count is out of range.
+- `edges_around` fails exactly when a node isn't in the graph, or a step hasn't exactly one edge.
+- `express` fails exactly when an edge isn't in the graph, or an odd number of the edges' ends meet at some node.
+- For those three, the reason that's given is true of the input, as is the edge or node that it names.
+- `Basis.of_tree` fails exactly when the edges aren't a spanning tree of each piece.
+
+**Finishing**
+- Every call in the table above ends without a panic, apart from `basis.combine`. That one never returns if it's given a number that isn't a ring's.
+
+### Where the proofs stop
+They assume that memory doesn't run out, and say nothing about speed. They rely on what Stet's standard library and its `graph` package claim, including that a sort only asks for the keys of the list's own items, which isn't proved.
+
+The claims are at the top of each public function, and below `Graph` and `Basis`. The words that they use are the `spec fn`s in core/, beside the code. The longer arguments are in core/proofs/, core/horton.stet and core/exchange.stet. To read a file without its proofs, run `stet doc FILE --code`.
 
 ## What's only tested
-- That the minimum basis is the lightest. It's compared with trying every loop, on generated graphs of up to 11 edges, with the textbook algorithm on up to 60 edges, and with known answers on up to a million.
-- That each ring is a closed walk that repeats no node, that the checks above always pass, and that every call ends.
-- Counting the pieces, grouping rings into systems, `edges_around`, and which graphs and trees are refused.
+- That `Basis.of_tree` gives the rings of your tree in the order of the edges that it leaves out, and which reason and edge a `TreeError` names. Every set of edges is tried, on generated graphs of up to 7 edges.
+- That the tree of `Basis.quick` is a breadth-first one, which is checked on one example.
+- That `basis.combine` returns when each number is a ring's.
+- The text of each error.
+
+The tests also check the proved rules against answers that are found in other ways, in case a claim says the wrong thing. The minimum basis is compared with trying every loop on up to 11 edges, with the textbook algorithm on weighted graphs of up to 1,770, and with known answers on up to a million.
 
 ## Speed
 The search grows shortest-path trees only as far as the rings that are still missing need. So it's fastest when rings are short, as in molecules and surveys. These are rough times for `Basis.minimum` on one core, from bench/main.stet.
