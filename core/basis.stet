@@ -103,6 +103,7 @@ fn Basis.of_sieve(graph: Graph, take sieve: Sieve) -> Basis {
 // The sum of the rings' weights. It may not fit in an Int, since rings share edges.
 pub fn Basis.weight(self) -> i128 {
   claim never panics
+  claim terminates
   claim result == @rings.sum(ring => weight_of(@edges, ring.edges))
 
   @rings.sum(ring => i128(ring.weight))

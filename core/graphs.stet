@@ -116,6 +116,7 @@ pub fn Graph.new(node_count: Int, edges: [Edge]) -> Graph fails GraphError {
 // The number of rings in any basis. It takes no search.
 pub fn Graph.ring_count(self) -> Int {
   claim never panics
+  claim terminates
   claim result == @edges.size - @node_count + piece_count_of(@node_count, @edges)
 
   @edges.size - @node_count + @piece_count
