@@ -2,7 +2,8 @@
 // cancels out, and the margin is wide, since these look for work that grows with the square of the
 // input.
 
-import rings { Edge, Graph }
+import rings { Basis, Edge, Graph }
+import ../bench/shapes { Shape }
 
 fn time_of(work: fn()) -> Duration {
   start = Clock.monotonic()
@@ -35,6 +36,35 @@ fn check_route_through_hub() -> Bool {
   is_in_time("a route through a hub", time, usual)
 }
 
+// Whatever the graph's shape, following its rings in both directions is no harder than finding
+// them.
+fn check_routes(shape: Shape, n: Int) -> Bool {
+  graph = shapes.build(shape, n)
+  start = Clock.monotonic()
+  basis = Basis.minimum(graph)
+  usual = Clock.monotonic() - start
+  time = time_of(() => {
+    for ring in basis.rings {
+      there = graph.edges_around(ring.nodes) catch e { panic("{e}") }
+      back = graph.edges_around(ring.nodes.reversed()) catch e { panic("{e}") }
+      if there != ring.edges or back.sorted() != there.sorted() { panic("a route is wrong") }
+    }
+  })
+
+  is_in_time("following the rings of {shape.name}", time, usual)
+}
+
 fn main() -> u8 {
-  if check_route_through_hub() { 0 } else { 1 }
+  var passes: List<Bool> = [check_route_through_hub()]
+  for (shape, n) in [
+    (Shape.grid, 200),
+    (:ladder, 30_000),
+    (:circle, 100_000),
+    (:wheel, 60_000),
+    (:complete, 150),
+  ] {
+    passes.push(check_routes(shape, n))
+  }
+
+  if passes.has(false) { 1 } else { 0 }
 }
