@@ -101,4 +101,6 @@ The search grows shortest-path trees only as far as the rings that are still mis
 | A random graph of 10,000 nodes | 20,000 | 3 s | 55 MB |
 | A random graph of 20,000 nodes | 40,000 | 52 s | 390 MB |
 
+`edges_around` looks through the edges of one node for each step, at whichever end has fewer.
+
 A basis from a spanning tree takes time and memory in proportion to its rings' total length. On a large grid, that's far more than the minimum basis takes.

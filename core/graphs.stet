@@ -160,7 +160,7 @@ pub fn Graph.edges_around(self, nodes: [Int]) -> List<Int> fails RouteError {
 }
 
 fn Graph.edge_between(self, a: Int, b: Int) -> Int fails RouteError {
-  proved require 0 <= a < @node_count
+  proved require 0 <= a < @node_count and 0 <= b < @node_count
   claim succeeds == has_one_edge(@edges, a, b)
   claim if succeeds { joins(@edges, result, a, b) }
   claim never fails :no_such_node(_)
@@ -172,17 +172,19 @@ fn Graph.edge_between(self, a: Int, b: Int) -> Int fails RouteError {
     from == a and to == b and has_several_edges(@edges, a, b)
   }
 
+  // Looking from the end that has fewer edges keeps a step to or from a hub cheap.
+  (near, far) = if @degree(a) <= @degree(b) { (a, b) } else { (b, a) }
   var found: Int? = none
-  for at in 0..@degree(a) {
+  for at in 0..@degree(near) {
     invariant if found is some(number) { joins(@edges, number, a, b) }
     invariant every seen in 0..at {
-      if joins(@edges, @edges_at(a)[seen], a, b) {
-        found is some(number) and number == @edges_at(a)[seen]
+      if joins(@edges, @edges_at(near)[seen], a, b) {
+        found is some(number) and number == @edges_at(near)[seen]
       }
     }
 
-    (neighbor, edge) = @neighbor(a, at)
-    if neighbor != b { continue }
+    (neighbor, edge) = @neighbor(near, at)
+    if neighbor != far { continue }
     if found is some(other) and other != edge { fail :several_edges(a, b) }
     found = edge
   }
