@@ -54,8 +54,21 @@ fn check_routes(shape: Shape, n: Int) -> Bool {
   is_in_time("following the rings of {shape.name}", time, usual)
 }
 
+fn time_to_search(graph: Graph) -> Duration {
+  time_of(() => { _ = Basis.minimum(graph) })
+}
+
+fn check_heavy_grid() -> Bool {
+  usual = time_to_search(shapes.build(:grid, 150))
+  is_in_time(
+    "a grid with heavy edges",
+    time_to_search(shapes.build(:sparse_heavy_grid, 150)),
+    usual,
+  )
+}
+
 fn main() -> u8 {
-  var passes: List<Bool> = [check_route_through_hub()]
+  var passes: List<Bool> = [check_route_through_hub(), check_heavy_grid()]
   for (shape, n) in [
     (Shape.grid, 200),
     (:ladder, 30_000),
