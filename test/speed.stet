@@ -2,6 +2,7 @@
 // cancels out, and the margin is wide, since these look for work that grows with the square of the
 // input.
 
+import random
 import rings { Basis, Edge, Graph }
 import ../bench/shapes { Shape }
 
@@ -67,6 +68,33 @@ fn check_heavy_grid() -> Bool {
   )
 }
 
+// Gives about one edge in twenty a weight from `lightest` to `heaviest`, and the rest `common`.
+fn with_outliers(graph: Graph, common: Int, lightest: Int, heaviest: Int) -> Graph {
+  var rng = random.new(1)
+  Graph(graph.node_count, graph.edges.map(edge => Edge {
+    ..edge,
+    weight: if rng.below(20) == 0 { lightest + rng.below(heaviest - lightest + 1) } else { common },
+  }))
+}
+
+// Heavy edges that are scattered among light ones cost little, however heavy they are.
+fn check_weights(shape: Shape, n: Int) -> Bool {
+  plain = shapes.build(shape, n)
+  usual = time_to_search(plain)
+  var passes = List<Bool>()
+  for (common, lightest, heaviest) in [
+    (1, 1000, 1000),
+    (7, 1_000_000, 2_000_000),
+    (1, 1, 1_000_000_000_000),
+  ] {
+    time = time_to_search(with_outliers(plain, common, lightest, heaviest))
+    name = "{shape.name} with weights of {common}, and a few from {lightest} to {heaviest}"
+    passes.push(is_in_time(name, time, usual))
+  }
+
+  not passes.has(false)
+}
+
 fn main() -> u8 {
   var passes: List<Bool> = [check_route_through_hub(), check_heavy_grid()]
   for (shape, n) in [
@@ -77,6 +105,10 @@ fn main() -> u8 {
     (:complete, 150),
   ] {
     passes.push(check_routes(shape, n))
+  }
+
+  for (shape, n) in [(Shape.grid, 120), (:torus, 80), (:ladder, 10_000), (:wheel, 10_000)] {
+    passes.push(check_weights(shape, n))
   }
 
   if passes.has(false) { 1 } else { 0 }
