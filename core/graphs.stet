@@ -233,6 +233,13 @@ internal inline fn Graph.degree(self, node: Int) -> Size {
   @network.out_edges(node).size
 }
 
+// Whether a node has so many edges that a search should scan them only once.
+internal fn Graph.is_hub(self, node: Int) -> Bool {
+  proved require 0 <= node < @node_count
+
+  @degree(node) > @edges.size.isqrt()
+}
+
 // The far end and the number of one of a node's edges.
 internal inline fn Graph.neighbor(self, node: Int, at: Int) -> (Int, Int) {
   proved require 0 <= node < @node_count and 0 <= at < @edges_at(node).size

@@ -120,6 +120,17 @@ proof fn no_shortcut(graph: Graph, tree: Tree, path: [Int], from: Int) {
   }
 }
 
+// A loop is at least as heavy as one of its edges at the root, and the distance to that edge's far
+// end.
+pub proof fn no_shortcut_in_loop(graph: Graph, tree: Tree, path: [Int], at: Int, far: Int) {
+  require tree.is_shortest(graph), is_loop(graph.edges, path), avoids(graph, path, tree.removed)
+  require 0 <= at < path.size, joins(graph.edges, path[at], tree.root, far)
+  claim tree.distance(far) + graph.edges[path[at]].weight <= weight_of(graph.edges, path)
+
+  take_step(graph, path, at, tree.root, far, tree.root)
+  no_shortcut(graph, tree, path.without(at), far)
+}
+
 // `path` is the part of the loop that hasn't been followed yet. If any is left when there's no way
 // on, it's a loop that avoids the root.
 proof fn follow_loop(rings: [Ring], graph: Graph, tree: Tree, bound: Int, path: [Int], from: Int) {

@@ -166,9 +166,8 @@ fn roots(graph: Graph, sieve: Sieve, limit: Int) -> List<Int> {
   claim every root in result { 0 <= root < graph.node_count }
 
   var roots = Set<Int>()
-  hub_degree = graph.edges.size.isqrt()
   for node in 0..graph.node_count {
-    if graph.degree(node) > hub_degree { roots.add(node) }
+    if graph.is_hub(node) { roots.add(node) }
   }
 
   for number, edge in graph.edges {

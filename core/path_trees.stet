@@ -1,7 +1,7 @@
 // Generates candidates from shortest-path trees. Each is a path out from the root, an edge that
 // isn't in the tree, and a different branch's path back.
 
-part proofs/path_trees, proofs/candidates
+part proofs/path_trees, proofs/candidates, proofs/detours
 
 import ./composing { can_compose }
 import ./exchange { compose_up_to }
@@ -15,7 +15,8 @@ import ./walks {
   Path, across, ends_at, has_no_repeat, is_circuit, is_loop, joins, leads, weight_of,
 }
 
-// A node is `removed` once it has been a root, since every ring through it is then accounted for.
+// A root is `removed` once its whole tree has been grown, since every ring through it is then
+// accounted for.
 type Stage = unreached | queued | settled | removed
 
 // A node's place in the current tree.
@@ -38,12 +39,12 @@ type Search {
   labels: List<Label>,
   reached: List<Int> = [],
   queue: Heap<Queued> = Heap(),
-  // The earlier roots.
+  // The earlier roots whose trees were whole.
   removed: ProofOnly<List<Int>> = proof_only([]),
 }
 
-// Fills the shortlist. Any ring that's within its limit and passes through a root can then be
-// composed of candidates and chosen rings, with no candidate heavier than that ring.
+// Fills the shortlist. Any ring that's within its limit can then be composed of candidates and
+// chosen rings, with no candidate heavier than that ring.
 internal fn find_candidates(graph: Graph, sieve: Sieve, roots: [Int], edit shortlist: Shortlist) {
   proved require sieve.is_for(graph) and every root in roots { 0 <= root < graph.node_count }
   proved require roots.all_distinct(root => root) and are_candidates(graph, sieve, shortlist)
@@ -56,33 +57,56 @@ internal fn find_candidates(graph: Graph, sieve: Sieve, roots: [Int], edit short
   proof start_search(graph, sieve, shortlist)
   var search = Search { labels: List.filled(graph.node_count, Label {}) }
   for at, root in roots {
-    invariant search.is_clear(graph) and search.removed == roots[..at]
+    invariant search.is_clear(graph) and every node in search.removed { roots[..at].has(node) }
     invariant are_candidates(graph, sieve, shortlist) and shortlist.keeps(old shortlist)
     invariant is_complete_through(graph, sieve, shortlist, search.removed)
+    invariant are_done(graph, sieve, shortlist, search.removed, roots[..at])
 
     spec before = shortlist
-    search.grow_tree(graph, sieve, root, edit shortlist)
-    proof add_root(graph, sieve, search, root, before, shortlist)
-    search.clear(graph, root)
+    is_whole = search.grow_tree(graph, sieve, root, edit shortlist)
+    proof if is_whole {
+      add_root(graph, sieve, search, root, before, shortlist)
+      add_removed(graph, sieve, search.removed, roots[..at], root, before, shortlist)
+    } else {
+      add_bypassed(graph, sieve, search, roots[..at], root, before, shortlist)
+    }
+
+    search.clear(graph)
+    if is_whole { search.remove(graph, root) }
   }
 
-  proof end_search(graph, sieve, shortlist, search.removed)
+  proof end_search(graph, sieve, shortlist, search.removed, roots)
 }
 
 // Dijkstra's algorithm. No node of a ring is further from another than half the ring's weight, so
-// the tree stops at half the limit.
-fn Search.grow_tree(edit self, graph: Graph, sieve: Sieve, root: Int, edit shortlist: Shortlist) {
+// a whole tree stops at half the limit. It returns false if it could stop sooner, which saves
+// searching all the light edges within that distance again for each heavy one among them.
+fn Search.grow_tree(
+  edit self,
+  graph: Graph,
+  sieve: Sieve,
+  root: Int,
+  edit shortlist: Shortlist,
+) -> Bool {
   proved require @is_clear(graph) and not @removed.has(root)
   proved require sieve.is_for(graph) and 0 <= root < graph.node_count
   proved require are_candidates(graph, sieve, shortlist)
   claim @has_tree(graph, sieve, root) and @removed == old @removed
   claim are_candidates(graph, sieve, shortlist) and shortlist.keeps(old shortlist)
   claim has_followed(graph, sieve, root, @labels, shortlist, root, [])
-  claim has_settled_within(@labels, shortlist.limit / 2)
+  claim if result {
+    has_settled_within(@labels, shortlist.limit / 2)
+  } else {
+    is_settled(@labels, root)
+      and are_in_order(@labels)
+      and have_detours(graph, sieve, root, @labels, shortlist.limit)
+  }
+
   claim never panics
   claim terminates
 
   @reach(root, Label { stage: :queued, branch: root })
+  var next_check = 0
   spec var radius = 0
   while @queue.pop(is_nearer) is some(Queued { distance, node }) {
     decreases (@unsettled_count(), @queue.size)
@@ -115,7 +139,44 @@ fn Search.grow_tree(edit self, graph: Graph, sieve: Sieve, root: Int, edit short
       @follow(graph, sieve, root, node, edge, neighbor, edit shortlist)
       proof follow_one(graph, sieve, root, labels, @labels, listed, shortlist, node, edges[at..])
     }
+
+    // Checking each time that the tree has doubled costs little. A hub has to be removed.
+    if @reached.size >= next_check {
+      if not graph.is_hub(root) and @has_detours(graph, sieve, root, shortlist.limit) {
+        return false
+      }
+
+      next_check = 2 * @reached.size
+    }
   }
+
+  true
+}
+
+// Whether the tree has a lighter way round each of the edges that the root was chosen for. Such an
+// edge needs no more candidates, since any loop through it is a lighter loop that takes the detour,
+// combined with the ring that the edge and its detour make.
+fn Search.has_detours(self, graph: Graph, sieve: Sieve, root: Int, limit: Int) -> Bool {
+  proved require @labels.size == graph.node_count
+    and sieve.is_for(graph)
+    and 0 <= root < graph.node_count
+  claim never panics
+  claim if result { have_detours(graph, sieve, root, @labels, limit) }
+
+  for at in 0..graph.degree(root) {
+    invariant every seen in 0..at {
+      has_detour(graph, sieve, root, @labels, limit, graph.edges_at(root)[seen])
+    }
+
+    (neighbor, edge) = graph.neighbor(root, at)
+    weight = graph.edges[edge].weight
+    if sieve.open_at[edge].is_empty() or weight > limit { continue }
+    if @labels[neighbor].stage is not :settled or @labels[neighbor].distance >= weight {
+      return false
+    }
+  }
+
+  true
 }
 
 // Follows an edge from the node that was settled last, to close a ring or to extend the tree.
@@ -262,11 +323,11 @@ fn Search.add_path_to_root(self, graph: Graph, start: Int, edit edges: List<Int>
   }
 }
 
-// Forgets the tree, and removes its root from the graph.
-fn Search.clear(edit self, _graph: Graph, root: Int) {
-  proved require @has_stages(_graph) and 0 <= root < _graph.node_count
+// Forgets the tree.
+fn Search.clear(edit self, _graph: Graph) {
+  proved require @has_stages(_graph)
   claim never panics
-  claim @is_clear(_graph) and @removed == old @removed + [root]
+  claim @is_clear(_graph) and @removed == old @removed
 
   for at, node in @reached {
     invariant @labels.size == old @labels.size and every other, label in @labels {
@@ -278,6 +339,14 @@ fn Search.clear(edit self, _graph: Graph, root: Int) {
 
   @reached.clear()
   @queue.clear()
+}
+
+// Takes a root out of the graph, for the rest of the round.
+fn Search.remove(edit self, _graph: Graph, root: Int) {
+  proved require @is_clear(_graph) and 0 <= root < _graph.node_count
+  claim never panics
+  claim @is_clear(_graph) and @removed == old @removed + [root]
+
   @labels[root].stage = :removed
   @removed = proof_only(@removed + [root])
 }

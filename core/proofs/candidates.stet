@@ -349,6 +349,7 @@ proof fn use_tree(
 
 proof fn start_search(graph: Graph, sieve: Sieve, shortlist: Shortlist) {
   claim is_complete_through(graph, sieve, shortlist, [])
+    and are_done(graph, sieve, shortlist, [], [])
 }
 
 proof fn covered_before(
@@ -389,7 +390,7 @@ proof fn add_root(
   }
 }
 
-// A light loop that avoids every root has no edge of an open witness.
+// A light loop that has no open edge at a root has none at all.
 proof fn avoider_is_covered(
   graph: Graph,
   sieve: Sieve,
@@ -399,26 +400,62 @@ proof fn avoider_is_covered(
   path: [Int],
 ) {
   require are_enough_roots(graph, sieve, roots, shortlist.limit), bound <= shortlist.limit
-  require horton.is_light_loop(graph, path, roots, bound)
+  require is_loop(graph.edges, path), weight_of(graph.edges, path) <= bound
+  require not has_open_edge_at(graph, sieve, path, roots)
   claim covers(sieve, shortlist, path, bound)
 }
 
-proof fn end_search(graph: Graph, sieve: Sieve, shortlist: Shortlist, roots: [Int]) {
-  require is_complete_through(graph, sieve, shortlist, roots),
-    are_enough_roots(graph, sieve, roots, shortlist.limit)
+// The loops up to a bound are composed, by induction on that bound.
+proof fn compose_all_up_to(
+  rings: [Ring],
+  graph: Graph,
+  sieve: Sieve,
+  shortlist: Shortlist,
+  removed: [Int],
+  roots: [Int],
+  bound: Int,
+) {
+  require is_complete_through(graph, sieve, shortlist, removed),
+    are_done(graph, sieve, shortlist, removed, roots)
+  require are_enough_roots(graph, sieve, roots, shortlist.limit)
+  require compose_covered(rings, graph, sieve, shortlist, bound)
+  claim compose_up_to(rings, graph.edges, bound)
+  decreases bound + 1
+
+  if bound >= 0 {
+    prove compose_covered(rings, graph, sieve, shortlist, bound - 1)
+    compose_all_up_to(rings, graph, sieve, shortlist, removed, roots, bound - 1)
+    prove every path: Path {
+      if horton.is_light_loop(graph, path.edges, removed, bound) { can_compose(rings, path.edges) }
+    } by {
+      if not has_open_edge_at(graph, sieve, path.edges, roots) {
+        avoider_is_covered(graph, sieve, shortlist, roots, bound, path.edges)
+      }
+    }
+
+    prove compose_avoiding(rings, graph, removed, bound)
+  }
+}
+
+proof fn end_search(
+  graph: Graph,
+  sieve: Sieve,
+  shortlist: Shortlist,
+  removed: [Int],
+  roots: [Int],
+) {
+  require is_complete_through(graph, sieve, shortlist, removed),
+    are_done(graph, sieve, shortlist, removed, roots)
+  require are_enough_roots(graph, sieve, roots, shortlist.limit)
   claim is_complete(graph, sieve, shortlist)
 
   prove every rings: List<Ring> {
     every bound: Int {
       if compose_covered(rings, graph, sieve, shortlist, bound) {
-        compose_avoiding(rings, graph, roots, bound)
+        compose_up_to(rings, graph.edges, bound)
       }
     }
   } by {
-    prove every path: Path {
-      if horton.is_light_loop(graph, path.edges, roots, bound) { can_compose(rings, path.edges) }
-    } by {
-      avoider_is_covered(graph, sieve, shortlist, roots, bound, path.edges)
-    }
+    compose_all_up_to(rings, graph, sieve, shortlist, removed, roots, bound)
   }
 }
