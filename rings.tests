@@ -121,6 +121,13 @@ test "a heavy edge is used only once" {
   expect weights(Basis.minimum(Graph(4, edges))) == [4, 102]
 }
 
+test "a weightless ladder's rings are its squares" {
+  rungs = List.filled_by(20, at => Edge { a: 2 * at, b: 2 * at + 1, weight: 0 })
+  rails = List.filled_by(38, a => Edge { a, b: a + 2, weight: 0 })
+  expect Basis.minimum(Graph(40, rungs + rails)).rings.map(ring => ring.edges.size)
+    == List.filled(19, 4)
+}
+
 test "weights may add up to the largest Int" {
   most = Int.max_value()
   expect weights(Basis.minimum(Graph(1, [Edge { a: 0, b: 0, weight: most }]))) == [most]
