@@ -128,6 +128,15 @@ test "a weightless ladder's rings are its squares" {
     == List.filled(19, 4)
 }
 
+test "weightless rings have as few edges as they can" (sketch: Sketch) {
+  // Most of the edges become weightless.
+  graph = model.graph_of(sketch.map(((a, b, weight)) => (a, b, if weight < 4 { 0 } else { 4 })))
+  weightless = graph.edges.filter(edge => edge.weight == 0).map(edge => (edge.a, edge.b))
+  rings = Basis.minimum(graph).rings.filter(ring => ring.weight == 0)
+  expect rings.map(ring => ring.edges.size).sorted()
+    == model.lightest_weights(unweighted(graph.node_count, weightless))
+}
+
 test "weights may add up to the largest Int" {
   most = Int.max_value()
   expect weights(Basis.minimum(Graph(1, [Edge { a: 0, b: 0, weight: most }]))) == [most]

@@ -77,7 +77,8 @@ fn with_outliers(graph: Graph, common: Int, lightest: Int, heaviest: Int) -> Gra
   }))
 }
 
-// Heavy edges that are scattered among light ones cost little, however heavy they are.
+// Heavy edges that are scattered among light ones cost little, however heavy they are, and even if
+// the light ones weigh nothing.
 fn check_weights(shape: Shape, n: Int) -> Bool {
   plain = shapes.build(shape, n)
   usual = time_to_search(plain)
@@ -86,6 +87,8 @@ fn check_weights(shape: Shape, n: Int) -> Bool {
     (1, 1000, 1000),
     (7, 1_000_000, 2_000_000),
     (1, 1, 1_000_000_000_000),
+    (0, 0, 0),
+    (0, 1, 1000),
   ] {
     time = time_to_search(with_outliers(plain, common, lightest, heaviest))
     name = "{shape.name} with weights of {common}, and a few from {lightest} to {heaviest}"
