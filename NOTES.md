@@ -18,7 +18,7 @@
 - A ring is written from its lowest node, leaving along the lower-numbered of its two edges there.
 - An edge from a node to itself is a ring of one edge, and a system by itself. Two parallel edges make a ring of two.
 - A node that has no edges counts as a connected piece.
-- Only weight decides which basis is lightest. Among rings of equal weight, fewer edges get no preference.
+- Only weight decides which basis is lightest. Rings that weigh nothing have as few edges as they can. Among other rings of equal weight, fewer edges get no preference.
 - A loop may cross itself, be several loops at once, or be empty. The ring numbers that come back are in ascending order.
 - A route for `edges_around` may end by repeating its first node, or not.
 - A spanning tree has to span every piece, and an edge that it lists twice counts once. Its rings are in the order of the edges that it leaves out.

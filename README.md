@@ -84,6 +84,7 @@ The claims are at the top of each public function, and below `Graph` and `Basis`
 ## What's only tested
 - That `Basis.of_tree` gives the rings of your tree in the order of the edges that it leaves out, and which reason and edge a `TreeError` names. Every set of edges is tried, on generated graphs of up to 7 edges.
 - That the tree of `Basis.quick` is a breadth-first one, which is checked on one example.
+- That the minimum basis's weightless rings have as few edges as they can.
 - That `basis.combine` returns when each number is a ring's.
 - The text of each error.
 

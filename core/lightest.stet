@@ -21,6 +21,7 @@ import ./sieve {
   some_missing,
 }
 import ./walks { Path, is_circuit, is_loop }
+import ./weightless
 
 // Dense graphs have far more light candidates than rings, so a round keeps only a few for each ring
 // that's missing. These numbers affect the time and memory, and never the weight of the basis.
@@ -40,7 +41,37 @@ fn choose_with_room(graph: Graph, room_for: fn(RingCount) -> Room) -> Sieve {
   claim every ring in result.rings { ring.is_in(graph.edges) }
   claim are_greedy(result.rings, graph.edges)
 
-  var sieve = Sieve(graph, heavy_chords(graph)), limit = 0
+  var sieve = Sieve(graph, heavy_chords(graph))
+  offer_weightless(graph, edit sieve, room_for)
+  fill(graph, edit sieve, room_for)
+  sieve
+}
+
+// No limit on weight keeps a tree small among edges that weigh nothing, and their rings all tie. So
+// those rings come from a search of their own, which counts edges instead.
+fn offer_weightless(graph: Graph, edit sieve: Sieve, room_for: fn(RingCount) -> Room) {
+  proved require is_greedy(graph, sieve) and sieve.can_be_filled()
+  claim is_greedy(graph, sieve) and sieve.can_be_filled()
+
+  numbers = weightless.edges_of(graph)
+  if numbers.is_empty() { return }
+  part = weightless.part_of(graph, numbers)
+  var shortest = Sieve(part, heavy_chords(part))
+  fill(part, edit shortest, room_for)
+  for ring in shortest.rings {
+    invariant is_greedy(graph, sieve) and sieve.can_be_filled()
+
+    prove compose_up_to(sieve.rings, graph.edges, -1)
+    _ = sieve.offer(ring.in_whole(graph, part, numbers))
+  }
+}
+
+// Runs rounds until no ring is missing.
+fn fill(graph: Graph, edit sieve: Sieve, room_for: fn(RingCount) -> Room) {
+  proved require is_greedy(graph, sieve) and sieve.can_be_filled()
+  claim is_greedy(graph, sieve) and sieve.missing_count() == 0
+
+  var limit = 0
   while sieve.missing_count() > 0 {
     decreases (sieve.missing_count(), graph.total_weight - limit)
     invariant is_greedy(graph, sieve) and sieve.can_be_filled() and 0 <= limit <= graph.total_weight
@@ -60,7 +91,6 @@ fn choose_with_room(graph: Graph, room_for: fn(RingCount) -> Room) -> Sieve {
   }
 
   proof none_missing(sieve)
-  sieve
 }
 
 // Offers a round's candidates, lightest first.

@@ -32,7 +32,9 @@ type Label {
   path: ProofOnly<List<Int>> = proof_only([]),
 }
 
-type Queued { distance: Int, node: Int }
+// `turn` breaks ties, so that a tree spreads evenly over weightless edges, and its paths stay
+// short.
+type Queued { distance: Int, turn: Int, node: Int }
 
 // This is kept from one root to the next, so that a tree costs only as much as it reaches.
 type Search {
@@ -105,10 +107,10 @@ fn Search.grow_tree(
   claim never panics
   claim terminates
 
-  @reach(root, Label { stage: :queued, branch: root })
+  @reach(root, 0, Label { stage: :queued, branch: root })
   var next_check = 0
   spec var radius = 0
-  while @queue.pop(is_nearer) is some(Queued { distance, node }) {
+  while @queue.pop(is_nearer) is some(Queued { distance, node, .. }) {
     decreases (@unsettled_count(), @queue.size)
     invariant @has_tree(graph, sieve, root) and @removed == old @removed
     invariant @has_queue(radius)
@@ -220,7 +222,8 @@ inline fn Search.follow(
   } else if through <= shortlist.limit / 2
       and (stage is :unreached or through < @labels[neighbor].distance) {
     spec before = self
-    @reach(neighbor, Label {
+    turn = if graph.edges[edge].weight == 0 { @reached.size } else { 0 }
+    @reach(neighbor, turn, Label {
       stage: :queued,
       distance: through,
       parent_edge: edge,
@@ -232,13 +235,15 @@ inline fn Search.follow(
   }
 }
 
-fn is_nearer(a: Queued, b: Queued) -> Bool { a.distance < b.distance }
+fn is_nearer(a: Queued, b: Queued) -> Bool {
+  a.distance < b.distance or (a.distance == b.distance and a.turn < b.turn)
+}
 
-fn Search.reach(edit self, node: Int, take label: Label) {
+fn Search.reach(edit self, node: Int, turn: Int, take label: Label) {
   proved require 0 <= node < @labels.size
 
   if @labels[node].stage is :unreached { @reached.push(node) }
-  @queue.push(Queued { distance: label.distance, node }, is_nearer)
+  @queue.push(Queued { distance: label.distance, turn, node }, is_nearer)
   @labels[node] = label
 }
 

@@ -2,6 +2,7 @@
 
 import ./graphs { Edge, Graph }
 import ./walks { ends_at, has_no_repeat, is_circuit, is_loop, joins, leads, weight_of }
+import ./weightless { is_part }
 
 // A loop that visits no node twice. `edges[i]` leads from `nodes[i]` to the next node, and the last
 // edge leads back to the first node. It starts at its lowest node, along the lower of its two edges
@@ -62,6 +63,18 @@ internal fn Ring.along(graph: Graph, start: Int, edges: [Int]) -> Ring {
 
   prove walks.are_edges(graph.edges, ring.edges)
   ring
+}
+
+// Takes a ring of a graph's weightless part back to the whole graph, where its edges have these
+// numbers.
+internal fn Ring.in_whole(self, _graph: Graph, _part: Graph, numbers: [Int]) -> Ring {
+  proved require @is_in(_part.edges) and is_part(_part.edges, _graph.edges, numbers)
+  claim never panics
+  claim result.is_in(_graph.edges) and result.weight == 0
+
+  edges = @edges.map(edge => numbers[edge])
+  proof weightless.same_path(_part.edges, _graph.edges, numbers, @edges, edges)
+  Ring { edges, nodes: @nodes, weight: 0 }
 }
 
 fn nodes_along(graph: Graph, start: Int, edges: [Int]) -> List<Int> {
