@@ -127,7 +127,6 @@ pub proof fn no_shortcut_in_loop(graph: Graph, tree: Tree, path: [Int], at: Int,
   require 0 <= at < path.size, joins(graph.edges, path[at], tree.root, far)
   claim tree.distance(far) + graph.edges[path[at]].weight <= weight_of(graph.edges, path)
 
-  take_step(graph, path, at, tree.root, far, tree.root)
   no_shortcut(graph, tree, path.without(at), far)
 }
 

@@ -58,12 +58,7 @@ fn offer_weightless(graph: Graph, edit sieve: Sieve, room_for: fn(RingCount) -> 
   part = weightless.part_of(graph, numbers)
   var shortest = Sieve(part, heavy_chords(part))
   fill(part, edit shortest, room_for)
-  for ring in shortest.rings {
-    invariant is_greedy(graph, sieve) and sieve.can_be_filled()
-
-    prove compose_up_to(sieve.rings, graph.edges, -1)
-    _ = sieve.offer(ring.in_whole(graph, part, numbers))
-  }
+  for ring in shortest.rings { _ = sieve.offer(ring.in_whole(graph, part, numbers)) }
 }
 
 // Runs rounds until no ring is missing.
@@ -74,6 +69,8 @@ fn fill(graph: Graph, edit sieve: Sieve, room_for: fn(RingCount) -> Room) {
   var limit = 0
   while sieve.missing_count() > 0 {
     decreases (sieve.missing_count(), graph.total_weight - limit)
+
+    // Each ring so far was the lightest new one, and each that's missing can still be found.
     invariant is_greedy(graph, sieve) and sieve.can_be_filled() and 0 <= limit <= graph.total_weight
 
     var shortlist = Shortlist(limit, room_for(sieve.missing_count()))

@@ -221,7 +221,6 @@ inline fn Search.follow(
     }
   } else if through <= shortlist.limit / 2
       and (stage is :unreached or through < @labels[neighbor].distance) {
-    spec before = self
     turn = if graph.edges[edge].weight == 0 { @reached.size } else { 0 }
     @reach(neighbor, turn, Label {
       stage: :queued,
@@ -230,8 +229,6 @@ inline fn Search.follow(
       branch: if node == root { neighbor } else { branch },
       path: proof_only(@labels[node].path + [edge]),
     })
-
-    proof relabel(graph, sieve, root, before.labels, @labels, neighbor)
   }
 }
 

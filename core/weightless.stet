@@ -10,7 +10,6 @@ internal fn edges_of(graph: Graph) -> List<Int> {
 
   var numbers = List<Int>()
   for number, edge in graph.edges {
-    invariant are_weightless(graph.edges, numbers) and numbers.size <= number
     invariant every earlier in numbers { earlier < number }
 
     if edge.weight == 0 { numbers.push(number) }

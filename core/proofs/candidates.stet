@@ -331,7 +331,6 @@ proof fn use_tree(
 
   if bound >= 0 {
     spec tree = search.tree(root, shortlist.limit / 2)
-    prove bound <= shortlist.limit and is_settled(search.labels, root)
 
     // This is what Dijkstra's algorithm has established.
     prove tree.is_shortest(graph)
@@ -423,7 +422,6 @@ proof fn compose_all_up_to(
   decreases bound + 1
 
   if bound >= 0 {
-    prove compose_covered(rings, graph, sieve, shortlist, bound - 1)
     compose_all_up_to(rings, graph, sieve, shortlist, removed, roots, bound - 1)
     prove every path: Path {
       if horton.is_light_loop(graph, path.edges, removed, bound) { can_compose(rings, path.edges) }
@@ -432,8 +430,6 @@ proof fn compose_all_up_to(
         avoider_is_covered(graph, sieve, shortlist, roots, bound, path.edges)
       }
     }
-
-    prove compose_avoiding(rings, graph, removed, bound)
   }
 }
 

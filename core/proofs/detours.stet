@@ -105,20 +105,18 @@ proof fn take_detour(
   spec tree = search.tree(root, min(detour.distance - 1, shortlist.limit / 2))
   prove tree.is_shortest(graph)
   horton.no_shortcut_in_loop(graph, tree, path, at, far)
-  prove closed_weight(graph, search.labels, number) <= bound
 
+  // So its ring is within the bound, and was proposed.
+  prove closed_weight(graph, search.labels, number) <= bound
   spec ring = closed_by(graph, search.labels, number)
-  prove detour.parent_edge != some(number) by {
-    if detour.parent_edge == some(number) {
-      prove weight_of(graph.edges, detour.path) >= graph.edges[number].weight
-    }
-  }
+  prove detour.parent_edge != some(number)
 
   prove is_dealt_with(graph, sieve, root, search.labels, shortlist, number)
   branches_make_circuit(graph, sieve, root, search.labels, number)
   walks.walk_ends(graph.edges, root, ring, root)
   compose_if_covered(rings, graph, sieve, shortlist, bound, ring)
 
+  // The loop that takes the detour instead of the edge.
   spec lighter = path.without(at) + detour.path
   prove is_loop(graph.edges, lighter)
   exchange.compose_light(rings, graph.edges, bound - 1, lighter)
@@ -169,11 +167,7 @@ proof fn add_bypassed(
     if path.edges.find_where(
       number => is_open(sieve, number) and walks.touches(graph.edges, number, root)
     ) is some(at) {
-      prove graph.edges[path.edges[at]].weight <= after.limit
-      prove has_detour(graph, sieve, root, search.labels, after.limit, path.edges[at])
       take_detour(rings, graph, sieve, search, root, after, bound, path.edges, at)
-    } else {
-      prove has_open_edge_at(graph, sieve, path.edges, roots)
     }
   }
 }
@@ -204,7 +198,5 @@ proof fn add_removed(
     }
   } by {
     covered_before(rings, graph, sieve, before, after, bound)
-    prove has_open_edge_at(graph, sieve, path.edges, roots)
-    prove horton.is_light_loop(graph, path.edges, removed, bound)
   }
 }
