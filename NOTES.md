@@ -3,6 +3,7 @@
 ## Open questions
 - **What are a loop's edges if it lists one twice?** The spec doesn't say. They cancel in pairs, as they do when loops combine, so a traverse that goes out along a spur and comes back is accepted, and the spur isn't part of it.
 - **What may a weight be?** The spec doesn't say. It's a whole number, so that sums and ties are exact. Zero is allowed. A negative weight is refused, since shortest paths can't find the lightest rings then.
+- **Does `Basis.minimum` have to be fast when weights differ a thousandfold or more?** The spec gives no sizes or times. It's slow where many heavy edges lie beside a large light region, as README.md's Speed shows. Curing that would probably take a different search, with a new proof.
 
 ## Rules that must always hold
 1. I get as many rings as my graph has edges, minus nodes, plus connected pieces.

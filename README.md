@@ -47,7 +47,7 @@ demo/main.stet is a longer program, with a molecule and a survey. Build it with 
 
 A weight is a whole number that isn't negative, and is 1 if you leave it out. Scale lengths to a unit such as millimetres. The weights have to add up to an Int, and a graph can have up to 2^30 nodes and as many edges.
 
-A graph may have several lightest bases. Cubane's is any five of its six faces. You get one of them, which is always the same for the same list of edges.
+A graph may have several lightest bases. Cubane's is any five of its six faces. You get one of them, which is always the same for the same list of edges, though another version of this package may choose another.
 
 ## What's proved
 These hold for every graph. The package doesn't check its own answers as it runs.
@@ -88,19 +88,28 @@ The claims are at the top of each public function, and below `Graph` and `Basis`
 - That `basis.combine` returns when each number is a ring's.
 - The text of each error.
 
-The tests also check the proved rules against answers that are found in other ways, in case a claim says the wrong thing. The minimum basis is compared with trying every loop on up to 11 edges, with the textbook algorithm on weighted graphs of up to 1,770, and with known answers on up to a million.
+The tests also check the proved rules against answers that are found in other ways, in case a claim says the wrong thing. The minimum basis is compared with trying every loop on up to 11 edges, with the textbook algorithm on weighted graphs of up to 1,770, and with known answers on up to a million. test/speed.stet checks that hubs, scattered heavy edges and a graph of weightless ones don't make a call far slower.
 
 ## Speed
-The search grows shortest-path trees only as far as the rings that are still missing need. So it's fastest when rings are short, as in molecules and surveys. These are rough times for `Basis.minimum` on one core, from bench/main.stet.
+The search grows shortest-path trees out to about half the weight of the rings that are still missing. So it's fastest when rings are short and weights are of a similar size, as in molecules. These are rough times for `Basis.minimum` on one core, from bench/main.stet.
 
 | Graph | Edges | Time | Memory |
 |-|-:|-:|-:|
 | A grid, 1,000 nodes a side | 2,000,000 | 2 s | 540 MB |
 | A grid with random weights, 500 a side | 500,000 | 2.5 s | 170 MB |
+| A grid with one edge in ten a million times heavier, 500 a side | 500,000 | 10 s | 165 MB |
 | A complete graph of 300 nodes, with random weights | 45,000 | 1.5 s | 25 MB |
 | A torus, 300 a side, which has two long rings | 180,000 | 19 s | 70 MB |
 | A random graph of 10,000 nodes | 20,000 | 3 s | 55 MB |
 | A random graph of 20,000 nodes | 40,000 | 52 s | 390 MB |
+
+**Many heavy edges beside a large region of much lighter ones are slow,** even if every ring has few edges. Unless a heavy edge has a lighter way round it, that region is searched again for each, and the time grows with the square of the graph's size or faster.
+
+| Graph | Edges | Time | Memory |
+|-|-:|-:|-:|
+| A ladder whose rungs are a million times heavier than its rails | 30,000 | 16 s | 15 MB |
+| A grid whose weights are random powers of two up to 2^19, 200 a side | 80,000 | 40 s | 30 MB |
+| A grid in which six edges in ten weigh nothing, 200 a side | 80,000 | 100 s | 315 MB |
 
 `edges_around` looks through the edges of one node for each step, at whichever end has fewer.
 
