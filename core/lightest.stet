@@ -47,8 +47,8 @@ fn choose_with_room(graph: Graph, room_for: fn(RingCount) -> Room) -> Sieve {
   sieve
 }
 
-// No limit on weight keeps a tree small among edges that weigh nothing, and their rings all tie. So
-// those rings come from a search of their own, which counts edges instead.
+// A weight limit can't keep a tree small among edges that weigh nothing, and their rings all tie.
+// So those rings come from a search of their own, which counts edges instead.
 fn offer_weightless(graph: Graph, edit sieve: Sieve, room_for: fn(RingCount) -> Room) {
   proved require is_greedy(graph, sieve) and sieve.can_be_filled()
   claim is_greedy(graph, sieve) and sieve.can_be_filled()
