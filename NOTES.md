@@ -1,9 +1,7 @@
 # Notes
 
 ## Open questions
-- **What are a loop's edges if it lists one twice?** The spec doesn't say. They cancel in pairs, as they do when loops combine, so a traverse that goes out along a spur and comes back is accepted, and the spur isn't part of it.
-- **What may a weight be?** The spec doesn't say. It's a whole number, so that sums and ties are exact. Zero is allowed. A negative weight is refused, since shortest paths can't find the lightest rings then.
-- **Does `Basis.minimum` have to be fast when weights differ a thousandfold or more?** The spec gives no sizes or times. It's slow where many heavy edges lie beside a large light region, as README.md's Speed shows. Curing that would probably take a different search, with a new proof.
+There are none.
 
 ## Rules that must always hold
 1. I get as many rings as my graph has edges, minus nodes, plus connected pieces.
@@ -13,14 +11,23 @@
 5. Every ring is a real loop of my graph, which visits no node twice, and its nodes and weight are those of its edges.
 6. Two rings are in the same system exactly when a chain of shared edges links them.
 7. A graph, a tree or a loop that makes no sense is refused with the reason, and never answered with a guess.
-8. One that does make sense always gets an answer, if there's the memory for it.
+8. One that does make sense always gets an answer, if there's the memory for it. Only a question about relevant rings may be refused all the same: for a graph that has a weightless edge, a list that's longer than my limit, or a count that's too large for an Int.
+9. The relevant rings are exactly those that are in some lightest basis, and the essential rings are exactly those that are in all of them.
+10. Renumbering the nodes, reordering the edges or swapping an edge's ends gives me the same relevant and essential rings, counts and weights, under their new numbers.
+11. Every count is exactly what I'd get by counting in the full list of relevant rings. It's never wrapped or rounded, and one that's too large doesn't spoil the graph's other answers.
+12. I get all the relevant rings or none of them, and each just once.
 
 ## Other rules
 - A ring is written from its lowest node, leaving along the lower-numbered of its two edges there.
 - An edge from a node to itself is a ring of one edge, and a system by itself. Two parallel edges make a ring of two.
 - A node that has no edges counts as a connected piece.
 - Only weight decides which basis is lightest. Rings that weigh nothing have as few edges as they can. Among other rings of equal weight, fewer edges get no preference.
-- A loop may cross itself, be several loops at once, or be empty. The ring numbers that come back are in ascending order.
+- A loop may cross itself, be several loops at once, or be empty. An edge that it lists twice cancels. The ring numbers that come back are in ascending order.
 - A route for `edges_around` may end by repeating its first node, or not.
 - A spanning tree has to span every piece, and an edge that it lists twice counts once. Its rings are in the order of the edges that it leaves out.
 - Systems are in the order of their first rings, and each lists its rings, edges and nodes in ascending order.
+- Relevant and essential rings are listed lightest first. Rings of equal weight are compared by their edge numbers in ascending order, and the one with the lower number at the first difference goes first.
+- A graph that has weightless edges is refused for all the questions about relevant rings at once, by its lowest-numbered such edge.
+- A list of relevant rings is refused as over the limit even if their count is too large to give. A negative limit refuses every list, even an empty one.
+- Only the full list takes longer as the relevant rings run into billions. Asking about a node or an edge takes no search.
+- A search may be slow where weights differ a thousandfold, so long as README.md says so.
