@@ -7,6 +7,7 @@ import ./core/basis
 import ./core/forest
 import ./core/graphs
 import ./core/parity
+import ./core/relevant
 import ./core/ring
 import ./core/systems
 
@@ -19,6 +20,8 @@ pub type Basis = basis.Basis
 pub type RingSystem = systems.RingSystem
 pub type TreeError = forest.TreeError
 pub type LoopError = basis.LoopError
+pub type RelevantRings = relevant.RelevantRings
+pub type RelevanceError = relevant.RelevanceError
 
 // Combines loops, each given by its edges' numbers. It returns the edges that appear an odd number
 // of times, in ascending order.

@@ -203,4 +203,9 @@ test "each refusal's text gives its reason, with the number at fault" {
 
   expect "{LoopError.no_such_edge(3)}" == "the graph has no edge 3"
   expect "{LoopError.loose_end(3)}" == "the edges don't close up at node 3"
+
+  expect "{RelevanceError.weightless_edge(3)}"
+    == "edge 3 weighs nothing, which makes too many rings tie"
+  expect "{RelevanceError.no_such_node(3)}" == "the graph has no node 3"
+  expect "{RelevanceError.no_such_edge(3)}" == "the graph has no edge 3"
 }

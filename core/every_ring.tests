@@ -1,0 +1,53 @@
+// Slow, plain answers about relevant rings, which are written from their definitions. They try
+// every ring of a graph that has up to 62 edges. A set of edges is a mask with one bit for each.
+
+import random
+import ./graphs { Edge, Graph }
+import ./model { Sketch }
+
+// A sketch's graph, in which each weightless edge weighs 1 instead.
+pub fn graph_of(sketch: Sketch) -> Graph {
+  model.graph_of(sketch.map(((a, b, weight)) => (a, b, if weight == 0 { 1 } else { weight })))
+}
+
+// A graph that's larger and sparser than a sketch, so that it has long rings and few hubs. Most of
+// its edges join nodes that are near each other on a circle, which makes many paths tie.
+pub fn sparse_graph(seed: u64) -> Graph {
+  var rng = random.new(seed)
+  node_count = 3 + rng.below(22)
+  spread = [1, 1, 2, 3, 20][rng.below(5)]
+  reach = [2, 3, node_count][rng.below(3)]
+  Graph(node_count, List.filled_by(node_count + rng.below(11), at => {
+    a = if at < node_count { Int(at) } else { rng.below(node_count) }
+    gap = if at < node_count and rng.below(4) > 0 { 1 } else { rng.below(reach + 1) }
+    Edge { a, b: (a + gap) % node_count, weight: 1 + rng.below(spread) }
+  }))
+}
+
+// Every loop that visits no node twice.
+pub fn all_rings(graph: Graph) -> List<Int> {
+  var rings = Set<Int>()
+  for start in 0..graph.node_count {
+    // Each has the node that a path has reached, and the nodes and the edges that it has used.
+    var paths: List<(Int, Int, Int)> = [(start, 0, 0)]
+    while paths.pop() is some((node, nodes, edges)) {
+      for number, edge in graph.edges {
+        if (edge.a != node and edge.b != node) or (edges >> number) & 1 == 1 { continue }
+        next = edge.a + edge.b - node
+        if next == start {
+          rings.add(edges | (1 << number))
+        } else if next > start and (nodes >> next) & 1 == 0 {
+          paths.push((next, nodes | (1 << next), edges | (1 << number)))
+        }
+      }
+    }
+  }
+
+  rings.keys()
+}
+
+pub fn has_edge(mask: Int, edge: Int) -> Bool { (mask >> edge) & 1 == 1 }
+
+pub fn has_node(graph: Graph, mask: Int, node: Int) -> Bool {
+  model.edges_of(mask).any(edge => graph.edges[edge].a == node or graph.edges[edge].b == node)
+}

@@ -1,0 +1,58 @@
+// Answers about a graph's rings that don't depend on which lightest basis was chosen.
+
+import ./graphs { Graph }
+import ./lightest
+import ./ring { Ring }
+
+// A ring is relevant if it's in some lightest basis, and essential if it's in all of them.
+pub type RelevantRings { graph: Graph, lightest_at_node: List<Int?>, lightest_at_edge: List<Int?> }
+
+pub type RelevanceError = weightless_edge(Int) | no_such_node(Int) | no_such_edge(Int)
+
+pub RelevanceError is Shown {
+  fn text(self) -> Text {
+    match self {
+      :weightless_edge(edge) => "edge {edge} weighs nothing, which makes too many rings tie"
+      :no_such_node(node) => "the graph has no node {node}"
+      :no_such_edge(edge) => "the graph has no edge {edge}"
+    }
+  }
+}
+
+// Searches the graph once, for all the questions that follow. It refuses a graph that has a
+// weightless edge, and names the first.
+pub fn RelevantRings.new(graph: Graph) -> RelevantRings fails RelevanceError {
+  if graph.edges.find_where(edge => edge.weight == 0) is some(edge) { fail :weightless_edge(edge) }
+
+  (rings, _) = lightest.choose_rings(graph).finish()
+  RelevantRings {
+    graph,
+    lightest_at_node: first_weights(rings, graph.node_count, ring => ring.nodes),
+    lightest_at_edge: first_weights(rings, graph.edges.size, ring => ring.edges),
+  }
+}
+
+// For each node or edge, the weight of the first ring that has it. Any lightest basis has a
+// lightest ring through each, since it composes such a ring of ones that are no heavier.
+fn first_weights(rings: [Ring], size: Size, parts_of: fn(Ring) -> List<Int>) -> List<Int?> {
+  var weights: List<Int?> = List.filled(size, none)
+  for ring in rings {
+    for part in parts_of(ring) {
+      if weights[part] is none { weights[part] = ring.weight }
+    }
+  }
+
+  weights
+}
+
+// The weight of the lightest ring through a node, or none if it's on no ring.
+pub fn RelevantRings.lightest_through_node(self, node: Int) -> Int? fails RelevanceError {
+  if not 0 <= node < @graph.node_count { fail :no_such_node(node) }
+  @lightest_at_node[node]
+}
+
+// The weight of the lightest ring through an edge, or none if it's on no ring.
+pub fn RelevantRings.lightest_through_edge(self, edge: Int) -> Int? fails RelevanceError {
+  if not 0 <= edge < @graph.edges.size { fail :no_such_edge(edge) }
+  @lightest_at_edge[edge]
+}

@@ -1,0 +1,82 @@
+import ./basis { Basis }
+import ./every_ring { has_edge, has_node }
+import ./examples { unweighted }
+import ./graphs { Edge }
+import ./model { Sketch }
+
+fn RelevantRings.lightest_by_node(self) -> List<Int?> {
+  List.filled_by(@graph.node_count, node => @lightest_through_node(node))
+}
+
+fn RelevantRings.lightest_by_edge(self) -> List<Int?> {
+  List.filled_by(@graph.edges.size, edge => @lightest_through_edge(edge))
+}
+
+test "cubane's atoms are all alike, and so are its bonds" {
+  relevant = RelevantRings(examples.cubane())
+  expect relevant.lightest_by_node().all(weight => weight == 4)
+  expect relevant.lightest_by_edge().all(weight => weight == 4)
+  expect Basis.minimum(examples.cubane()).rings.size == 5
+}
+
+test "a node or an edge that isn't in the graph is refused" {
+  relevant = RelevantRings(examples.cubane())
+  node = each(8, -1, Int.max_value(), Int.min_value())
+  edge = each(12, -1, Int.max_value(), Int.min_value())
+  expect relevant.lightest_through_node(node) fails RelevanceError.no_such_node(node)
+  expect relevant.lightest_through_edge(edge) fails RelevanceError.no_such_edge(edge)
+}
+
+test "methylnorbornane has two rings of five, and its methyl group is on neither" {
+  relevant = RelevantRings(examples.methylnorbornane())
+  expect relevant.lightest_by_node() == [5, 5, 5, 5, 5, 5, 5, none]
+  expect relevant.lightest_by_edge() == [5, 5, 5, 5, 5, 5, 5, 5, none]
+}
+
+test "buckminsterfullerene has 12 pentagons and 20 hexagons" {
+  relevant = RelevantRings(examples.buckminsterfullerene())
+  expect relevant.lightest_by_node().count(weight => weight == 5) == 60
+  expect relevant.lightest_by_edge().count(weight => weight == 5) == 60
+  expect relevant.lightest_by_edge().count(weight => weight == 6) == 30
+}
+
+test "parallel edges stay distinct, and an edge from a node to itself is a ring" {
+  relevant = RelevantRings(examples.parallel_edges())
+  expect relevant.lightest_by_edge() == [3, 2, 2, 3]
+}
+
+test "a necklace of 63 squares has too many rings to count, and its other answers stand" {
+  relevant = RelevantRings(examples.necklace(63))
+  expect relevant.lightest_by_node().all(weight => weight == 4)
+}
+
+test "a graph that has weightless edges is refused by the first, and still has a basis" {
+  triangle =
+    Graph(3, [Edge { a: 0, b: 1 }, Edge { a: 1, b: 2, weight: 0 }, Edge { a: 2, b: 0, weight: 0 }])
+  expect RelevantRings(triangle) fails :weightless_edge(1)
+  expect Basis.minimum(triangle).rings.map(ring => ring.edges) == [[0, 1, 2]]
+
+  // It's refused even if that edge is on no ring.
+  expect RelevantRings(Graph(2, [Edge { a: 0, b: 1, weight: 0 }])) fails :weightless_edge(0)
+}
+
+// Compares every answer with what trying every ring gives.
+fn check_answers(graph: Graph) {
+  relevant = RelevantRings(graph)
+  rings = every_ring.all_rings(graph).sorted_by(mask => model.weight_of(graph, mask))
+  for node in 0..graph.node_count {
+    first = rings.first_where(mask => has_node(graph, mask, node))
+    expect relevant.lightest_through_node(node) == first.map(mask => model.weight_of(graph, mask))
+  }
+
+  for edge in 0..graph.edges.size {
+    first = rings.first_where(mask => has_edge(mask, edge))
+    expect relevant.lightest_through_edge(edge) == first.map(mask => model.weight_of(graph, mask))
+  }
+}
+
+test "a small graph's answers are those that trying every ring gives" (sketch: Sketch) {
+  check_answers(every_ring.graph_of(sketch))
+}
+
+test "so are a larger graph's" (seed: u64) { check_answers(every_ring.sparse_graph(seed)) }
