@@ -208,4 +208,5 @@ test "each refusal's text gives its reason, with the number at fault" {
     == "edge 3 weighs nothing, which makes too many rings tie"
   expect "{RelevanceError.no_such_node(3)}" == "the graph has no node 3"
   expect "{RelevanceError.no_such_edge(3)}" == "the graph has no edge 3"
+  expect "{RelevanceError.too_large}" == "the count is more than an Int can hold"
 }

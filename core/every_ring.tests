@@ -46,6 +46,30 @@ pub fn all_rings(graph: Graph) -> List<Int> {
   rings.keys()
 }
 
+// The rings that strictly lighter ones can't compose.
+pub fn relevant_rings(graph: Graph) -> List<Int> {
+  var relevant = List<Int>(), lighter = List<Int>()
+  rings = all_rings(graph).sorted_by(mask => model.weight_of(graph, mask))
+  for tied in rings.chunks_by(mask => model.weight_of(graph, mask)) {
+    relevant.extend(tied.filter(mask => remainder(lighter, mask) != 0))
+    for mask in tied { add_row(edit lighter, mask) }
+  }
+
+  relevant
+}
+
+// Gaussian elimination. Nothing remains of a loop that the rows compose.
+fn remainder(rows: [Int], mask: Int) -> Int {
+  var rest = mask
+  for row in rows { rest = min(rest, rest ^ row) }
+  rest
+}
+
+fn add_row(edit rows: List<Int>, mask: Int) {
+  rest = remainder(rows, mask)
+  if rest != 0 { rows.push(rest) }
+}
+
 pub fn has_edge(mask: Int, edge: Int) -> Bool { (mask >> edge) & 1 == 1 }
 
 pub fn has_node(graph: Graph, mask: Int, node: Int) -> Bool {

@@ -1,13 +1,21 @@
 // Answers about a graph's rings that don't depend on which lightest basis was chosen.
 
+import ./fans
 import ./graphs { Graph }
 import ./lightest
 import ./ring { Ring }
+import ./tally { Tally, capped }
+import ./witnesses { Witnesses }
 
 // A ring is relevant if it's in some lightest basis, and essential if it's in all of them.
-pub type RelevantRings { graph: Graph, lightest_at_node: List<Int?>, lightest_at_edge: List<Int?> }
+pub type RelevantRings {
+  graph: Graph,
+  total: Tally,
+  lightest_at_node: List<Int?>,
+  lightest_at_edge: List<Int?>,
+}
 
-pub type RelevanceError = weightless_edge(Int) | no_such_node(Int) | no_such_edge(Int)
+pub type RelevanceError = weightless_edge(Int) | no_such_node(Int) | no_such_edge(Int) | too_large
 
 pub RelevanceError is Shown {
   fn text(self) -> Text {
@@ -15,6 +23,7 @@ pub RelevanceError is Shown {
       :weightless_edge(edge) => "edge {edge} weighs nothing, which makes too many rings tie"
       :no_such_node(node) => "the graph has no node {node}"
       :no_such_edge(edge) => "the graph has no edge {edge}"
+      :too_large => "the count is more than an Int can hold"
     }
   }
 }
@@ -24,9 +33,15 @@ pub RelevanceError is Shown {
 pub fn RelevantRings.new(graph: Graph) -> RelevantRings fails RelevanceError {
   if graph.edges.find_where(edge => edge.weight == 0) is some(edge) { fail :weightless_edge(edge) }
 
-  (rings, _) = lightest.choose_rings(graph).finish()
+  (rings, closed_at) = lightest.choose_rings(graph).finish()
+  var total: Tally = 0
+  fans.visit_each(graph, Witnesses(rings, closed_at), fan => {
+    for family in fan.families { total = capped(total + family.ring_count()) }
+  })
+
   RelevantRings {
     graph,
+    total,
     lightest_at_node: first_weights(rings, graph.node_count, ring => ring.nodes),
     lightest_at_edge: first_weights(rings, graph.edges.size, ring => ring.edges),
   }
@@ -44,6 +59,11 @@ fn first_weights(rings: [Ring], size: Size, parts_of: fn(Ring) -> List<Int>) -> 
 
   weights
 }
+
+// How many relevant rings there are.
+pub fn RelevantRings.count(self) -> Int fails RelevanceError { exact(@total) }
+
+fn exact(count: Tally) -> Int fails RelevanceError { Int.of(count) else fail :too_large }
 
 // The weight of the lightest ring through a node, or none if it's on no ring.
 pub fn RelevantRings.lightest_through_node(self, node: Int) -> Int? fails RelevanceError {

@@ -14,6 +14,7 @@ fn RelevantRings.lightest_by_edge(self) -> List<Int?> {
 
 test "cubane's atoms are all alike, and so are its bonds" {
   relevant = RelevantRings(examples.cubane())
+  expect relevant.count() == 6
   expect relevant.lightest_by_node().all(weight => weight == 4)
   expect relevant.lightest_by_edge().all(weight => weight == 4)
   expect Basis.minimum(examples.cubane()).rings.size == 5
@@ -29,12 +30,14 @@ test "a node or an edge that isn't in the graph is refused" {
 
 test "methylnorbornane has two rings of five, and its methyl group is on neither" {
   relevant = RelevantRings(examples.methylnorbornane())
+  expect relevant.count() == 2
   expect relevant.lightest_by_node() == [5, 5, 5, 5, 5, 5, 5, none]
   expect relevant.lightest_by_edge() == [5, 5, 5, 5, 5, 5, 5, 5, none]
 }
 
 test "buckminsterfullerene has 12 pentagons and 20 hexagons" {
   relevant = RelevantRings(examples.buckminsterfullerene())
+  expect relevant.count() == 32
   expect relevant.lightest_by_node().count(weight => weight == 5) == 60
   expect relevant.lightest_by_edge().count(weight => weight == 5) == 60
   expect relevant.lightest_by_edge().count(weight => weight == 6) == 30
@@ -42,12 +45,46 @@ test "buckminsterfullerene has 12 pentagons and 20 hexagons" {
 
 test "parallel edges stay distinct, and an edge from a node to itself is a ring" {
   relevant = RelevantRings(examples.parallel_edges())
+  expect relevant.count() == 4
   expect relevant.lightest_by_edge() == [3, 2, 2, 3]
+}
+
+test "a necklace of 40 squares has a ring for each way round it" {
+  relevant = RelevantRings(examples.necklace(40))
+  expect relevant.count() == 1_099_511_627_816
 }
 
 test "a necklace of 63 squares has too many rings to count, and its other answers stand" {
   relevant = RelevantRings(examples.necklace(63))
+  expect relevant.count() fails :too_large
   expect relevant.lightest_by_node().all(weight => weight == 4)
+}
+
+// Separate necklaces that have this many relevant rings between them. One of n squares has 2^n + n.
+fn graph_with_rings(count: i128) -> Graph {
+  var node_count = 1, edges = List<Edge>(), left = count
+  for squares in reverse 3..63 {
+    while left >= (1 << squares) + squares {
+      for edge in examples.necklace(squares).edges {
+        edges.push(Edge { a: node_count + edge.a, b: node_count + edge.b })
+      }
+
+      node_count += 3 * squares
+      left -= (1 << squares) + squares
+    }
+  }
+
+  Graph(node_count, edges + List.filled(Int(left), Edge { a: 0, b: 0 }))
+}
+
+test "the largest Int is a count, and one more is too large" {
+  expect RelevantRings(graph_with_rings(Int.max_value())).count() == Int.max_value()
+  expect RelevantRings(graph_with_rings(i128(Int.max_value()) + 1)).count() fails :too_large
+}
+
+test "a graph without loops has no relevant rings" {
+  relevant = RelevantRings(each(unweighted(0, []), unweighted(3, [(0, 1), (1, 2)])))
+  expect relevant.count() == 0
 }
 
 test "a graph that has weightless edges is refused by the first, and still has a basis" {
@@ -63,6 +100,9 @@ test "a graph that has weightless edges is refused by the first, and still has a
 // Compares every answer with what trying every ring gives.
 fn check_answers(graph: Graph) {
   relevant = RelevantRings(graph)
+  expected = every_ring.relevant_rings(graph)
+  expect relevant.count() == expected.size
+
   rings = every_ring.all_rings(graph).sorted_by(mask => model.weight_of(graph, mask))
   for node in 0..graph.node_count {
     first = rings.first_where(mask => has_node(graph, mask, node))
@@ -80,3 +120,10 @@ test "a small graph's answers are those that trying every ring gives" (sketch: S
 }
 
 test "so are a larger graph's" (seed: u64) { check_answers(every_ring.sparse_graph(seed)) }
+
+test "scaling the weights as far as they can go changes no count" (seed: u64) {
+  graph = every_ring.sparse_graph(seed)
+  scale = Int.max_value() / graph.total_weight
+  edges = graph.edges.map(edge => Edge { ..edge, weight: edge.weight * scale })
+  expect RelevantRings(Graph(graph.node_count, edges)).count() == RelevantRings(graph).count()
+}

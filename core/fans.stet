@@ -1,0 +1,188 @@
+// Finds the relevant rings in families, after Vismara, without going through them one by one.
+//
+// Seen from any of its nodes or edges, a relevant ring is two shortest paths that meet on the far
+// side, since a shortcut would split it into lighter loops. Two shortest paths to the same node
+// make a lighter loop too, so swapping one for the other keeps a ring relevant. That's what lets
+// a *fan*, which has all the shortest paths from one root, stand for billions of rings.
+
+import ./graphs { Graph }
+import ./tally { Tally, capped }
+import ./witnesses { Witnesses }
+
+// A fan has the relevant rings that pass through its root, apart from any in an earlier fan.
+internal data Fan {
+  // Nearest first, so each step comes from an earlier place. The first is the root itself.
+  places: List<Place> = [],
+  families: List<Family> = [],
+}
+
+// A node that a fan has reached.
+internal data Place {
+  node: Int,
+  distance: Int,
+  // The last step of each shortest path to it.
+  steps: List<Step>,
+  path_count: Tally,
+  // The witnesses that those paths cross, as far as they matter to a ring that goes further.
+  crossed: List<Int>,
+}
+
+// Leaves a place along an edge, or stays at the same node if there's none.
+internal data Step { from: Int, edge: Int? }
+
+// Paths from the root that meet at a node. Any two from different sides make a relevant ring, and
+// two from the same side make a loop that lighter ones compose. Paths that touch on the way are
+// always on the same side, since they split into lighter loops there.
+internal data Family { node: Int, sides: List<Side> }
+
+// The paths that end with these steps, which all cross the same heavy witnesses.
+internal data Side { steps: List<Step>, path_count: Tally, crossed: List<Int> }
+
+internal fn Family.ring_count(self) -> Tally {
+  var rings: Tally = 0, earlier_paths: Tally = 0
+  for side in @sides {
+    rings = capped(rings + earlier_paths * side.path_count)
+    earlier_paths = capped(earlier_paths + side.path_count)
+  }
+
+  rings
+}
+
+// Calls `visit` with fans that have each relevant ring exactly once between them. No edge may be
+// weightless.
+//
+// A relevant ring has an edge that's in a witness as heavy as itself. So those edges are the roots,
+// heaviest first, and a fan only looks for rings up to that weight. Hubs go before them all, or
+// else every fan near one would scan its edges.
+internal fn visit_each(graph: Graph, witnesses: Witnesses, visit: fn(Fan)) {
+  var search = Search {
+    graph,
+    witnesses,
+    is_removed: List.filled(graph.edges.size, false),
+    place_of: List.filled(graph.node_count, none),
+  }
+
+  for node in 0..graph.node_count {
+    if graph.is_hub(node) { visit(search.fan_from_hub(node)) }
+  }
+
+  for (edge, limit) in witnesses.edges_by_weight() {
+    if not search.is_removed[edge] { visit(search.fan_from_edge(edge, limit)) }
+  }
+}
+
+type Queued { distance: Int, node: Int, step: Step }
+
+// This is kept from one root to the next, so that a fan costs only as much as it reaches.
+type Search {
+  graph: read Graph,
+  witnesses: read Witnesses,
+  // The edges whose rings are all in earlier fans.
+  is_removed: List<Bool>,
+  // Where each node is in the current fan.
+  place_of: List<Int?>,
+  queue: Heap<Queued> = Heap(),
+}
+
+// An edge from the hub to itself is left to be a root of its own.
+fn Search.fan_from_hub(edit self, hub: Int) -> Fan {
+  @enqueue(hub, 0, Step { from: 0, edge: none })
+  fan = @grow(hub, 0, @witnesses.heaviest())
+  for at in 0..@graph.degree(hub) {
+    (neighbor, edge) = @graph.neighbor(hub, at)
+    if neighbor != hub { @is_removed[edge] = true }
+  }
+
+  fan
+}
+
+// Distances are from the nearer end of the edge, so a heavy edge doesn't make its fan larger.
+fn Search.fan_from_edge(edit self, number: Int, limit: Int) -> Fan {
+  edge = @graph.edges[number]
+  @is_removed[number] = true
+  @enqueue(edge.a, 0, Step { from: 0, edge: none })
+  @enqueue(edge.b, 0, Step { from: 0, edge: number })
+  @grow(edge.a, edge.weight, limit)
+}
+
+// Dijkstra's algorithm, keeping every tie. A ring weighs as much as its two paths and its root, and
+// those that are heavier than the limit aren't wanted.
+fn Search.grow(edit self, root: Int, root_weight: Int, limit: Int) -> Fan {
+  var fan = Fan {
+    places: [Place { node: root, distance: 0, steps: [], path_count: 1, crossed: [] }],
+  }
+
+  while @queue.pop(is_nearer) is some(Queued { distance, node, step }) {
+    if @place_of[node] is not none { continue }
+    var steps: List<Step> = [step]
+    while @queue.peek() is some(tie) and tie.distance == distance and tie.node == node {
+      steps.push(tie.step)
+      @queue.pop(is_nearer)
+    }
+
+    weight = root_weight + 2 * distance
+    fan.meet(@witnesses, node, steps, weight)
+    @place_of[node] = fan.places.size
+    fan.places.push(Place {
+      node,
+      distance,
+      path_count: fan.path_count(steps),
+      crossed: fan.crossed_by(@witnesses, step, weight),
+      steps,
+    })
+
+    if weight < limit { @follow_edges(edit fan, root_weight, limit) }
+  }
+
+  for place in fan.places { @place_of[place.node] = none }
+  fan
+}
+
+// Follows each edge from the fan's newest place, to go further or to meet an earlier place.
+fn Search.follow_edges(edit self, edit fan: Fan, root_weight: Int, limit: Int) {
+  here = fan.places.size - 1
+  (node, distance) = (fan.places[here].node, fan.places[here].distance)
+  spare = limit - root_weight - distance
+  for at in 0..@graph.degree(node) {
+    (neighbor, edge) = @graph.neighbor(node, at)
+    if @is_removed[edge] or neighbor == node { continue }
+    weight = @graph.edges[edge].weight
+    if @place_of[neighbor] is some(there) {
+      // An edge that isn't on a shortest path has the far side of its rings somewhere along it.
+      other = fan.places[there].distance
+      if distance - other < weight <= spare - other {
+        steps = [Step { from: here, edge: none }, Step { from: there, edge }]
+        fan.meet(@witnesses, node, steps, root_weight + distance + weight + other)
+      }
+    } else if weight <= (spare - distance) / 2 {
+      @enqueue(neighbor, distance + weight, Step { from: here, edge })
+    }
+  }
+}
+
+fn Search.enqueue(edit self, node: Int, distance: Int, step: Step) {
+  @queue.push(Queued { distance, node, step }, is_nearer)
+}
+
+// Steps that tie for a node come out together.
+fn is_nearer(a: Queued, b: Queued) -> Bool { (a.distance, a.node) < (b.distance, b.node) }
+
+// Adds the family of the paths that end with these steps, if it has any relevant ring. Any two of
+// them make a loop of this weight.
+fn Fan.meet(edit self, witnesses: Witnesses, node: Int, steps: [Step], weight: Int) {
+  first = @crossed_by(witnesses, steps[0], weight)
+  if steps[1..].all(step => @crossed_by(witnesses, step, weight) == first) { return }
+
+  sides = steps
+    .group_by(step => @crossed_by(witnesses, step, weight))
+    .map((crossed, same) => Side { steps: same, path_count: @path_count(same), crossed })
+  @families.push(Family { node, sides })
+}
+
+fn Fan.crossed_by(self, witnesses: Witnesses, step: Step, weight: Int) -> List<Int> {
+  witnesses.after_edge(@places[step.from].crossed, step.edge, weight)
+}
+
+fn Fan.path_count(self, steps: [Step]) -> Tally {
+  capped(steps.sum(step => @places[step.from].path_count))
+}
