@@ -48,6 +48,33 @@ internal fn Family.ring_count(self) -> Tally {
   rings
 }
 
+// Adds the number of the fan's rings that pass through each edge. For a step, that's the paths that
+// lead to it, times the ways to go on from it and close a ring.
+internal fn Fan.count_by_edge(self, edit counts: [Tally]) {
+  var ways_on: List<Tally> = List.filled(@places.size, 0)
+  for family in @families {
+    path_count = family.sides.sum(side => side.path_count)
+    for side in family.sides {
+      @pass_back(side.steps, capped(path_count - side.path_count), edit ways_on, edit counts)
+    }
+  }
+
+  for at, place in reverse @places {
+    ways = ways_on[at]
+    if ways > 0 { @pass_back(place.steps, ways, edit ways_on, edit counts) }
+  }
+}
+
+// Counts the rings that take one of these steps, and then close in one of this many ways.
+fn Fan.pass_back(self, steps: [Step], ways: Tally, edit ways_on: [Tally], edit counts: [Tally]) {
+  for step in steps {
+    ways_on[step.from] = capped(ways_on[step.from] + ways)
+    if step.edge is some(edge) {
+      counts[edge] = capped(counts[edge] + @places[step.from].path_count * ways)
+    }
+  }
+}
+
 // Calls `visit` with fans that have each relevant ring exactly once between them. No edge may be
 // weightless.
 //

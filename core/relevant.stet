@@ -11,6 +11,8 @@ import ./witnesses { Witnesses }
 pub type RelevantRings {
   graph: Graph,
   total: Tally,
+  count_at_node: List<Tally>,
+  count_at_edge: List<Tally>,
   lightest_at_node: List<Int?>,
   lightest_at_edge: List<Int?>,
 }
@@ -34,17 +36,32 @@ pub fn RelevantRings.new(graph: Graph) -> RelevantRings fails RelevanceError {
   if graph.edges.find_where(edge => edge.weight == 0) is some(edge) { fail :weightless_edge(edge) }
 
   (rings, closed_at) = lightest.choose_rings(graph).finish()
-  var total: Tally = 0
+  var total: Tally = 0, count_at_edge: List<Tally> = List.filled(graph.edges.size, 0)
   fans.visit_each(graph, Witnesses(rings, closed_at), fan => {
     for family in fan.families { total = capped(total + family.ring_count()) }
+    fan.count_by_edge(edit count_at_edge)
   })
 
   RelevantRings {
     graph,
     total,
+    count_at_node: count_by_node(graph, count_at_edge),
+    count_at_edge,
     lightest_at_node: first_weights(rings, graph.node_count, ring => ring.nodes),
     lightest_at_edge: first_weights(rings, graph.edges.size, ring => ring.edges),
   }
+}
+
+// A ring has two ends of edges at each of its nodes. If an edge's count was capped, its rings add
+// at least as much again on the node's other edges, so the node's count is too large as well.
+fn count_by_node(graph: Graph, count_at_edge: [Tally]) -> List<Tally> {
+  var ends = List.filled(graph.node_count, i128(0))
+  for number, edge in graph.edges {
+    ends[edge.a] += count_at_edge[number]
+    ends[edge.b] += count_at_edge[number]
+  }
+
+  ends.map(count => capped(count / 2))
 }
 
 // For each node or edge, the weight of the first ring that has it. Any lightest basis has a
@@ -62,6 +79,18 @@ fn first_weights(rings: [Ring], size: Size, parts_of: fn(Ring) -> List<Int>) -> 
 
 // How many relevant rings there are.
 pub fn RelevantRings.count(self) -> Int fails RelevanceError { exact(@total) }
+
+// How many relevant rings pass through a node.
+pub fn RelevantRings.count_through_node(self, node: Int) -> Int fails RelevanceError {
+  if not 0 <= node < @graph.node_count { fail :no_such_node(node) }
+  exact(@count_at_node[node])
+}
+
+// How many relevant rings pass through an edge.
+pub fn RelevantRings.count_through_edge(self, edge: Int) -> Int fails RelevanceError {
+  if not 0 <= edge < @graph.edges.size { fail :no_such_edge(edge) }
+  exact(@count_at_edge[edge])
+}
 
 fn exact(count: Tally) -> Int fails RelevanceError { Int.of(count) else fail :too_large }
 

@@ -4,6 +4,14 @@ import ./examples { unweighted }
 import ./graphs { Edge }
 import ./model { Sketch }
 
+fn RelevantRings.counts_by_node(self) -> List<Int> {
+  List.filled_by(@graph.node_count, node => @count_through_node(node))
+}
+
+fn RelevantRings.counts_by_edge(self) -> List<Int> {
+  List.filled_by(@graph.edges.size, edge => @count_through_edge(edge))
+}
+
 fn RelevantRings.lightest_by_node(self) -> List<Int?> {
   List.filled_by(@graph.node_count, node => @lightest_through_node(node))
 }
@@ -15,6 +23,8 @@ fn RelevantRings.lightest_by_edge(self) -> List<Int?> {
 test "cubane's atoms are all alike, and so are its bonds" {
   relevant = RelevantRings(examples.cubane())
   expect relevant.count() == 6
+  expect relevant.counts_by_node() == List.filled(8, 3)
+  expect relevant.counts_by_edge() == List.filled(12, 2)
   expect relevant.lightest_by_node().all(weight => weight == 4)
   expect relevant.lightest_by_edge().all(weight => weight == 4)
   expect Basis.minimum(examples.cubane()).rings.size == 5
@@ -24,6 +34,8 @@ test "a node or an edge that isn't in the graph is refused" {
   relevant = RelevantRings(examples.cubane())
   node = each(8, -1, Int.max_value(), Int.min_value())
   edge = each(12, -1, Int.max_value(), Int.min_value())
+  expect relevant.count_through_node(node) fails RelevanceError.no_such_node(node)
+  expect relevant.count_through_edge(edge) fails RelevanceError.no_such_edge(edge)
   expect relevant.lightest_through_node(node) fails RelevanceError.no_such_node(node)
   expect relevant.lightest_through_edge(edge) fails RelevanceError.no_such_edge(edge)
 }
@@ -31,6 +43,8 @@ test "a node or an edge that isn't in the graph is refused" {
 test "methylnorbornane has two rings of five, and its methyl group is on neither" {
   relevant = RelevantRings(examples.methylnorbornane())
   expect relevant.count() == 2
+  expect relevant.counts_by_node() == [2, 2, 1, 1, 1, 1, 2, 0]
+  expect relevant.counts_by_edge() == [1, 1, 1, 1, 1, 1, 2, 2, 0]
   expect relevant.lightest_by_node() == [5, 5, 5, 5, 5, 5, 5, none]
   expect relevant.lightest_by_edge() == [5, 5, 5, 5, 5, 5, 5, 5, none]
 }
@@ -38,6 +52,8 @@ test "methylnorbornane has two rings of five, and its methyl group is on neither
 test "buckminsterfullerene has 12 pentagons and 20 hexagons" {
   relevant = RelevantRings(examples.buckminsterfullerene())
   expect relevant.count() == 32
+  expect relevant.counts_by_node() == List.filled(60, 3)
+  expect relevant.counts_by_edge() == List.filled(90, 2)
   expect relevant.lightest_by_node().count(weight => weight == 5) == 60
   expect relevant.lightest_by_edge().count(weight => weight == 5) == 60
   expect relevant.lightest_by_edge().count(weight => weight == 6) == 30
@@ -46,18 +62,41 @@ test "buckminsterfullerene has 12 pentagons and 20 hexagons" {
 test "parallel edges stay distinct, and an edge from a node to itself is a ring" {
   relevant = RelevantRings(examples.parallel_edges())
   expect relevant.count() == 4
+  expect relevant.counts_by_node() == [3, 4] and relevant.counts_by_edge() == [2, 2, 2, 1]
   expect relevant.lightest_by_edge() == [3, 2, 2, 3]
 }
 
 test "a necklace of 40 squares has a ring for each way round it" {
   relevant = RelevantRings(examples.necklace(40))
   expect relevant.count() == 1_099_511_627_816
+  expect relevant.counts_by_edge() == List.filled(160, 549_755_813_889)
+  for node, count in relevant.counts_by_node() {
+    expect count == if node % 3 == 0 { 1_099_511_627_778 } else { 549_755_813_889 }
+  }
 }
 
 test "a necklace of 63 squares has too many rings to count, and its other answers stand" {
   relevant = RelevantRings(examples.necklace(63))
   expect relevant.count() fails :too_large
   expect relevant.lightest_by_node().all(weight => weight == 4)
+  expect relevant.counts_by_edge() == List.filled(252, 4_611_686_018_427_387_905)
+  for node in 0..189 {
+    if node % 3 == 0 {
+      expect relevant.count_through_node(node) fails :too_large
+    } else {
+      expect relevant.count_through_node(node) == 4_611_686_018_427_387_905
+    }
+  }
+}
+
+test "a small count stays exact beside ones that are far too large" {
+  // Edge 1200 is a heavy way past the first square, and edge 1201 is on no ring.
+  extra = [Edge { a: 0, b: 3, weight: 5 }, Edge { a: 0, b: 900 }]
+  relevant = RelevantRings(Graph(901, examples.necklace(300).edges + extra))
+  expect relevant.count_through_edge(1200) == 2 and relevant.count_through_edge(1201) == 0
+  expect relevant.count_through_node(900) == 0
+  for edge in 0..1200 { expect relevant.count_through_edge(edge) fails :too_large }
+  for node in 0..900 { expect relevant.count_through_node(node) fails :too_large }
 }
 
 // Separate necklaces that have this many relevant rings between them. One of n squares has 2^n + n.
@@ -105,11 +144,13 @@ fn check_answers(graph: Graph) {
 
   rings = every_ring.all_rings(graph).sorted_by(mask => model.weight_of(graph, mask))
   for node in 0..graph.node_count {
+    expect relevant.count_through_node(node) == expected.count(mask => has_node(graph, mask, node))
     first = rings.first_where(mask => has_node(graph, mask, node))
     expect relevant.lightest_through_node(node) == first.map(mask => model.weight_of(graph, mask))
   }
 
   for edge in 0..graph.edges.size {
+    expect relevant.count_through_edge(edge) == expected.count(mask => has_edge(mask, edge))
     first = rings.first_where(mask => has_edge(mask, edge))
     expect relevant.lightest_through_edge(edge) == first.map(mask => model.weight_of(graph, mask))
   }
@@ -125,5 +166,6 @@ test "scaling the weights as far as they can go changes no count" (seed: u64) {
   graph = every_ring.sparse_graph(seed)
   scale = Int.max_value() / graph.total_weight
   edges = graph.edges.map(edge => Edge { ..edge, weight: edge.weight * scale })
-  expect RelevantRings(Graph(graph.node_count, edges)).count() == RelevantRings(graph).count()
+  (scaled, plain) = (RelevantRings(Graph(graph.node_count, edges)), RelevantRings(graph))
+  expect scaled.count() == plain.count() and scaled.counts_by_edge() == plain.counts_by_edge()
 }
