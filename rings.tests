@@ -209,4 +209,5 @@ test "each refusal's text gives its reason, with the number at fault" {
   expect "{RelevanceError.no_such_node(3)}" == "the graph has no node 3"
   expect "{RelevanceError.no_such_edge(3)}" == "the graph has no edge 3"
   expect "{RelevanceError.too_large}" == "the count is more than an Int can hold"
+  expect "{RelevanceError.over_limit(3)}" == "the graph has more relevant rings than the limit of 3"
 }

@@ -46,10 +46,10 @@ pub fn all_rings(graph: Graph) -> List<Int> {
   rings.keys()
 }
 
-// The rings that strictly lighter ones can't compose.
+// The rings that strictly lighter ones can't compose, in the order that they should be listed.
 pub fn relevant_rings(graph: Graph) -> List<Int> {
   var relevant = List<Int>(), lighter = List<Int>()
-  rings = all_rings(graph).sorted_by(mask => model.weight_of(graph, mask))
+  rings = all_rings(graph).sorted_by(mask => (model.weight_of(graph, mask), model.edges_of(mask)))
   for tied in rings.chunks_by(mask => model.weight_of(graph, mask)) {
     relevant.extend(tied.filter(mask => remainder(lighter, mask) != 0))
     for mask in tied { add_row(edit lighter, mask) }

@@ -3,6 +3,7 @@
 import ./fans
 import ./graphs { Graph }
 import ./lightest
+import ./listing
 import ./ring { Ring }
 import ./tally { Tally, capped }
 import ./witnesses { Witnesses }
@@ -10,6 +11,7 @@ import ./witnesses { Witnesses }
 // A ring is relevant if it's in some lightest basis, and essential if it's in all of them.
 pub type RelevantRings {
   graph: Graph,
+  witnesses: Witnesses,
   total: Tally,
   count_at_node: List<Tally>,
   count_at_edge: List<Tally>,
@@ -17,7 +19,13 @@ pub type RelevantRings {
   lightest_at_edge: List<Int?>,
 }
 
-pub type RelevanceError = weightless_edge(Int) | no_such_node(Int) | no_such_edge(Int) | too_large
+// `over_limit` has the limit that was given.
+pub type RelevanceError =
+  | weightless_edge(Int)
+  | no_such_node(Int)
+  | no_such_edge(Int)
+  | too_large
+  | over_limit(Int)
 
 pub RelevanceError is Shown {
   fn text(self) -> Text {
@@ -26,24 +34,27 @@ pub RelevanceError is Shown {
       :no_such_node(node) => "the graph has no node {node}"
       :no_such_edge(edge) => "the graph has no edge {edge}"
       :too_large => "the count is more than an Int can hold"
+      :over_limit(limit) => "the graph has more relevant rings than the limit of {limit}"
     }
   }
 }
 
-// Searches the graph once, for all the questions that follow. It refuses a graph that has a
+// Searches the graph, and keeps every answer but the full list. It refuses a graph that has a
 // weightless edge, and names the first.
 pub fn RelevantRings.new(graph: Graph) -> RelevantRings fails RelevanceError {
   if graph.edges.find_where(edge => edge.weight == 0) is some(edge) { fail :weightless_edge(edge) }
 
   (rings, closed_at) = lightest.choose_rings(graph).finish()
+  witnesses = Witnesses(rings, closed_at)
   var total: Tally = 0, count_at_edge: List<Tally> = List.filled(graph.edges.size, 0)
-  fans.visit_each(graph, Witnesses(rings, closed_at), fan => {
+  fans.visit_each(graph, witnesses, fan => {
     for family in fan.families { total = capped(total + family.ring_count()) }
     fan.count_by_edge(edit count_at_edge)
   })
 
   RelevantRings {
     graph,
+    witnesses,
     total,
     count_at_node: count_by_node(graph, count_at_edge),
     count_at_edge,
@@ -79,6 +90,18 @@ fn first_weights(rings: [Ring], size: Size, parts_of: fn(Ring) -> List<Int>) -> 
 
 // How many relevant rings there are.
 pub fn RelevantRings.count(self) -> Int fails RelevanceError { exact(@total) }
+
+// All the relevant rings, or a refusal at once if there are more than the limit. They go lightest
+// first, and ties go by their edges' numbers in ascending order.
+pub fn RelevantRings.list(self, limit: Int) -> List<Ring> fails RelevanceError {
+  if @total > limit { fail :over_limit(limit) }
+
+  // The fans are grown again, since keeping them could take far more memory than the graph.
+  var rings = List<Ring>()
+  fans.visit_each(@graph, @witnesses, fan => listing.add_rings(@graph, fan, edit rings))
+  listing.put_in_order(edit rings)
+  rings
+}
 
 // How many relevant rings pass through a node.
 pub fn RelevantRings.count_through_node(self, node: Int) -> Int fails RelevanceError {

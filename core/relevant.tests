@@ -4,6 +4,10 @@ import ./examples { unweighted }
 import ./graphs { Edge }
 import ./model { Sketch }
 
+fn weights(rings: [Ring]) -> List<Int> { rings.map(ring => ring.weight) }
+
+fn masks(rings: [Ring]) -> List<Int> { rings.map(ring => model.mask_of(ring.edges)) }
+
 fn RelevantRings.counts_by_node(self) -> List<Int> {
   List.filled_by(@graph.node_count, node => @count_through_node(node))
 }
@@ -23,6 +27,8 @@ fn RelevantRings.lightest_by_edge(self) -> List<Int?> {
 test "cubane's atoms are all alike, and so are its bonds" {
   relevant = RelevantRings(examples.cubane())
   expect relevant.count() == 6
+  expect weights(relevant.list(6)) == List.filled(6, 4)
+  expect relevant.list(5) fails :over_limit(5)
   expect relevant.counts_by_node() == List.filled(8, 3)
   expect relevant.counts_by_edge() == List.filled(12, 2)
   expect relevant.lightest_by_node().all(weight => weight == 4)
@@ -43,6 +49,7 @@ test "a node or an edge that isn't in the graph is refused" {
 test "methylnorbornane has two rings of five, and its methyl group is on neither" {
   relevant = RelevantRings(examples.methylnorbornane())
   expect relevant.count() == 2
+  expect relevant.list(2).map(ring => ring.nodes) == [[0, 2, 3, 1, 6], [0, 4, 5, 1, 6]]
   expect relevant.counts_by_node() == [2, 2, 1, 1, 1, 1, 2, 0]
   expect relevant.counts_by_edge() == [1, 1, 1, 1, 1, 1, 2, 2, 0]
   expect relevant.lightest_by_node() == [5, 5, 5, 5, 5, 5, 5, none]
@@ -52,6 +59,7 @@ test "methylnorbornane has two rings of five, and its methyl group is on neither
 test "buckminsterfullerene has 12 pentagons and 20 hexagons" {
   relevant = RelevantRings(examples.buckminsterfullerene())
   expect relevant.count() == 32
+  expect weights(relevant.list(32)) == List.filled(12, 5) + List.filled(20, 6)
   expect relevant.counts_by_node() == List.filled(60, 3)
   expect relevant.counts_by_edge() == List.filled(90, 2)
   expect relevant.lightest_by_node().count(weight => weight == 5) == 60
@@ -62,6 +70,7 @@ test "buckminsterfullerene has 12 pentagons and 20 hexagons" {
 test "parallel edges stay distinct, and an edge from a node to itself is a ring" {
   relevant = RelevantRings(examples.parallel_edges())
   expect relevant.count() == 4
+  expect relevant.list(4).map(ring => ring.edges) == [[1, 2], [0, 1], [0, 2], [3]]
   expect relevant.counts_by_node() == [3, 4] and relevant.counts_by_edge() == [2, 2, 2, 1]
   expect relevant.lightest_by_edge() == [3, 2, 2, 3]
 }
@@ -69,15 +78,23 @@ test "parallel edges stay distinct, and an edge from a node to itself is a ring"
 test "a necklace of 40 squares has a ring for each way round it" {
   relevant = RelevantRings(examples.necklace(40))
   expect relevant.count() == 1_099_511_627_816
+  expect relevant.list(1_000_000) fails :over_limit(1_000_000)
   expect relevant.counts_by_edge() == List.filled(160, 549_755_813_889)
   for node, count in relevant.counts_by_node() {
     expect count == if node % 3 == 0 { 1_099_511_627_778 } else { 549_755_813_889 }
   }
 }
 
+test "a short necklace's ways round are all listed, after its squares" {
+  rings = RelevantRings(examples.necklace(7)).list(Int.max_value())
+  expect weights(rings) == List.filled(7, 4) + List.filled(128, 14)
+  check_answers(examples.necklace(7))
+}
+
 test "a necklace of 63 squares has too many rings to count, and its other answers stand" {
   relevant = RelevantRings(examples.necklace(63))
   expect relevant.count() fails :too_large
+  expect relevant.list(Int.max_value()) fails :over_limit(Int.max_value())
   expect relevant.lightest_by_node().all(weight => weight == 4)
   expect relevant.counts_by_edge() == List.filled(252, 4_611_686_018_427_387_905)
   for node in 0..189 {
@@ -124,6 +141,8 @@ test "the largest Int is a count, and one more is too large" {
 test "a graph without loops has no relevant rings" {
   relevant = RelevantRings(each(unweighted(0, []), unweighted(3, [(0, 1), (1, 2)])))
   expect relevant.count() == 0
+  expect relevant.list(0).is_empty()
+  expect relevant.list(-1) fails :over_limit(-1)
 }
 
 test "a graph that has weightless edges is refused by the first, and still has a basis" {
@@ -141,6 +160,10 @@ fn check_answers(graph: Graph) {
   relevant = RelevantRings(graph)
   expected = every_ring.relevant_rings(graph)
   expect relevant.count() == expected.size
+  expect relevant.list(expected.size - 1) fails :over_limit(_)
+  listed = relevant.list(expected.size)
+  expect masks(listed) == expected
+  for ring in listed { model.check_ring(graph, ring) }
 
   rings = every_ring.all_rings(graph).sorted_by(mask => model.weight_of(graph, mask))
   for node in 0..graph.node_count {
