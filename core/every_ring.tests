@@ -58,6 +58,38 @@ pub fn relevant_rings(graph: Graph) -> List<Int> {
   relevant
 }
 
+// The relevant rings that can't be composed of other rings that are no heavier.
+pub fn essential_rings(graph: Graph) -> List<Int> {
+  rings = all_rings(graph).map(mask => (mask, model.weight_of(graph, mask)))
+  relevant_rings(graph).filter(mask => {
+    most = model.weight_of(graph, mask)
+    var others = List<Int>()
+    for (other, weight) in rings {
+      if other != mask and weight <= most { add_row(edit others, other) }
+    }
+
+    remainder(others, mask) != 0
+  })
+}
+
+// Every lightest basis of a graph that has only a few rings, found by trying each set of them.
+pub fn lightest_bases(graph: Graph) -> List<List<Int>> {
+  var choices: List<List<Int>> = [[]]
+  for mask in all_rings(graph) {
+    choices += choices.filter(choice => is_new(choice, mask)).map(choice => choice + [mask])
+  }
+
+  bases = choices.filter(choice => choice.size == graph.ring_count())
+  least = bases.map(basis => basis.sum(mask => model.weight_of(graph, mask))).min()
+  bases.filter(basis => basis.sum(mask => model.weight_of(graph, mask)) == least)
+}
+
+fn is_new(rings: [Int], mask: Int) -> Bool {
+  var rows = List<Int>()
+  for ring in rings { add_row(edit rows, ring) }
+  remainder(rows, mask) != 0
+}
+
 // Gaussian elimination. Nothing remains of a loop that the rows compose.
 fn remainder(rows: [Int], mask: Int) -> Int {
   var rest = mask

@@ -1,5 +1,6 @@
 // Answers about a graph's rings that don't depend on which lightest basis was chosen.
 
+import ./essential { Needs }
 import ./fans
 import ./graphs { Graph }
 import ./lightest
@@ -10,6 +11,8 @@ import ./witnesses { Witnesses }
 
 // A ring is relevant if it's in some lightest basis, and essential if it's in all of them.
 pub type RelevantRings {
+  // In the same order as `list` gives them.
+  pub readonly essential: List<Ring>,
   graph: Graph,
   witnesses: Witnesses,
   total: Tally,
@@ -46,20 +49,29 @@ pub fn RelevantRings.new(graph: Graph) -> RelevantRings fails RelevanceError {
 
   (rings, closed_at) = lightest.choose_rings(graph).finish()
   witnesses = Witnesses(rings, closed_at)
+  var needs = Needs(rings, witnesses)
   var total: Tally = 0, count_at_edge: List<Tally> = List.filled(graph.edges.size, 0)
   fans.visit_each(graph, witnesses, fan => {
-    for family in fan.families { total = capped(total + family.ring_count()) }
     fan.count_by_edge(edit count_at_edge)
+    for family in fan.families {
+      total = capped(total + family.ring_count())
+      needs.add(family)
+    }
   })
 
+  lightest_at_node = first_weights(rings, graph.node_count, ring => ring.nodes)
+  lightest_at_edge = first_weights(rings, graph.edges.size, ring => ring.edges)
+  var essential = needs.essential_among(rings)
+  listing.put_in_order(edit essential)
   RelevantRings {
+    essential,
     graph,
     witnesses,
     total,
     count_at_node: count_by_node(graph, count_at_edge),
     count_at_edge,
-    lightest_at_node: first_weights(rings, graph.node_count, ring => ring.nodes),
-    lightest_at_edge: first_weights(rings, graph.edges.size, ring => ring.edges),
+    lightest_at_node,
+    lightest_at_edge,
   }
 }
 

@@ -33,6 +33,13 @@ internal fn Witnesses.edges_by_weight(self) -> List<(Int, Int)> {
   edges
 }
 
+// The heavy witnesses that a ring crosses, in ascending order.
+internal fn Witnesses.crossed_by(self, ring: Ring) -> List<Int> {
+  var met = List<Int>()
+  for edge in ring.edges { met.extend(@heavy(@at_edge[edge], ring.weight)) }
+  parity.odd_items(met)
+}
+
 // Given the witnesses that a path crosses, returns those that it crosses once it has taken another
 // edge, if there is one. It leaves out any that aren't heavy for a loop of this weight.
 internal fn Witnesses.after_edge(self, crossed: [Int], edge: Int?, weight: Int) -> List<Int> {
