@@ -11,6 +11,8 @@ pub type Shape =
   | torus
   | ladder
   | circle
+  | necklace
+  | tube
   | wheel
   | complete
   | weighted_complete
@@ -40,7 +42,7 @@ fn joined(node_count: Int, neighbors: fn(Int) -> List<Int>) -> Graph {
 
 fn complete(node_count: Int) -> Graph { joined(node_count, a => List.filled_by(a, b => b)) }
 
-// For a grid or a torus, n is the length of a side.
+// For a grid or a torus, n is the length of a side. A necklace or a tube has n squares along it.
 pub fn build(shape: Shape, n: Int) -> Graph {
   var rng = random.new(1)
   match shape {
@@ -52,6 +54,9 @@ pub fn build(shape: Shape, n: Int) -> Graph {
     :torus => joined(n * n, a => [a / n * n + (a + 1) % n, (a + n) % (n * n)])
     :ladder => joined(2 * n, a => [a + 2, a + 1][..2 - a % 2].filter(b => b < 2 * n))
     :circle => joined(n, a => [(a + 1) % n])
+    :necklace =>
+      joined(3 * n, a => if a % 3 == 0 { [a + 1, a + 2] } else { [(a + 3 - a % 3) % (3 * n)] })
+    :tube => joined(4 * n, a => [a / 4 * 4 + (a + 1) % 4, a + 4].filter(b => b < 4 * n))
     :wheel => joined(n + 1, a => if a < n { [(a + 1) % n, n] } else { [] })
     :complete => complete(n)
     :weighted_complete =>

@@ -12,8 +12,9 @@ internal fn add_rings(graph: Graph, fan: Fan, edit rings: List<Ring>) {
     for side in family.sides {
       paths = List.filled_by(Int(side.path_count), number => path_to_root(fan, side, number))
       for path in paths {
-        back = path.reversed()
-        for out in earlier { rings.push(checked_ring(graph, family.node, out + back)) }
+        for other in earlier {
+          rings.push(checked_ring(graph, family.node, other + path.reversed()))
+        }
       }
 
       earlier.append(paths)
