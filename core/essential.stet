@@ -8,36 +8,54 @@ import ./parity
 import ./ring { Ring }
 import ./witnesses { Witnesses }
 
-// Which relevant rings of its own weight need a basis ring.
+// How many relevant rings of its own weight are known to need a basis ring, counting itself.
 type NeededBy = none_yet | one | several
 
 // Each list has an item for each ring of the basis.
 internal type Needs {
-  // The heavy witnesses that it crosses. The last is its own.
+  // The heavy witnesses that it crosses, apart from its own and some that are spent.
   crossed: List<List<Int>>,
   needed_by: List<NeededBy>,
 }
 
 internal fn Needs.new(rings: [Ring], witnesses: Witnesses) -> Needs {
-  Needs {
-    crossed: rings.map(ring => witnesses.crossed_by(ring)),
-    needed_by: List.filled(rings.size, :none_yet),
-  }
+  var crossed = rings.map(ring => witnesses.crossed_by(ring))
+  for edit numbers in crossed { _ = numbers.pop() }
+  Needs { crossed, needed_by: List.filled(rings.size, :none_yet) }
 }
 
 // It's enough to pair the first side with each other one, since two such pairs compose any other.
 // And if a family has several rings, then any basis ring that one of them needs, another needs too.
 internal fn Needs.add(edit self, family: Family) {
-  is_alone = family.ring_count() == 1
+  is_one_ring = family.ring_count() == 1
   for side in family.sides[1..] {
-    // As in `Basis.solve`, the last witness that's crossed belongs to a ring that's needed.
-    var rest = parity.add(family.sides[0].crossed, side.crossed)
-    while rest.last() is some(number) {
-      is_first = is_alone and @needed_by[number] is :none_yet
+    needed = @solve(parity.add(family.sides[0].crossed, side.crossed))
+    may_be_itself = is_one_ring and needed.size == 1
+    for number in reverse needed {
+      is_first = may_be_itself and @needed_by[number] is :none_yet
       @needed_by[number] = if is_first { :one } else { :several }
-      rest = parity.add(rest, @crossed[number])
+      @crossed[number] = @crossed[number].filter(other => not @is_spent(other))
     }
   }
+}
+
+// The basis rings that are needed for a loop that crosses these witnesses, last first, apart from
+// those that are spent. As in `Basis.solve`, the last witness that's crossed gives the next ring.
+fn Needs.solve(self, take crossed: List<Int>) -> List<Int> {
+  var needed = List<Int>()
+  while crossed.pop() is some(number) {
+    if @is_spent(number) { continue }
+    needed.push(number)
+    crossed = parity.add(crossed, @crossed[number])
+  }
+
+  needed
+}
+
+// Whether a ring isn't essential, and nor is any that `solve` could reach from it. Skipping those
+// saves going the whole length of a tube again for each ring round it.
+fn Needs.is_spent(self, number: Int) -> Bool {
+  @needed_by[number] is :several and @crossed[number].is_empty()
 }
 
 // Picks from the basis's rings, once every family has been added.

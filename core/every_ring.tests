@@ -24,6 +24,21 @@ pub fn sparse_graph(seed: u64) -> Graph {
   }))
 }
 
+// A graph in which many rings of the same weight can take each other's place.
+pub fn dense_graph(seed: u64) -> Graph {
+  var rng = random.new(seed)
+  node_count = 5 + rng.below(5)
+  var edges = List<Edge>()
+  for b in 0..node_count {
+    for a in 0..b {
+      edges.push(Edge { a, b, weight: if rng.below(8) == 0 { 2 } else { 1 } })
+    }
+  }
+
+  rng.shuffle(edit edges)
+  Graph(node_count, edges.first_items(node_count + 4 + rng.below(6)))
+}
+
 // Every loop that visits no node twice.
 pub fn all_rings(graph: Graph) -> List<Int> {
   var rings = Set<Int>()

@@ -191,7 +191,13 @@ test "a small graph's answers are those that trying every ring gives" (sketch: S
   check_answers(every_ring.graph_of(sketch))
 }
 
-test "so are a larger graph's" (seed: u64) { check_answers(every_ring.sparse_graph(seed)) }
+test "a sparse graph's answers are those that trying every ring gives" (seed: u64) {
+  check_answers(every_ring.sparse_graph(seed))
+}
+
+test "a dense graph's answers are those that trying every ring gives" (seed: u64) {
+  check_answers(every_ring.dense_graph(seed))
+}
 
 test "scaling the weights as far as they can go changes no count" (seed: u64) {
   graph = every_ring.sparse_graph(seed)

@@ -3,7 +3,7 @@
 // input.
 
 import random
-import rings { Basis, Edge, Graph }
+import rings { Basis, Edge, Graph, RelevantRings }
 import ../bench/shapes { Shape }
 
 fn time_of(work: fn()) -> Duration {
@@ -98,6 +98,22 @@ fn check_weights(shape: Shape, n: Int) -> Bool {
   not passes.has(false)
 }
 
+// Asking about every node and edge costs about as much as finding one lightest basis.
+fn check_relevant(shape: Shape, n: Int) -> Bool {
+  graph = shapes.build(shape, n)
+  time = time_of(() => ask_everything(graph) catch e { panic("{e}") })
+  is_in_time("asking about the relevant rings of {shape.name}", time, time_to_search(graph))
+}
+
+fn ask_everything(graph: Graph) {
+  relevant = RelevantRings(graph)
+  for node in 0..graph.node_count {
+    _ = relevant.count_through_node(node) catch :too_large { continue }
+  }
+
+  for edge in 0..graph.edges.size { _ = relevant.lightest_through_edge(edge) }
+}
+
 fn main() -> u8 {
   var passes: List<Bool> = [check_route_through_hub(), check_heavy_grid()]
   for (shape, n) in [
@@ -112,6 +128,16 @@ fn main() -> u8 {
 
   for (shape, n) in [(Shape.grid, 120), (:torus, 80), (:ladder, 10_000), (:wheel, 10_000)] {
     passes.push(check_weights(shape, n))
+  }
+
+  for (shape, n) in [
+    (Shape.sparse_heavy_grid, 150),
+    (:circle, 100_000),
+    (:necklace, 20_000),
+    (:tube, 30_000),
+    (:wheel, 60_000),
+  ] {
+    passes.push(check_relevant(shape, n))
   }
 
   if passes.has(false) { 1 } else { 0 }
