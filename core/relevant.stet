@@ -6,7 +6,9 @@ import ./graphs { Graph }
 import ./lightest
 import ./listing
 import ./ring { Ring }
+import ./sieve { none_missing }
 import ./tally { Tally, capped }
+import ./through { is_least_weight }
 import ./witnesses { Witnesses }
 
 // A ring is relevant if it's in some lightest basis, and essential if it's in all of them.
@@ -21,6 +23,13 @@ pub type RelevantRings {
   lightest_at_node: List<Int?>,
   lightest_at_edge: List<Int?>,
 }
+  claim @lightest_at_node.size == @graph.node_count and every node, weight in @lightest_at_node {
+    is_least_weight(@graph.edges, weight, ring => ring.nodes.has(node))
+  }
+
+  claim @lightest_at_edge.size == @graph.edges.size and every edge, weight in @lightest_at_edge {
+    is_least_weight(@graph.edges, weight, ring => ring.edges.has(edge))
+  }
 
 // `over_limit` has the limit that was given.
 pub type RelevanceError =
@@ -45,9 +54,21 @@ pub RelevanceError is Shown {
 // Searches the graph, and keeps every answer but the full list. It refuses a graph that has a
 // weightless edge, and names the first.
 pub fn RelevantRings.new(graph: Graph) -> RelevantRings fails RelevanceError {
+  claim fails == any edge in graph.edges { edge.weight == 0 }
+  claim if fails { fails :weightless_edge(_) }
+  claim if fails :weightless_edge(number) {
+    graph.edges.get(number) is some(edge)
+      and edge.weight == 0
+      and every lower in 0..number { graph.edges[lower].weight > 0 }
+  }
+
+  claim if succeeds { result.is_for(graph) }
+
   if graph.edges.find_where(edge => edge.weight == 0) is some(edge) { fail :weightless_edge(edge) }
 
-  (rings, closed_at) = lightest.choose_rings(graph).finish()
+  chosen = lightest.choose_rings(graph)
+  proof none_missing(chosen)
+  (rings, closed_at) = chosen.finish()
   witnesses = Witnesses(rings, closed_at)
   var needs = Needs(rings, witnesses)
   var total: Tally = 0, count_at_edge: List<Tally> = List.filled(graph.edges.size, 0)
@@ -59,8 +80,8 @@ pub fn RelevantRings.new(graph: Graph) -> RelevantRings fails RelevanceError {
     }
   })
 
-  lightest_at_node = first_weights(rings, graph.node_count, ring => ring.nodes)
-  lightest_at_edge = first_weights(rings, graph.edges.size, ring => ring.edges)
+  lightest_at_node = through.lightest_by_node(graph, rings)
+  lightest_at_edge = through.lightest_by_edge(graph, rings)
   var essential = needs.essential_among(rings)
   listing.put_in_order(edit essential)
   RelevantRings {
@@ -85,19 +106,6 @@ fn count_by_node(graph: Graph, count_at_edge: [Tally]) -> List<Tally> {
   }
 
   ends.map(count => capped(count / 2))
-}
-
-// For each node or edge, the weight of the first ring that has it. Any lightest basis has a
-// lightest ring through each, since it composes such a ring of ones that are no heavier.
-fn first_weights(rings: [Ring], size: Size, parts_of: fn(Ring) -> List<Int>) -> List<Int?> {
-  var weights: List<Int?> = List.filled(size, none)
-  for ring in rings {
-    for part in parts_of(ring) {
-      if weights[part] is none { weights[part] = ring.weight }
-    }
-  }
-
-  weights
 }
 
 // How many relevant rings there are.
@@ -131,12 +139,31 @@ fn exact(count: Tally) -> Int fails RelevanceError { Int.of(count) else fail :to
 
 // The weight of the lightest ring through a node, or none if it's on no ring.
 pub fn RelevantRings.lightest_through_node(self, node: Int) -> Int? fails RelevanceError {
+  claim never panics
+  claim terminates
+  claim if 0 <= node < @graph.node_count {
+    succeeds and is_least_weight(@graph.edges, result, ring => ring.nodes.has(node))
+  } else {
+    fails :no_such_node(named) and named == node
+  }
+
   if not 0 <= node < @graph.node_count { fail :no_such_node(node) }
   @lightest_at_node[node]
 }
 
 // The weight of the lightest ring through an edge, or none if it's on no ring.
 pub fn RelevantRings.lightest_through_edge(self, edge: Int) -> Int? fails RelevanceError {
+  claim never panics
+  claim terminates
+  claim if 0 <= edge < @graph.edges.size {
+    succeeds and is_least_weight(@graph.edges, result, ring => ring.edges.has(edge))
+  } else {
+    fails :no_such_edge(named) and named == edge
+  }
+
   if not 0 <= edge < @graph.edges.size { fail :no_such_edge(edge) }
   @lightest_at_edge[edge]
 }
+
+// The answers are about this graph.
+pub spec fn RelevantRings.is_for(self, graph: Graph) -> Bool { identical(@graph, graph) }
