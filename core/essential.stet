@@ -60,6 +60,8 @@ fn Needs.is_spent(self, number: Int) -> Bool {
 
 // Picks from the basis's rings, once every family has been added.
 internal fn Needs.essential_among(self, take rings: List<Ring>) -> List<Ring> {
+  claim every ring in result { (old rings).has(ring) }
+
   var essential = List<Ring>()
   for number, ring in take rings {
     if @needed_by[number] is :one { essential.push(ring) }

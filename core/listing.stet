@@ -1,12 +1,14 @@
 // Writes out the rings that a fan stands for, and puts rings in order.
 
 import ./fans { Fan, Side, Step }
-import ./graphs { Graph }
+import ./graphs { Edge, Graph }
 import ./ring { Ring }
 import ./walks { ends_at, has_no_repeat, is_circuit, leads }
 
 // Adds each of the fan's rings. There have to be few enough to count.
 internal fn add_rings(graph: Graph, fan: Fan, edit rings: List<Ring>) {
+  claim if are_in(old rings, graph.edges) { are_in(rings, graph.edges) }
+
   for family in fan.families {
     var earlier = List<List<Int>>()
     for side in family.sides {
@@ -47,6 +49,8 @@ fn choose_step(fan: Fan, steps: [Step], edit number: i128) -> Step {
 
 // It isn't proved that a family's paths never touch, so each ring is checked.
 fn checked_ring(graph: Graph, start: Int, edges: [Int]) -> Ring {
+  claim result.is_in(graph.edges)
+
   if not is_ring(graph, start, edges) { panic("paths from different sides make a ring") }
   Ring.along(graph, start, edges)
 }
@@ -74,7 +78,23 @@ fn is_ring(graph: Graph, start: Int, edges: [Int]) -> Bool {
   edges.size > 0 and node == start
 }
 
+pub spec fn are_in(rings: [Ring], edges: [Edge]) -> Bool {
+  every ring in rings { ring.is_in(edges) }
+}
+
 // Lightest first, and then by their edges' numbers in ascending order.
+pub spec fn are_in_order(rings: [Ring]) -> Bool {
+  every j in 0..rings.size {
+    every i in 0..j {
+      rings[i].weight < rings[j].weight
+        or (rings[i].weight == rings[j].weight
+          and rings[i].edges.sorted() <= rings[j].edges.sorted())
+    }
+  }
+}
+
 internal fn put_in_order(edit rings: List<Ring>) {
+  claim is_permutation(rings, old rings) and are_in_order(rings)
+
   rings.sort_by(ring => (ring.weight, ring.edges.sorted()))
 }

@@ -4,7 +4,7 @@ import ./essential { Needs }
 import ./fans
 import ./graphs { Graph }
 import ./lightest
-import ./listing
+import ./listing { are_in, are_in_order }
 import ./ring { Ring }
 import ./sieve { none_missing }
 import ./tally { Tally, capped }
@@ -23,6 +23,8 @@ pub type RelevantRings {
   lightest_at_node: List<Int?>,
   lightest_at_edge: List<Int?>,
 }
+  claim are_in(@essential, @graph.edges) and are_in_order(@essential)
+  claim @count_at_node.size == @graph.node_count and @count_at_edge.size == @graph.edges.size
   claim @lightest_at_node.size == @graph.node_count and every node, weight in @lightest_at_node {
     is_least_weight(@graph.edges, weight, ring => ring.nodes.has(node))
   }
@@ -109,11 +111,20 @@ fn count_by_node(graph: Graph, count_at_edge: [Tally]) -> List<Tally> {
 }
 
 // How many relevant rings there are.
-pub fn RelevantRings.count(self) -> Int fails RelevanceError { exact(@total) }
+pub fn RelevantRings.count(self) -> Int fails RelevanceError {
+  claim never panics
+  claim terminates
+  claim if @total <= Int.max_value() { succeeds and result == @total } else { fails :too_large }
+
+  exact(@total)
+}
 
 // All the relevant rings, or a refusal at once if there are more than the limit. They go lightest
 // first, and ties go by their edges' numbers in ascending order.
 pub fn RelevantRings.list(self, limit: Int) -> List<Ring> fails RelevanceError {
+  claim if @total > limit { fails :over_limit(named) and named == limit } else { succeeds }
+  claim if succeeds { are_in(result, @graph.edges) and are_in_order(result) }
+
   if @total > limit { fail :over_limit(limit) }
 
   // The fans are grown again, since keeping them could take far more memory than the graph.
@@ -125,12 +136,32 @@ pub fn RelevantRings.list(self, limit: Int) -> List<Ring> fails RelevanceError {
 
 // How many relevant rings pass through a node.
 pub fn RelevantRings.count_through_node(self, node: Int) -> Int fails RelevanceError {
+  claim never panics
+  claim terminates
+  claim if not 0 <= node < @graph.node_count {
+    fails :no_such_node(named) and named == node
+  } else if @count_at_node[node] <= Int.max_value() {
+    succeeds and result == @count_at_node[node]
+  } else {
+    fails :too_large
+  }
+
   if not 0 <= node < @graph.node_count { fail :no_such_node(node) }
   exact(@count_at_node[node])
 }
 
 // How many relevant rings pass through an edge.
 pub fn RelevantRings.count_through_edge(self, edge: Int) -> Int fails RelevanceError {
+  claim never panics
+  claim terminates
+  claim if not 0 <= edge < @graph.edges.size {
+    fails :no_such_edge(named) and named == edge
+  } else if @count_at_edge[edge] <= Int.max_value() {
+    succeeds and result == @count_at_edge[edge]
+  } else {
+    fails :too_large
+  }
+
   if not 0 <= edge < @graph.edges.size { fail :no_such_edge(edge) }
   exact(@count_at_edge[edge])
 }
