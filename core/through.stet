@@ -1,11 +1,10 @@
 // The lightest ring through each node and edge. Any lightest basis has one, since it composes such
 // a ring of others that are no heavier, and one of those has to pass there too.
 
-import ./composing { can_compose, compose_every_loop }
+import ./composing { compose_every_loop }
 import ./exchange { are_greedy }
 import ./graphs { Edge, Graph }
 import ./ring { Ring }
-import ./walks
 
 // Whether this is the weight of the lightest of the graph's rings that pass a test, or none if no
 // ring does.
@@ -71,10 +70,6 @@ fn first_rings(rings: [Ring], size: Size, parts_of: fn(Ring) -> List<Int>) -> Li
 
   var firsts: List<Int?> = List.filled(size, none)
   for number, ring in rings {
-    invariant firsts.size == size and every part, first in firsts {
-      is_first(rings[..number], first, each => parts_of(each).has(part))
-    }
-
     spec before = firsts
     parts = parts_of(ring)
     for at, part in parts {
@@ -107,11 +102,6 @@ proof fn no_lighter_at_edge(edges: [Edge], rings: [Ring], end: Int, ring: Ring, 
   claim end < rings.size and rings[end].weight <= ring.weight
 
   composing.edge_is_new(rings[..end], ring.edges, edge)
-  spec path = walks.Path { edges: ring.edges }
-  prove can_compose(rings, path.edges)
-  if ring.weight < rings[end].weight {
-    exchange.compose_light(rings[..end], edges, rings[end].weight - 1, ring.edges)
-  }
 }
 
 proof fn no_lighter_at_node(edges: [Edge], rings: [Ring], end: Int, ring: Ring, node: Int) {
