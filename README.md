@@ -1,5 +1,5 @@
 # rings
-A Stet package that finds a lightest set of loops from which every loop in an undirected graph can be composed (a minimum cycle basis), and expresses any loop in those terms. It suits counting a molecule's rings, or choosing which loops of a survey to close. Loops combine by keeping the edges that appear an odd number of times.
+A Stet package that finds a lightest set of loops from which every loop in an undirected graph can be composed (a minimum cycle basis), and expresses any loop in those terms. It also finds the relevant and essential rings, which don't depend on how the graph is numbered. It suits counting a molecule's rings, or choosing which loops of a survey to close. Loops combine by keeping the edges that appear an odd number of times.
 
 Add it to your project with `stet add DIR local/rings`, where DIR is this folder.
 
@@ -49,8 +49,58 @@ A weight is a whole number that isn't negative, and is 1 if you leave it out. Sc
 
 A graph may have several lightest bases. Cubane's is any five of its six faces. You get one of them, which is always the same for the same list of edges, though another version of this package may choose another.
 
+## Rings that belong to the graph
+To search or compare molecules, use `RelevantRings`. A ring is **relevant** if it's in some lightest basis, which is to say that strictly lighter loops can't compose it. It's **essential** if it's in every lightest basis. Renumbering the nodes, reordering the edges or swapping an edge's ends gives the same answers, under their new numbers.
+
+```stet
+import local/rings { Edge, Graph, RelevantRings }
+
+fn main() {
+  top = [(0, 1), (1, 2), (2, 3), (3, 0)]
+  bottom = [(4, 5), (5, 6), (6, 7), (7, 4)]
+  bonds = top[..] + bottom + [(0, 4), (1, 5), (2, 6), (3, 7)]
+  cubane = RelevantRings(Graph(8, bonds.map(((a, b)) => Edge { a, b })))
+
+  Console.print("{cubane.count()} relevant rings, and {cubane.essential.size} essential")
+  for ring in cubane.list(100) { Console.print("{ring.nodes} weighs {ring.weight}") }
+
+  Console.print("atom 0 is on {cubane.count_through_node(0)}")
+  Console.print("bond 0 is on {cubane.count_through_edge(0)}")
+  if cubane.lightest_through_node(0) is some(weight) {
+    Console.print("the lightest ring through atom 0 weighs {weight}")
+  }
+}
+```
+```text
+6 relevant rings, and 0 essential
+[0, 1, 2, 3] weighs 4
+[0, 1, 5, 4] weighs 4
+[1, 2, 6, 5] weighs 4
+[2, 3, 7, 6] weighs 4
+[0, 3, 7, 4] weighs 4
+[4, 5, 6, 7] weighs 4
+atom 0 is on 3
+bond 0 is on 2
+the lightest ring through atom 0 weighs 4
+```
+
+| Call | What it does |
+|-|-|
+| `RelevantRings(graph)` | Searches the graph, and keeps every answer but the full list. Fails with `:weightless_edge`. |
+| `relevant.count()` | How many relevant rings there are. Fails with `:too_large`. |
+| `relevant.list(limit)` | All the relevant rings. If there are more than the limit, it fails at once with `:over_limit`. |
+| `relevant.essential` | The essential rings. |
+| `relevant.count_through_node(node)`, `relevant.count_through_edge(edge)` | How many relevant rings pass through it. Fails with `:no_such_node`, `:no_such_edge` or `:too_large`. |
+| `relevant.lightest_through_node(node)`, `relevant.lightest_through_edge(edge)` | The weight of the lightest ring through it, or none if it's on no ring. Fails with `:no_such_node` or `:no_such_edge`. |
+
+Each failure is a `RelevanceError`. Listed rings are written as a basis's are. Both lists go lightest first, and rings of equal weight are compared by their edge numbers in ascending order.
+
+**Every edge has to weigh at least 1.** Edges that weigh nothing make too many ties for these questions to be useful, so `RelevantRings` refuses a graph that has any, and names the lowest-numbered. `Basis` still accepts it.
+
+Counts are exact. One that's above 9,223,372,036,854,775,807 is refused as `:too_large`, and the graph's other answers still stand. A small graph can have billions of relevant rings, so give `list` a limit that you have the memory for.
+
 ## What's proved
-These hold for every graph. The package doesn't check its own answers as it runs.
+These hold for every graph. The package doesn't check its own answers as it runs, except where this says so.
 
 **Every basis**
 - It has edges minus nodes plus connected pieces rings, which is what `ring_count` returns. A piece is the nodes that walks connect.
@@ -66,29 +116,42 @@ These hold for every graph. The package doesn't check its own answers as it runs
 - Each ring is in one system, with exactly the rings that a chain of shared edges links it to. A system has just its rings' edges and nodes. Each list is in ascending order, and the systems are in the order of their first rings.
 - `edges_around` returns the edge for each step of the route, in order.
 
+**Relevant rings**
+- `lightest_through_node` and `lightest_through_edge` give the weight of the lightest of all the graph's rings through it, or none exactly when there's no such ring.
+- Each essential ring is a real ring of the graph, written as a basis's are. So is each ring from `list`, but there it's checked on every call that the ring closes and repeats no node or edge.
+- Both lists are in the order given above. Which rings they have, and what the counts are, is only tested.
+
 **Refusals**
 - `Graph` fails exactly when an edge ends outside the graph, a weight is negative, the weights' total doesn't fit, or a count is out of range.
 - `edges_around` fails exactly when a node isn't in the graph, or a step hasn't exactly one edge.
 - `express` fails exactly when an edge isn't in the graph, or an odd number of the edges' ends meet at some node.
 - For those three, the reason that's given is true of the input, as is the edge or node that it names.
 - `Basis.of_tree` fails exactly when the edges aren't a spanning tree of each piece.
+- `RelevantRings` fails exactly when an edge weighs nothing, and names the lowest-numbered one.
+- A question about a node or an edge fails with `:no_such_node` or `:no_such_edge` exactly when it isn't in the graph.
+- `list` fails exactly when `count` is above the limit or too large.
 
 **Finishing**
-- Every call in the table above ends without a panic, apart from `basis.combine`. That one never returns if it's given a number that isn't a ring's.
+- Every call in the table under Calls ends without a panic, apart from `basis.combine`. That one never returns if it's given a number that isn't a ring's.
+- `count`, and the four questions about a node or an edge, end without a panic.
 
 ### Where the proofs stop
 They assume that memory doesn't run out, and say nothing about speed. They rely on what Stet's standard library and its `graph` package claim, including that a sort only asks for the keys of the list's own items, which isn't proved.
 
-The claims are at the top of each public function, and below `Graph` and `Basis`. The words that they use are the `spec fn`s in core/, beside the code. The longer arguments are in core/proofs/, core/horton.stet and core/exchange.stet. To read a file without its proofs, run `stet doc FILE --code`.
+The claims are at the top of each public function, and below `Graph`, `Basis` and `RelevantRings`. The words that they use are the `spec fn`s in core/, beside the code. The longer arguments are in core/proofs/, core/horton.stet and core/exchange.stet. To read a file without its proofs, run `stet doc FILE --code`.
 
 ## What's only tested
+- That `list` gives exactly the relevant rings, once each, and `essential` exactly the essential ones. They're compared with trying every basis on generated graphs of up to 7 edges, with trying every ring on up to 34, and with known answers on up to 200,000.
+- That each count is what the full list gives, and is too large only when it's above the largest Int. Counts beyond any list are compared with known answers, including on each side of that bound.
+- That numbering a graph differently changes none of those answers.
+- That `RelevantRings` and `list` end without a panic.
 - That `Basis.of_tree` gives the rings of your tree in the order of the edges that it leaves out, and which reason and edge a `TreeError` names. Every set of edges is tried, on generated graphs of up to 7 edges.
 - That the tree of `Basis.quick` is a breadth-first one, which is checked on one example.
 - That the minimum basis's weightless rings have as few edges as they can.
 - That `basis.combine` returns when each number is a ring's.
 - The text of each error.
 
-The tests also check the proved rules against answers that are found in other ways, in case a claim says the wrong thing. The minimum basis is compared with trying every loop on up to 11 edges, with the textbook algorithm on weighted graphs of up to 1,770, and with known answers on up to a million. test/speed.stet checks that hubs, scattered heavy edges and a graph of weightless ones don't make a call far slower.
+The tests also check the proved rules against answers that are found in other ways, in case a claim says the wrong thing. The minimum basis is compared with trying every loop on up to 11 edges, with the textbook algorithm on weighted graphs of up to 1,770, and with known answers on up to a million. test/speed.stet checks that hubs, scattered heavy edges and a graph of weightless ones don't make a call far slower, and that asking about every node and edge isn't far slower than finding a basis.
 
 ## Speed
 The search grows shortest-path trees out to about half the weight of the rings that are still missing. So it's fastest when rings are short and weights are of a similar size, as in molecules. These are rough times for `Basis.minimum` on one core, from bench/main.stet.
@@ -103,13 +166,25 @@ The search grows shortest-path trees out to about half the weight of the rings t
 | A random graph of 10,000 nodes | 20,000 | 3 s | 55 MB |
 | A random graph of 20,000 nodes | 40,000 | 52 s | 390 MB |
 
-**Many heavy edges beside a large region of much lighter ones are slow,** even if every ring has few edges. Unless a heavy edge has a lighter way round it, that region is searched again for each, and the time grows with the square of the graph's size or faster.
+**The search may be slow where weights differ a thousandfold.** Many heavy edges beside a large region of much lighter ones are slow, even if every ring has few edges. Unless a heavy edge has a lighter way round it, that region is searched again for each, and the time grows with the square of the graph's size or faster.
 
 | Graph | Edges | Time | Memory |
 |-|-:|-:|-:|
 | A ladder whose rungs are a million times heavier than its rails | 30,000 | 16 s | 15 MB |
 | A grid whose weights are random powers of two up to 2^19, 200 a side | 80,000 | 40 s | 30 MB |
 | A grid in which six edges in ten weigh nothing, 200 a side | 80,000 | 100 s | 315 MB |
+
+`RelevantRings` finds a lightest basis and then searches again, which usually takes two or three times as long in all. So it's slow on the same graphs, and takes 40 s on that ladder. It never goes through the rings one by one, but it does take longer on a dense graph, whose rings tie in many different ways. After that, a question about a node or an edge is a lookup. Each call of `list` repeats the second search, unless it's refused. These times are from bench/relevant.stet, and the memory includes the list.
+
+| Graph | Edges | Relevant rings | `RelevantRings` | `list` | Memory |
+|-|-:|-:|-:|-:|-:|
+| A necklace of 20 squares | 80 | 1,048,596 | 0.2 ms | 4 s | 1.2 GB |
+| A necklace of 40 squares | 160 | over 10^12 | 0.2 ms | refused | under 15 MB |
+| A necklace of 100,000 squares | 400,000 | too large | 0.5 s | refused | 140 MB |
+| A grid, 200 nodes a side | 80,000 | 39,601 | 0.1 s | 0.05 s | 25 MB |
+| A grid, 1,000 nodes a side | 2,000,000 | 998,001 | 3 s | 1.5 s | 560 MB |
+| A complete graph of 200 nodes | 20,000 | 1,313,400 | 0.6 s | 1 s | 270 MB |
+| A torus, 300 a side | 180,000 | 90,600 | 30 s | 12 s | 70 MB |
 
 `edges_around` looks through the edges of one node for each step, at whichever end has fewer.
 
