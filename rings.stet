@@ -6,6 +6,7 @@ pub module
 import ./core/basis
 import ./core/forest
 import ./core/graphs
+import ./core/loops
 import ./core/parity
 import ./core/relevant
 import ./core/ring
@@ -19,7 +20,7 @@ pub type Ring = ring.Ring
 pub type Basis = basis.Basis
 pub type RingSystem = systems.RingSystem
 pub type TreeError = forest.TreeError
-pub type LoopError = basis.LoopError
+pub type LoopError = loops.LoopError
 pub type RelevantRings = relevant.RelevantRings
 pub type RelevanceError = relevant.RelevanceError
 

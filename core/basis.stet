@@ -5,6 +5,7 @@ import ./exchange { are_lightest, are_lightest_first }
 import ./forest { Forest, TreeError }
 import ./graphs { Edge, Graph }
 import ./lightest
+import ./loops { LoopError }
 import ./parity
 import ./pieces { is_spanning_tree, piece_count_of }
 import ./ring { Ring }
@@ -23,18 +24,6 @@ pub type Basis {
   claim compose_every_loop(@rings, @edges)
   claim every ring in @rings { ring.is_in(@edges) }
   claim is_triangular(@closed_at, @rings) and @closed_at.size == @edges.size <= 1 << 30
-
-// `loose_end` has a node that an odd number of the edges meet.
-pub type LoopError = no_such_edge(Int) | loose_end(Int)
-
-pub LoopError is Shown {
-  fn text(self) -> Text {
-    match self {
-      :no_such_edge(edge) => "the graph has no edge {edge}"
-      :loose_end(node) => "the edges don't close up at node {node}"
-    }
-  }
-}
 
 // A minimum cycle basis, with its lightest ring first. If several bases tie, it returns one of
 // them, and always the same one for the same list of edges.
@@ -153,25 +142,8 @@ pub fn Basis.express(self, edges: [Int]) -> List<Int> fails LoopError {
     parity.is_ascending(result) and every number in result { 0 <= number < @rings.size }
   }
 
-  @check_loop(edges)
+  loops.check(@edges, edges)
   @solve(edges)
-}
-
-fn Basis.check_loop(self, edges: [Int]) fails LoopError {
-  claim fails == not is_loop(@edges, edges)
-  claim if fails :no_such_edge(number) { edges.has(number) and not 0 <= number < @edges.size }
-  claim if fails :loose_end(node) { ends_at(node, @edges, edges) % 2 == 1 }
-
-  var ends = List<Int>()
-  for at, number in edges {
-    invariant every node: Int { ends.count_of(node) == ends_at(node, @edges, edges[..at]) }
-
-    edge = @edges.get(number) else fail :no_such_edge(number)
-    ends.push(edge.a)
-    ends.push(edge.b)
-  }
-
-  if parity.odd_items(ends).first() is some(node) { fail :loose_end(node) }
 }
 
 // No earlier ring crosses a ring's witness. So of the witnesses that a loop crosses, the last
