@@ -43,6 +43,16 @@ pub fn all_loops(graph: Graph) -> List<Int> {
   loops
 }
 
+// How many ends a set of edges has at a node.
+pub fn ends_at(graph: Graph, mask: Int, node: Int) -> Int {
+  edges_of(mask).sum(edge => Int(graph.edges[edge].a == node) + Int(graph.edges[edge].b == node))
+}
+
+// Whether a set of edges is one ring: a loop that has edges, and has no smaller loop among them.
+pub fn is_ring(loops: [Int], mask: Int) -> Bool {
+  mask != 0 and loops.filter(other => other != 0 and other & mask == other) == [mask]
+}
+
 // All that some loops compose.
 pub type Span { pub loops: Set<Int> = Set.of([0]) }
 
