@@ -6,6 +6,7 @@ pub module
 import ./core/basis
 import ./core/forest
 import ./core/graphs
+import ./core/keeping
 import ./core/loops
 import ./core/parity
 import ./core/relevant
@@ -21,6 +22,8 @@ pub type Basis = basis.Basis
 pub type RingSystem = systems.RingSystem
 pub type TreeError = forest.TreeError
 pub type LoopError = loops.LoopError
+pub type KeepError = keeping.KeepError
+pub type KeepReason = loops.KeepReason
 pub type RelevantRings = relevant.RelevantRings
 pub type RelevanceError = relevant.RelevanceError
 

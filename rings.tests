@@ -204,6 +204,14 @@ test "each refusal's text gives its reason, with the number at fault" {
   expect "{LoopError.no_such_edge(3)}" == "the graph has no edge 3"
   expect "{LoopError.loose_end(3)}" == "the edges don't close up at node 3"
 
+  expect "{KeepError { position: 2, reason: :no_such_edge(3) }}"
+    == "loop 2 can't be kept: the graph has no edge 3"
+  expect "{KeepReason.loose_end(3)}" == "the edges don't close up at node 3"
+  expect "{KeepReason.empty}" == "it has no edges, or they all cancel"
+  expect "{KeepReason.repeated_node(3)}" == "it passes through node 3 more than once"
+  expect "{KeepReason.several_loops}" == "it's several separate loops"
+  expect "{KeepReason.redundant}" == "the loops before it already compose it"
+
   expect "{RelevanceError.weightless_edge(3)}"
     == "edge 3 weighs nothing, which makes too many rings tie"
   expect "{RelevanceError.no_such_node(3)}" == "the graph has no node 3"

@@ -4,6 +4,7 @@ import ./composing { are_independent, compose_every_loop, composes, uses_of }
 import ./exchange { are_lightest, are_lightest_first }
 import ./forest { Forest, TreeError }
 import ./graphs { Edge, Graph }
+import ./keeping { KeepError }
 import ./lightest
 import ./loops { LoopError }
 import ./parity
@@ -36,6 +37,13 @@ pub fn Basis.minimum(graph: Graph) -> Basis {
   sieve = lightest.choose_rings(graph)
   proof exchange.greedy_is_lightest(graph, sieve.rings)
   Basis.of_sieve(graph, sieve)
+}
+
+// A basis whose first rings are your own loops, in your order. The rest follow, lightest first, and
+// weigh as little as they can. A loop is given by its edges' numbers, in any order, and an edge
+// that's listed twice cancels out. It has to be one ring, which the loops before it can't compose.
+pub fn Basis.keeping(graph: Graph, kept: [List<Int>]) -> Basis fails KeepError {
+  Basis.of_sieve(graph, keeping.choose_rings(graph, kept))
 }
 
 // A basis from a breadth-first spanning tree of each piece. Its rings may be far from the lightest.

@@ -137,7 +137,7 @@ fn offer_all(graph: Graph, edit sieve: Sieve, take shortlist: Shortlist) {
 // The edges outside a minimum spanning forest. Any forest would do, but witnesses are made of its
 // chords, and shortest paths seldom cross these heavy ones. Ties go to a breadth-first forest,
 // which keeps the witnesses small.
-fn heavy_chords(graph: Graph) -> List<Int> {
+internal fn heavy_chords(graph: Graph) -> List<Int> {
   claim are_chords(graph, result) and each_closes_a_loop(graph, result)
 
   order = lightest_first(graph)
