@@ -1,6 +1,8 @@
+import random
 import ./basis { Basis }
 import ./examples { cubane, unweighted }
 import ./graphs { Edge }
+import ./model { Sketch, Span }
 
 // A square with a diagonal, whose edges have these weights.
 fn square(weights: [Int] = [3, 4, 6, 4, 5]) -> Graph {
@@ -89,4 +91,68 @@ test "weights may add up to the largest Int, and an edge that cancels adds nothi
   most = Int.max_value()
   graph = Graph(2, [most - 2, 1, 1].map(weight => Edge { a: 0, b: 1, weight }))
   expect weights(Basis.keeping(graph, [[0, 0, 1, 0]])) == [most - 1, 2]
+}
+
+// Any number of the graph's rings, none of which the earlier ones compose.
+fn some_rings(graph: Graph, edit rng: random.Rng) -> List<Int> {
+  loops = model.all_loops(graph)
+  var rings = loops.filter(mask => model.is_ring(loops, mask)), span = Span {}
+  rng.shuffle(edit rings)
+  rings.retain(mask => span.add(mask))
+  rings.truncate(rng.below(rings.size + 1))
+  rings
+}
+
+fn as_edges(masks: [Int]) -> List<List<Int>> { masks.map(mask => model.edges_of(mask)) }
+
+test "kept loops come first, and no others complete them more lightly" (sketch: Sketch, seed: u64) {
+  graph = model.graph_of(sketch)
+  var rng = random.new(seed)
+  kept = some_rings(graph, edit rng)
+  basis = Basis.keeping(graph, as_edges(kept))
+  model.check_basis(graph, basis.rings)
+  expect basis.rings[..kept.size].map(ring => model.mask_of(ring.edges)) == kept
+  expect weights(basis)[kept.size..] == model.lightest_weights(graph, kept)
+  expect Basis.keeping(graph, as_edges(kept).map(each => each.reversed())).rings == basis.rings
+
+  for edges in as_edges(model.all_loops(graph)) {
+    expect basis.combine(basis.express(edges)) == edges
+  }
+
+  expect basis.systems().map(system => system.edges).sorted()
+    == Basis.minimum(graph).systems().map(system => system.edges).sorted()
+}
+
+test "keeping no loops, or the first of the lightest basis, gives that basis" (sketch: Sketch) {
+  graph = model.graph_of(sketch)
+  minimum = Basis.minimum(graph)
+  for count in 0..=minimum.rings.size {
+    expect Basis.keeping(graph, edges(minimum)[..count]).rings == minimum.rings
+  }
+}
+
+test "added rings that weigh nothing have as few edges as they can" (sketch: Sketch, seed: u64) {
+  graph = model.graph_of(sketch.map(((a, b, _)) => (a, b, 0)))
+  var rng = random.new(seed)
+  kept = some_rings(graph, edit rng)
+  counted = unweighted(graph.node_count, graph.edges.map(edge => (edge.a, edge.b)))
+  expect Basis.keeping(graph, as_edges(kept)).rings[kept.size..].map(ring => ring.edges.size)
+    == model.lightest_weights(counted, kept)
+}
+
+test "any list of loops is refused at the first that isn't a new ring" (sketch: Sketch, seed: u64) {
+  graph = model.graph_of(sketch)
+  loops = model.all_loops(graph)
+  var rng = random.new(seed), span = Span {}
+  kept = some_rings(graph, edit rng) + List.filled_by(2, _ => loops[rng.below(loops.size)])
+  if kept.find_where(mask => not (model.is_ring(loops, mask) and span.add(mask))) is some(first) {
+    _ = Basis.keeping(graph, as_edges(kept)) catch e {
+      expect e.position == first and (e.reason is :redundant) == model.is_ring(loops, kept[first])
+      return
+    }
+
+    panic("loop {first} can't be kept")
+  }
+
+  expect Basis.keeping(graph, as_edges(kept)).rings.size == graph.ring_count()
 }

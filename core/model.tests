@@ -104,9 +104,11 @@ fn count_pieces(graph: Graph) -> Int {
   Set.of(lowest).size
 }
 
-// The weights of a minimum basis, found by trying every loop there is, lightest first.
-pub fn lightest_weights(graph: Graph) -> List<Int> {
+// The weights of a minimum basis, found by trying every loop there is, lightest first. If some
+// loops are kept, they're the weights of the rings that are added.
+pub fn lightest_weights(graph: Graph, kept: [Int] = []) -> List<Int> {
   var span = Span {}, weights = List<Int>()
+  for mask in kept { _ = span.add(mask) }
   for mask in all_loops(graph).sorted_by(mask => weight_of(graph, mask)) {
     if span.add(mask) { weights.push(weight_of(graph, mask)) }
   }
