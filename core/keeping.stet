@@ -17,7 +17,7 @@ pub KeepError is Shown {
 }
 
 internal fn choose_rings(graph: Graph, kept: [List<Int>]) -> Sieve fails KeepError {
-  var sieve = Sieve(graph, lightest.heavy_chords(graph))
+  var sieve = Sieve(graph, least_used_chords(graph, kept))
   for position, edges in kept {
     ring = ring_of(graph, edges) catch reason { fail KeepError { position, reason } }
     if not sieve.offer(ring) { fail KeepError { position, reason: :redundant } }
@@ -30,4 +30,20 @@ internal fn choose_rings(graph: Graph, kept: [List<Int>]) -> Sieve fails KeepErr
 fn complete(graph: Graph, edit sieve: Sieve) {
   (rings, _) = lightest.choose_rings(graph).finish()
   for ring in take rings { _ = sieve.offer(ring) }
+}
+
+// The edges outside a spanning forest that follows the kept loops where it can. Any forest would
+// do, but with this one they cross few witnesses, which keeps the witnesses small.
+fn least_used_chords(graph: Graph, kept: [List<Int>]) -> List<Int> {
+  var use_counts = List.filled(graph.edges.size, 0)
+  for edges in kept {
+    for edge in edges {
+      // The loops haven't been checked yet.
+      if edit use_counts.get(edge) is some(count) { count += 1 }
+    }
+  }
+
+  var order = lightest.lightest_first(graph)
+  order.sort_by_int(edge => -use_counts[edge])
+  lightest.chords_of(graph, order)
 }

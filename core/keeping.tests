@@ -144,7 +144,8 @@ test "any list of loops is refused at the first that isn't a new ring" (sketch: 
   graph = model.graph_of(sketch)
   loops = model.all_loops(graph)
   var rng = random.new(seed), span = Span {}
-  kept = some_rings(graph, edit rng) + List.filled_by(2, _ => loops[rng.below(loops.size)])
+  extras = List.filled_by(rng.below(4), _ => loops[rng.below(loops.size)])
+  kept = some_rings(graph, edit rng) + extras
   if kept.find_where(mask => not (model.is_ring(loops, mask) and span.add(mask))) is some(first) {
     _ = Basis.keeping(graph, as_edges(kept)) catch e {
       expect e.position == first and (e.reason is :redundant) == model.is_ring(loops, kept[first])

@@ -137,10 +137,13 @@ fn offer_all(graph: Graph, edit sieve: Sieve, take shortlist: Shortlist) {
 // The edges outside a minimum spanning forest. Any forest would do, but witnesses are made of its
 // chords, and shortest paths seldom cross these heavy ones. Ties go to a breadth-first forest,
 // which keeps the witnesses small.
-internal fn heavy_chords(graph: Graph) -> List<Int> {
+fn heavy_chords(graph: Graph) -> List<Int> { chords_of(graph, lightest_first(graph)) }
+
+// The edges that a spanning forest leaves out, if it takes each that it can in this order.
+internal fn chords_of(graph: Graph, order: [Int]) -> List<Int> {
+  proved require has_each_edge(graph, order)
   claim are_chords(graph, result) and each_closes_a_loop(graph, result)
 
-  order = lightest_first(graph)
   var joined = Pieces(graph.node_count, graph.edges), chords = List<Int>()
   for at, edge in order {
     invariant chords.all_distinct(chord => chord)
@@ -164,9 +167,8 @@ internal fn heavy_chords(graph: Graph) -> List<Int> {
 }
 
 // All the edges' numbers by weight, with ties going to the edges of a breadth-first forest.
-fn lightest_first(graph: Graph) -> List<Int> {
-  claim result.size == graph.edges.size and walks.are_edges(graph.edges, result)
-  claim result.all_distinct(edge => edge) and every edge in 0..graph.edges.size { result.has(edge) }
+internal fn lightest_first(graph: Graph) -> List<Int> {
+  claim has_each_edge(graph, result)
 
   var is_shallow = List.filled(graph.edges.size, true)
   for chord in Forest.breadth_first(graph).chords { is_shallow[chord] = false }

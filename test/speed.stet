@@ -4,6 +4,7 @@
 
 import random
 import rings { Basis, Edge, Graph, RelevantRings }
+import ../bench/kept { Kept }
 import ../bench/shapes { Shape }
 
 fn time_of(work: fn()) -> Duration {
@@ -13,8 +14,8 @@ fn time_of(work: fn()) -> Duration {
 }
 
 // Returns false, and says why, if the work took too long beside the usual time.
-fn is_in_time(name: Str, time: Duration, usual: Duration) -> Bool {
-  is_fast = time <= 1s + usual * 50
+fn is_in_time(name: Str, time: Duration, usual: Duration, factor: Int = 50) -> Bool {
+  is_fast = time <= 1s + usual * factor
   if not is_fast { Log.line("{name} took {time}, where {usual} is usual") }
   is_fast
 }
@@ -114,6 +115,17 @@ fn ask_everything(graph: Graph) {
   for edge in 0..graph.edges.size { _ = relevant.lightest_through_edge(edge) }
 }
 
+// Keeping loops costs about as much as finding the lightest basis, however long they are.
+fn check_keeping(shape: Shape, n: Int, choice: Kept) -> Bool {
+  graph = shapes.build(shape, n)
+  loops = kept.build(choice, graph)
+  time = time_of(() => {
+    _ = Basis.keeping(graph, loops) catch e { panic("{e}") }
+  })
+
+  is_in_time("keeping {choice.name} in {shape.name}", time, time_to_search(graph), factor: 10)
+}
+
 fn main() -> u8 {
   var passes: List<Bool> = [check_route_through_hub(), check_heavy_grid()]
   for (shape, n) in [
@@ -138,6 +150,19 @@ fn main() -> u8 {
     (:wheel, 60_000),
   ] {
     passes.push(check_relevant(shape, n))
+  }
+
+  for (shape, n, choice) in [
+    (Shape.grid, 200, Kept.outline),
+    (:grid, 200, :reversed),
+    (:grid, 200, :earlier),
+    (:grid, 200, :tangled),
+    (:ladder, 50_000, :outline),
+    (:wheel, 100_000, :outline),
+    (:random, 6000, :reversed),
+    (:complete, 150, :half),
+  ] {
+    passes.push(check_keeping(shape, n, choice))
   }
 
   if passes.has(false) { 1 } else { 0 }

@@ -9,6 +9,14 @@ spec fn is_greedy(graph: Graph, sieve: Sieve) -> Bool {
     and every ring in sieve.rings { ring.is_in(graph.edges) }
 }
 
+// Whether a list has each of the graph's edges just once.
+internal spec fn has_each_edge(graph: Graph, order: [Int]) -> Bool {
+  order.size == graph.edges.size
+    and walks.are_edges(graph.edges, order)
+    and order.all_distinct(edge => edge)
+    and every edge in 0..graph.edges.size { order.has(edge) }
+}
+
 // Whether the rings compose each candidate that's no heavier than the bound.
 spec fn compose_listed(rings: [Ring], shortlist: Shortlist, bound: Int) -> Bool {
   every _, candidate in shortlist.by_crossed {
