@@ -19,6 +19,9 @@ pub type Kept =
   | half_of_quick
   // The longest ring of each of a few random spanning trees. They cross each other again and again.
   | tangled
+  // Two loops, or twenty, that each wander up one side of a tube and back down the other.
+  | weaving
+  | much_weaving
 
 pub fn build(kept: Kept, graph: Graph) -> List<List<Int>> {
   var rng = random.new(1)
@@ -34,6 +37,8 @@ pub fn build(kept: Kept, graph: Graph) -> List<List<Int>> {
     }
     :half_of_quick => half_of(Basis.quick(graph), edit rng)
     :tangled => List.filled_by(5, _ => longest_of_random_tree(graph, edit rng))
+    :weaving => List.filled_by(2, _ => weave(graph, edit rng))
+    :much_weaving => List.filled_by(20, _ => weave(graph, edit rng))
   }
 }
 
@@ -61,4 +66,21 @@ fn longest_of_random_tree(graph: Graph, edit rng: random.Rng) -> List<Int> {
   }
 
   edges_of(Basis.of_tree(graph, tree)).max_by(edges => edges.size) else panic("it has no rings")
+}
+
+fn weave(tube: Graph, edit rng: random.Rng) -> List<Int> {
+  tube.edges_around(wander(tube, [0, 1], edit rng) + wander(tube, [3, 2], edit rng).reversed())
+}
+
+// Goes along a tube by two of its four rails, starting and ending on the first.
+fn wander(tube: Graph, rails: [Int], edit rng: random.Rng) -> List<Int> {
+  var nodes = List<Int>(), rail = rails[0]
+  for square in 0..tube.node_count by 4 {
+    nodes.push(square + rail)
+    next = rails[if square + 4 < tube.node_count { rng.below(2) } else { 0 }]
+    if next != rail { nodes.push(square + next) }
+    rail = next
+  }
+
+  nodes
 }

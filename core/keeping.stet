@@ -20,6 +20,7 @@ internal fn choose_rings(graph: Graph, kept: [List<Int>]) -> Sieve fails KeepErr
   var sieve = Sieve(graph, least_used_chords(graph, kept))
   for position, edges in kept {
     ring = ring_of(graph, edges) catch reason { fail KeepError { position, reason } }
+    sieve.chain_crossed(ring.edges)
     if not sieve.offer(ring) { fail KeepError { position, reason: :redundant } }
   }
 

@@ -139,6 +139,26 @@ internal fn Sieve.offer(edit self, take ring: Ring) -> Bool {
   true
 }
 
+// Prepares to offer a long ring, without changing which rings are kept. An offer adds one witness
+// to all the others that the ring crosses. If those are many and small, that leaves a few edges in
+// all of them, and each later ring pays for the whole lot. Adding each to the one before it keeps
+// them apart, and leaves the ring crossing only the last. But it can double their sizes, so it
+// doesn't suit large ones.
+internal fn Sieve.chain_crossed(edit self, edges: [Int]) {
+  crossed = @crossed_by(edges)
+  total_size = crossed.sum(witness => i128(@witnesses[witness].size))
+  if crossed.is_empty() or total_size / crossed.size > crossed.size / chain_ratio { return }
+  for at in 1..crossed.size { @add_witness(crossed[at], crossed[at - 1]) }
+}
+
+// How many times the crossed witnesses have to outnumber their mean size. It only affects speed.
+const chain_ratio = 64
+
+fn Sieve.add_witness(edit self, source: Int, target: Int) {
+  edges = copy @witnesses[source]
+  add_to_each(edit @witnesses, edit @open_at, edges, [target])
+}
+
 // Lists a ring under each edge of the witness that it closed.
 fn mark_closed(edit closed_at: List<List<Int>>, edges: Set<Int>, number: Size) {
   proved require lists_below(closed_at, number)

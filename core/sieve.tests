@@ -41,3 +41,24 @@ test "a ring is kept exactly when the earlier ones can't compose it" (sketch: Sk
 
   expect sieve.missing_count() == 0
 }
+
+test "chaining leaves a long ring crossing one witness, and changes no later answer" {
+  // A wheel, whose rim is the edges before `count`.
+  count = 2 * chain_ratio
+  rim = List.filled_by(count, at => Int(at))
+  graph = Graph(
+    count + 1,
+    rim.map(a => Edge { a, b: (a + 1) % count }) + rim.map(a => Edge { a, b: count }),
+  )
+  var sieve = Sieve(graph, rim)
+  sieve.chain_crossed(rim)
+  expect sieve.crossed_by(rim).size == 1
+  expect sieve.offer(Ring.along(graph, 0, rim))
+  expect sieve.open_at.all(open => open.size <= 2)
+  for a in rim {
+    triangle = Ring.along(graph, a, [a, count + (a + 1) % count, count + a])
+    expect sieve.offer(triangle) == (a < count - 1)
+  }
+
+  expect sieve.missing_count() == 0
+}

@@ -158,7 +158,10 @@ fn main() -> u8 {
     (:grid, 200, :earlier),
     (:grid, 200, :tangled),
     (:ladder, 50_000, :outline),
+    (:ladder, 50_000, :half_and_outline),
     (:wheel, 100_000, :outline),
+    (:necklace, 100_000, :tangled),
+    (:tube, 50_000, :weaving),
     (:random, 6000, :reversed),
     (:complete, 150, :half),
   ] {
