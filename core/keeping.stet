@@ -30,7 +30,10 @@ internal fn choose_rings(graph: Graph, kept: [List<Int>]) -> Sieve fails KeepErr
 
 fn complete(graph: Graph, edit sieve: Sieve) {
   (rings, _) = lightest.choose_rings(graph).finish()
-  for ring in take rings { _ = sieve.offer(ring) }
+  for ring in take rings {
+    sieve.chain_crossed(ring.edges)
+    _ = sieve.offer(ring)
+  }
 }
 
 // The edges outside a spanning forest that follows the kept loops where it can. Any forest would

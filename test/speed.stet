@@ -116,14 +116,19 @@ fn ask_everything(graph: Graph) {
 }
 
 // Keeping loops costs about as much as finding the lightest basis, however long they are.
-fn check_keeping(shape: Shape, n: Int, choice: Kept) -> Bool {
-  graph = shapes.build(shape, n)
+fn check_keeping(name: Str, graph: Graph, choice: Kept) -> Bool {
   loops = kept.build(choice, graph)
   time = time_of(() => {
     _ = Basis.keeping(graph, loops) catch e { panic("{e}") }
   })
 
-  is_in_time("keeping {choice.name} in {shape.name}", time, time_to_search(graph), factor: 10)
+  is_in_time("keeping {choice.name} in {name}", time, time_to_search(graph), factor: 10)
+}
+
+// A wheel whose longest ring is its lightest, and so is the first to be added.
+fn weightless_rim(hub: Int) -> Graph {
+  wheel = shapes.build(:wheel, hub)
+  Graph(wheel.node_count, wheel.edges.map(edge => Edge { ..edge, weight: Int(edge.b == hub) }))
 }
 
 fn main() -> u8 {
@@ -165,8 +170,10 @@ fn main() -> u8 {
     (:random, 6000, :reversed),
     (:complete, 150, :half),
   ] {
-    passes.push(check_keeping(shape, n, choice))
+    passes.push(check_keeping(shape.name, shapes.build(shape, n), choice))
   }
+
+  passes.push(check_keeping("a wheel with a weightless rim", weightless_rim(300_000), :half))
 
   if passes.has(false) { 1 } else { 0 }
 }
