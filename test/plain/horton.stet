@@ -9,8 +9,9 @@ data Path { weight: Int, last_edge: Int? }
 // The loop that an edge makes with the paths from a root to its ends.
 data Candidate { weight: Int, root: Int, edge: Int }
 
-// The weights of a minimum basis, lightest first. Every minimum basis has the same ones.
-pub fn lightest_weights(graph: Graph) -> List<Int> {
+// The weights of a minimum basis, lightest first. Every minimum basis has the same ones. If some
+// loops are kept, they're the weights of the rings that are added.
+pub fn lightest_weights(graph: Graph, kept: [List<Int>] = []) -> List<Int> {
   trees = List.filled_by(graph.node_count, root => shortest_paths(graph, root))
   var candidates = List<Candidate>()
   for root, paths in trees {
@@ -27,8 +28,14 @@ pub fn lightest_weights(graph: Graph) -> List<Int> {
 
   candidates.sort_by_int(candidate => candidate.weight)
   var rows = Map<Int, List<u64>>(), weights = List<Int>()
+  for edges in kept {
+    var row = empty_row(graph)
+    for edge in edges { toggle(edit row, edge) }
+    if not add_row(edit rows, row) { panic("a kept loop is redundant") }
+  }
+
   for candidate in candidates {
-    if weights.size == graph.ring_count() { break }
+    if rows.size == graph.ring_count() { break }
     if add_row(edit rows, row_of(graph, trees[candidate.root], candidate.edge)) {
       weights.push(candidate.weight)
     }
@@ -58,7 +65,7 @@ fn shortest_paths(graph: Graph, root: Int) -> List<Path?> {
 
 // A candidate's edges, with one bit for each.
 fn row_of(graph: Graph, paths: [Path?], closing: Int) -> List<u64> {
-  var row = List.filled(graph.edges.size.ceil_div(64), u64(0))
+  var row = empty_row(graph)
   toggle(edit row, closing)
   for end in [graph.edges[closing].a, graph.edges[closing].b] {
     var node = end
@@ -70,6 +77,8 @@ fn row_of(graph: Graph, paths: [Path?], closing: Int) -> List<u64> {
 
   row
 }
+
+fn empty_row(graph: Graph) -> List<u64> { List.filled(graph.edges.size.ceil_div(64), u64(0)) }
 
 fn toggle(edit row: List<u64>, edge: Int) { row[edge / 64] ^= u64(1) << (edge % 64) }
 
