@@ -78,6 +78,14 @@ internal spec fn Sieve.can_be_filled(self) -> Bool {
   have_loops(@graph, @open_at, @witnesses.size, @closed)
 }
 
+// Whether this has the same rings as an earlier sieve, and can go on to find the same others.
+internal spec fn Sieve.is_as_good_as(self, earlier: Sieve) -> Bool {
+  identical(@rings, earlier.rings)
+    and identical(@graph, earlier.graph)
+    and @witnesses.size == earlier.witnesses.size
+    and (not earlier.can_be_filled() or @can_be_filled())
+}
+
 // How many more rings it takes to compose every loop.
 internal fn Sieve.missing_count(self) -> Int { @witnesses.size - @rings.size }
 
@@ -145,18 +153,40 @@ internal fn Sieve.offer(edit self, take ring: Ring) -> Bool {
 // them apart, and leaves the ring crossing only the last. But it can double their sizes, so it
 // doesn't suit large ones.
 internal fn Sieve.chain_crossed(edit self, edges: [Int]) {
+  proved require walks.are_edges(@graph.edges, edges)
+  claim never panics
+  claim @is_as_good_as(old self)
+
   crossed = @crossed_by(edges)
   total_size = crossed.sum(witness => i128(@witnesses[witness].size))
   if crossed.is_empty() or total_size / crossed.size > crossed.size / chain_ratio { return }
-  for at in 1..crossed.size { @add_witness(crossed[at], crossed[at - 1]) }
+  prove every witness in crossed { is_open(@open_at, witness) } by {
+    crossed_has_an_edge(@open_at, edges, witness)
+  }
+
+  for at in 1..crossed.size {
+    invariant @is_as_good_as(old self)
+    invariant every later in at - 1..crossed.size { is_open(@open_at, crossed[later]) }
+
+    @add_witness(crossed[at], crossed[at - 1])
+  }
 }
 
 // How many times the crossed witnesses have to outnumber their mean size. It only affects speed.
 const chain_ratio = 64
 
 fn Sieve.add_witness(edit self, source: Int, target: Int) {
+  proved require source != target and is_open(@open_at, source) and is_open(@open_at, target)
+  claim never panics
+  claim @is_as_good_as(old self) and is_added(old @open_at, @open_at, source, [target])
+
   edges = copy @witnesses[source]
+  spec before = @open_at
   add_to_each(edit @witnesses, edit @open_at, edges, [target])
+  proof same_catch(@rings, @graph, before, @open_at, source, target)
+  proof if (old self).can_be_filled() {
+    same_loops(@graph, before, @open_at, @witnesses.size, @closed, source, target)
+  }
 }
 
 // Lists a ring under each edge of the witness that it closed.

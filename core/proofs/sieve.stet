@@ -336,3 +336,90 @@ internal proof fn some_missing(sieve: Sieve) {
     crossing_is_new(sieve.open_at, sieve.rings, path.edges, witness)
   }
 }
+
+spec fn is_open(open_at: [List<Int>], witness: Int) -> Bool {
+  any edge in 0..open_at.size { has_edge(open_at, witness, edge) }
+}
+
+// Adding one witness to another doesn't change which loops cross neither.
+proof fn same_catch(
+  rings: [Ring],
+  graph: Graph,
+  before: [List<Int>],
+  after: [List<Int>],
+  source: Int,
+  target: Int,
+) {
+  require source != target, is_added(before, after, source, [target])
+  require Int.min_value() <= source <= Int.max_value()
+  require compose_the_rest(rings, graph.edges, before)
+  require every ring in rings { crosses_none(before, ring.edges) }
+  claim compose_the_rest(rings, graph.edges, after)
+  claim every ring in rings { crosses_none(after, ring.edges) }
+
+  prove every ring in rings {
+    every witness: Int { not crosses(after, ring.edges, witness) }
+  } by {
+    crossings_add(before, after, source, [target], ring.edges, witness)
+  }
+
+  prove every path: Path {
+    if is_loop(graph.edges, path.edges) and crosses_none(after, path.edges) {
+      can_compose(rings, path.edges)
+    }
+  } by {
+    crossings_add(before, after, source, [target], path.edges, source)
+    prove every witness: Int { not crosses(before, path.edges, witness) } by {
+      crossings_add(before, after, source, [target], path.edges, witness)
+    }
+
+    compose_uncaught(rings, graph.edges, before, path.edges)
+  }
+}
+
+// The source's loop now crosses the target too, which adding the target's loop undoes.
+proof fn same_loops(
+  graph: Graph,
+  before: [List<Int>],
+  after: [List<Int>],
+  witness_count: Size,
+  closed: [Int],
+  source: Int,
+  target: Int,
+) {
+  require have_loops(graph, before, witness_count, closed),
+    is_added(before, after, source, [target])
+  require source != target, 0 <= source < witness_count, 0 <= target < witness_count
+  require not closed.has(target)
+  claim have_loops(graph, after, witness_count, closed)
+
+  prove every witness in 0..witness_count {
+    every path: Path {
+      if witness != source and crosses_only(graph, before, path.edges, witness) {
+        crosses_only(graph, after, path.edges, witness)
+      }
+    }
+  } by {
+    prove every other: Int { crosses(after, path.edges, other) == (other == witness) } by {
+      crossings_add(before, after, source, [target], path.edges, other)
+    }
+  }
+
+  prove every first: Path {
+    every second: Path {
+      if crosses_only(graph, before, first.edges, source)
+          and crosses_only(graph, before, second.edges, target) {
+        has_loop(graph, after, source)
+      }
+    }
+  } by {
+    spec both = Path { edges: first.edges + second.edges }
+    prove every other: Int { crosses(after, both.edges, other) == (other == source) } by {
+      crossings_add(before, after, source, [target], both.edges, other)
+    }
+
+    prove crosses_only(graph, after, both.edges, source)
+  }
+
+  prove has_loop(graph, before, target)
+}
