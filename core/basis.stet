@@ -1,10 +1,10 @@
 // Rings from which every loop of a graph can be composed, each in just one way.
 
 import ./composing { are_independent, compose_every_loop, composes, uses_of }
-import ./exchange { are_lightest, are_lightest_first }
+import ./exchange { are_lightest, are_lightest_first, are_lightest_from }
 import ./forest { Forest, TreeError }
 import ./graphs { Edge, Graph }
-import ./keeping { KeepError }
+import ./keeping { KeepError, is_first_fault, start_with }
 import ./lightest
 import ./loops { LoopError }
 import ./parity
@@ -43,7 +43,22 @@ pub fn Basis.minimum(graph: Graph) -> Basis {
 // weigh as little as they can. A loop is given by its edges' numbers, in any order, and an edge
 // that's listed twice cancels out. It has to be one ring, which the loops before it can't compose.
 pub fn Basis.keeping(graph: Graph, kept: [List<Int>]) -> Basis fails KeepError {
-  Basis.of_sieve(graph, keeping.choose_rings(graph, kept))
+  claim never panics
+  claim terminates
+  claim if succeeds {
+    result.is_for(graph) and start_with(result.rings, graph.edges, kept)
+  }
+
+  claim if succeeds {
+    are_lightest_from(result.rings, graph.edges, kept.size)
+      and are_lightest_first(result.rings[kept.size..])
+  }
+
+  claim if fails KeepError(error) { is_first_fault(error, graph.edges, kept) }
+
+  sieve = keeping.choose_rings(graph, kept)
+  proof exchange.greedy_is_lightest_from(graph, sieve.rings, kept.size)
+  Basis.of_sieve(graph, sieve)
 }
 
 // A basis from a breadth-first spanning tree of each piece. Its rings may be far from the lightest.

@@ -18,6 +18,16 @@ pub spec fn are_lightest(rings: [Ring], edges: [Edge]) -> Bool {
   }
 }
 
+// The same for the rings from `start` on, among all the ways to complete those before them.
+pub spec fn are_lightest_from(rings: [Ring], edges: [Edge], start: Int) -> Bool {
+  0 <= start <= rings.size and every others: List<Ring> {
+    if (every other in others { is_loop(edges, other.edges) })
+        and compose_every_loop(rings[..start] + others, edges) {
+      rings[start..].sum(ring => ring.weight) <= others.sum(other => weight_of(edges, other.edges))
+    }
+  }
+}
+
 pub spec fn are_lightest_first(rings: [Ring]) -> Bool {
   every j in 0..rings.size {
     every i in 0..j { rings[i].weight <= rings[j].weight }
@@ -39,13 +49,19 @@ pub spec fn are_greedy(rings: [Ring], edges: [Edge]) -> Bool {
   every at in 0..rings.size { compose_up_to(rings[..at], edges, rings[at].weight - 1) }
 }
 
+// The same for the rings from `start` on.
+pub spec fn are_greedy_from(rings: [Ring], edges: [Edge], start: Int) -> Bool {
+  0 <= start <= rings.size
+    and every at in start..rings.size { compose_up_to(rings[..at], edges, rings[at].weight - 1) }
+}
+
 pub proof fn compose_light(rings: [Ring], edges: [Edge], bound: Int, path: [Int]) {
   require compose_up_to(rings, edges, bound), is_loop(edges, path), weight_of(edges, path) <= bound
   claim can_compose(rings, path)
 }
 
 // If some rings compose each of the others, then they compose all that the others do.
-proof fn compose_through(rings: [Ring], others: [Ring], path: [Int]) {
+pub proof fn compose_through(rings: [Ring], others: [Ring], path: [Int]) {
   require can_compose(others, path), every other in others { can_compose(rings, other.edges) }
   claim can_compose(rings, path)
 
@@ -116,7 +132,7 @@ proof fn swap_in(kept: [Ring], others: [Ring], ring: Ring, at: Int) {
 
 // Each ring from `start` on takes the place of a different one of the others, which is no lighter.
 proof fn swap_all_in(graph: Graph, rings: [Ring], start: Int, others: [Ring]) {
-  require 0 <= start <= rings.size, are_independent(rings), are_greedy(rings, graph.edges)
+  require are_independent(rings), are_greedy_from(rings, graph.edges, start)
   require every other in others { is_loop(graph.edges, other.edges) }
   require every ring in rings { can_compose(rings[..start] + others, ring.edges) }
   claim rings[start..].sum(ring => ring.weight)
@@ -147,21 +163,47 @@ pub proof fn greedy_is_lightest(graph: Graph, rings: [Ring]) {
     every ring in rings { ring.is_in(graph.edges) }
   claim are_lightest(rings, graph.edges) and are_lightest_first(rings)
 
+  greedy_is_lightest_from(graph, rings, 0)
+}
+
+pub proof fn greedy_is_lightest_from(graph: Graph, rings: [Ring], start: Int) {
+  require are_independent(rings),
+    are_greedy_from(rings, graph.edges, start),
+    every ring in rings { ring.is_in(graph.edges) }
+  claim are_lightest_from(rings, graph.edges, start) and are_lightest_first(rings[start..])
+
   prove every others: List<Ring> {
     if (every other in others { is_loop(graph.edges, other.edges) })
-        and compose_every_loop(others, graph.edges) {
-      rings.sum(ring => ring.weight) <= others.sum(other => weight_of(graph.edges, other.edges))
+        and compose_every_loop(rings[..start] + others, graph.edges) {
+      rings[start..].sum(ring => ring.weight)
+        <= others.sum(other => weight_of(graph.edges, other.edges))
     }
   } by {
-    swap_all_in(graph, rings, 0, others)
+    swap_all_in(graph, rings, start, others)
   }
 
-  prove every j in 0..rings.size {
-    every i in 0..j { rings[i].weight <= rings[j].weight }
+  prove every j in start..rings.size {
+    every i in start..j { rings[i].weight <= rings[j].weight }
   } by {
     // A later ring that was lighter would have been composed already.
     compose_light(rings[..i], graph.edges, rings[i].weight - 1, rings[j].edges)
     compose_with_more(rings[..i], rings[..j], rings[j].edges)
+  }
+}
+
+// Rings that compose each of the others reach every bound that the others do.
+pub proof fn compose_as_far(rings: [Ring], others: [Ring], edges: [Edge], bound: Int) {
+  require compose_up_to(others, edges, bound),
+    every other in others { can_compose(rings, other.edges) }
+  claim compose_up_to(rings, edges, bound)
+
+  prove every path: Path {
+    if is_loop(edges, path.edges) and weight_of(edges, path.edges) <= bound {
+      can_compose(rings, path.edges)
+    }
+  } by {
+    compose_light(others, edges, bound, path.edges)
+    compose_through(rings, others, path.edges)
   }
 }
 

@@ -77,7 +77,7 @@ proof fn first_is_new(
 }
 
 // After an offer, the sieve composes that candidate, and all that it did before.
-proof fn compose_offered(before: [Ring], after: [Ring], ring: Ring, edges: [Int]) {
+internal proof fn compose_offered(before: [Ring], after: [Ring], ring: Ring, edges: [Int]) {
   require is_permutation(ring.edges, edges)
   require if can_compose(before, ring.edges) {
     identical(after, before)
