@@ -202,7 +202,6 @@ pub proof fn compose_as_far(rings: [Ring], others: [Ring], edges: [Edge], bound:
       can_compose(rings, path.edges)
     }
   } by {
-    compose_light(others, edges, bound, path.edges)
     compose_through(rings, others, path.edges)
   }
 }

@@ -58,15 +58,10 @@ internal fn choose_rings(graph: Graph, kept: [List<Int>]) -> Sieve fails KeepErr
 
   var sieve = Sieve(graph, least_used_chords(graph, kept))
   for position, edges in kept {
-    invariant has_real_rings(graph, sieve) and sieve.can_be_filled()
     invariant sieve.rings.size == position
       and start_with(sieve.rings, graph.edges, kept[..position])
 
-    spec before = sieve.rings
-    keep(graph, edit sieve, edges) catch reason {
-      prove is_fault_after(before, KeepError { position, reason }, graph.edges, kept)
-      fail KeepError { position, reason }
-    }
+    keep(graph, edit sieve, edges) catch reason { fail KeepError { position, reason } }
   }
 
   proof none_missing(sieve)
@@ -94,15 +89,13 @@ fn keep(graph: Graph, edit sieve: Sieve, edges: [Int]) fails KeepReason {
   claim if fails KeepReason(reason) { is_true_of(reason, graph.edges, before, edges) }
 
   ring = ring_of(graph, edges)
-  proof if can_compose(before, ring.edges) {
-    composing.compose_nothing(before, [])
-    composing.compose_sum(before, ring.edges, [], edges)
-  }
+  proof if can_compose(before, ring.edges) { composing.compose_sum(before, ring.edges, [], edges) }
 
   sieve.chain_crossed(ring.edges)
   if not sieve.offer(ring) { fail :redundant }
 }
 
+// Adds the rings that are missing, from a lightest basis.
 fn complete(graph: Graph, edit sieve: Sieve) {
   proved require has_real_rings(graph, sieve) and sieve.can_be_filled()
   spec kept = old sieve.rings
@@ -116,8 +109,12 @@ fn complete(graph: Graph, edit sieve: Sieve) {
   spec offers = rings
   for at, ring in take rings {
     invariant has_real_rings(graph, sieve) and sieve.can_be_filled()
+
+    // Each ring that was added was the lightest new one.
     invariant are_greedy_from(sieve.rings, graph.edges, kept.size)
       and identical(sieve.rings[..kept.size], kept)
+
+    // The sieve composes the earlier offers, and they compose every loop that's lighter than this.
     invariant every done in offers[..at] { can_compose(sieve.rings, done.edges) }
 
     proof exchange.compose_as_far(sieve.rings, offers[..at], graph.edges, ring.weight - 1)
@@ -144,8 +141,6 @@ fn least_used_chords(graph: Graph, kept: [List<Int>]) -> List<Int> {
 
   var use_counts = List.filled(graph.edges.size, 0)
   for position, numbers in kept {
-    invariant every count in use_counts { 0 <= count <= position }
-
     edges = parity.odd_items(numbers)
     for at, edge in edges {
       invariant every other, count in use_counts {

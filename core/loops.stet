@@ -140,8 +140,6 @@ fn edges_by_node(graph: Graph, edges: [Int]) -> Map<Int, List<Int>> fails KeepRe
       listed_at(by_node, node).size == ends_at(node, graph.edges, edges[..at])
     }
 
-    invariant every node: Int { listed_at(by_node, node).size <= 2 }
-
     prove every node: Int {
       ends_at(node, graph.edges, edges)
         >= ends_at(node, graph.edges, edges[..at]) + ends_at(node, graph.edges, [edge])

@@ -29,10 +29,11 @@ proof fn same_ends(edges: [Edge], a: [Int], b: [Int], node: Int) {
 }
 
 proof fn still_a_loop(edges: [Edge], numbers: [Int], odd: [Int]) {
-  require is_loop(edges, numbers), parity.is_ascending(odd)
+  require is_loop(edges, numbers), parity.is_ascending(odd), edges.size <= 1 << 30
   require every edge: Int { odd.has(edge) == (numbers.count_of(edge) % 2 == 1) }
   claim is_left_of(odd, numbers) and has_no_repeat(odd) and is_loop(edges, odd)
 
+  // Canceling a pair takes two ends from each of its nodes.
   prove is_left_of(odd, numbers)
   prove every node: Int { ends_at(node, edges, odd) % 2 == 0 } by {
     same_ends(edges, numbers, odd, node)
@@ -41,7 +42,7 @@ proof fn still_a_loop(edges: [Edge], numbers: [Int], odd: [Int]) {
 
 // A walk that has used all of a loop's edges at a node has left it as often as it arrived.
 proof fn stuck_at_start(edges: [Edge], path: [Int], start: Int, walk: [Int], node: Int) {
-  require is_loop(edges, path), leads(edges, start, walk, node)
+  require is_loop(edges, path), leads(edges, start, walk, node), edges.size <= 1 << 30
   require every edge: Int {
     if touches(edges, edge, node) { walk.count_of(edge) == path.count_of(edge) }
   }
@@ -54,7 +55,7 @@ proof fn stuck_at_start(edges: [Edge], path: [Int], start: Int, walk: [Int], nod
 
 // A closed walk along some of a loop's edges either has them all, or is a smaller loop.
 proof fn walk_is_part(edges: [Edge], numbers: [Int], left: [Int], start: Int, walk: [Int]) {
-  require are_edges(edges, left)
+  require are_edges(edges, left), edges.size <= 1 << 30
   require is_left_of(left, numbers), walk.size > 0, leads(edges, start, walk, start)
   require every edge: Int { walk.count_of(edge) <= left.count_of(edge) }
   claim if walk.size < left.size {
@@ -64,16 +65,20 @@ proof fn walk_is_part(edges: [Edge], numbers: [Int], left: [Int], start: Int, wa
   }
 
   walks.walk_ends(edges, start, walk, start)
-  prove has_no_repeat(walk) and has_no_repeat(left)
-  prove walk.all_distinct(edge => edge) and left.all_distinct(edge => edge)
+
+  // Neither list has a repeat, so their sizes tell whether they have the same edges.
+  prove walk.all_distinct(edge => edge) and left.all_distinct(edge => edge) by {
+    prove has_no_repeat(walk) and has_no_repeat(left)
+  }
+
+  // The proof is slow without these steps.
   prove every edge in walk { left.has(edge) }
   pigeonhole(walk, edge => edge, left)
   if every edge in left { walk.has(edge) } {
     pigeonhole(left, edge => edge, walk)
     prove every edge: Int { walk.count_of(edge) == left.count_of(edge) }
   } else {
-    prove walk.size < left.size
-    prove is_loop(edges, walk)
+    prove walk.size < left.size and is_loop(edges, walk)
     prove every edge in walk { numbers.count_of(edge) % 2 == 1 }
     prove every edge in left { numbers.has(edge) and numbers.count_of(edge) % 2 == 1 }
   }

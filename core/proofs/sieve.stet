@@ -372,8 +372,6 @@ proof fn same_catch(
     prove every witness: Int { not crosses(before, path.edges, witness) } by {
       crossings_add(before, after, source, [target], path.edges, witness)
     }
-
-    compose_uncaught(rings, graph.edges, before, path.edges)
   }
 }
 
@@ -420,6 +418,4 @@ proof fn same_loops(
 
     prove crosses_only(graph, after, both.edges, source)
   }
-
-  prove has_loop(graph, before, target)
 }
