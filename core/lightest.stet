@@ -137,7 +137,11 @@ fn offer_all(graph: Graph, edit sieve: Sieve, take shortlist: Shortlist) {
 // The edges outside a minimum spanning forest. Any forest would do, but witnesses are made of its
 // chords, and shortest paths seldom cross these heavy ones. Ties go to a breadth-first forest,
 // which keeps the witnesses small.
-fn heavy_chords(graph: Graph) -> List<Int> { chords_of(graph, lightest_first(graph)) }
+fn heavy_chords(graph: Graph) -> List<Int> {
+  claim are_chords(graph, result) and each_closes_a_loop(graph, result)
+
+  chords_of(graph, lightest_first(graph))
+}
 
 // The edges that a spanning forest leaves out, if it takes each that it can in this order.
 internal fn chords_of(graph: Graph, order: [Int]) -> List<Int> {
