@@ -23,7 +23,7 @@ There are none.
 - A ring is written from its lowest node, leaving along the lower-numbered of its two edges there.
 - An edge from a node to itself is a ring of one edge, and a system by itself. Two parallel edges make a ring of two.
 - A node that has no edges counts as a connected piece.
-- Only weight decides which basis is lightest. Rings that weigh nothing have as few edges as they can. Among other rings of equal weight, fewer edges get no preference.
+- Only weight decides which basis is lightest. Rings that weigh nothing have as few edges as they can, unless they're loops that I keep. Among other rings of equal weight, fewer edges get no preference.
 - A loop to express may cross itself, be several loops at once, or be empty. An edge that it lists twice cancels. The ring numbers that come back are in ascending order.
 - A loop to keep has to be one ring, once the edges that it lists twice have canceled, and the loops before it mustn't compose it. Otherwise the whole request is refused, by the first such loop. It's never split, trimmed or skipped.
 - If a loop to keep has several faults, the reason is the first of these: an edge that isn't in the graph, a loose end, no edges, a node that it visits twice, several loops at once, being composed of the loops before it.

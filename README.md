@@ -1,5 +1,5 @@
 # rings
-A Stet package that finds a lightest set of loops from which every loop in an undirected graph can be composed (a minimum cycle basis), and expresses any loop in those terms. It also finds the relevant and essential rings, which don't depend on how the graph is numbered. It suits counting a molecule's rings, or choosing which loops of a survey to close. Loops combine by keeping the edges that appear an odd number of times.
+A Stet package that finds a lightest set of loops from which every loop in an undirected graph can be composed (a minimum cycle basis), and expresses any loop in those terms. It can keep the loops that you already have, and add just what's missing. It also finds the relevant and essential rings, which don't depend on how the graph is numbered. It suits counting a molecule's rings, or choosing which loops of a survey to close. Loops combine by keeping the edges that appear an odd number of times.
 
 Add it to your project with `stet add DIR local/rings`, where DIR is this folder.
 
@@ -37,6 +37,7 @@ demo/main.stet is a longer program, with a molecule and a survey. Build it with 
 | `graph.ring_count()` | Edges minus nodes plus connected pieces, with no search. |
 | `graph.edges_around(nodes)` | The edges of a closed route through these nodes. Fails with a `RouteError` if a step has no edge, or has several. |
 | `Basis.minimum(graph)` | A lightest basis, with its lightest ring first. |
+| `Basis.keeping(graph, loops)` | A basis that starts with your own loops, and adds the lightest rings that complete them. Fails with a `KeepError`. |
 | `Basis.quick(graph)` | A basis from a breadth-first spanning tree, whose rings may be much longer. |
 | `Basis.of_tree(graph, edges)` | The basis from your own spanning tree. Fails with a `TreeError`. |
 | `basis.rings`, `basis.weight()` | The rings, each with its `weight` and its `edges` and `nodes` in walking order, and their total weight. |
@@ -48,6 +49,51 @@ demo/main.stet is a longer program, with a molecule and a survey. Build it with 
 A weight is a whole number that isn't negative, and is 1 if you leave it out. Scale lengths to a unit such as millimetres. The weights have to add up to an Int, and a graph can have up to 2^30 nodes and as many edges.
 
 A graph may have several lightest bases. Cubane's is any five of its six faces. You get one of them, which is always the same for the same list of edges, though another version of this package may choose another.
+
+## Keeping the loops that you've closed
+When a survey grows, its new lightest basis may drop loops that you've already closed. `Basis.keeping` keeps them, and adds only what's left to do. Here the new lightest basis would be two triangles, but one is enough.
+
+```stet
+import local/rings { Basis, Edge, Graph }
+
+fn main() {
+  // Four stations round a field, whose loop is already closed. The weights are in metres.
+  var legs: List<Edge> = [
+    Edge { a: 0, b: 1, weight: 300 },
+    Edge { a: 1, b: 2, weight: 400 },
+    Edge { a: 2, b: 3, weight: 600 },
+    Edge { a: 3, b: 0, weight: 400 },
+  ]
+  closed = Basis.minimum(Graph(4, legs)).rings.map(ring => ring.edges)
+
+  // A new leg crosses the field. It goes last, so that the old legs keep their numbers.
+  legs.push(Edge { a: 0, b: 2, weight: 500 })
+  survey = Graph(4, legs)
+  basis = Basis.keeping(survey, closed)
+  for ring in basis.rings[closed.size..] {
+    Console.print("still to close: {ring.nodes}, {ring.weight} m")
+  }
+
+  _ = Basis.keeping(survey, [[0, 1, 4], [2, 3]]) catch e { Console.print("{e}") }
+}
+```
+```text
+still to close: [0, 1, 2], 1200 m
+loop 1 can't be kept: the edges don't close up at node 0
+```
+
+Give each loop by its edges' numbers, in any order. An edge that's listed twice cancels. Your loops are the first rings, in your order, however heavy they are. The added rings follow, lightest first. With no loops to keep, you get the rings of `Basis.minimum`. The same request always gets the same answer, and everything else works as on any basis.
+
+**Each loop has to be one ring that the loops before it can't compose,** which is more than `express` asks. Otherwise the request is refused with a `KeepError`. Its `position` is that of the first such loop in your list, counting from 0, and its `reason` is the first `KeepReason` here that applies.
+
+| Reason | The loop |
+|-|-|
+| `:no_such_edge(edge)` | has an edge that isn't in the graph. |
+| `:loose_end(node)` | doesn't close up at that node. |
+| `:empty` | has no edges, or only ones that cancel. |
+| `:repeated_node(node)` | passes through that node more than once, as a figure of eight does. |
+| `:several_loops` | is several separate loops. Give each by itself. |
+| `:redundant` | is composed of the loops before it, so you can leave it out. |
 
 ## Rings that belong to the graph
 To search or compare molecules, use `RelevantRings`. A ring is **relevant** if it's in some lightest basis, which is to say that strictly lighter loops can't compose it. It's **essential** if it's in every lightest basis. Renumbering the nodes, reordering the edges or swapping an edge's ends gives the same answers, under their new numbers.
@@ -110,6 +156,10 @@ These hold for every graph. The package doesn't check its own answers as it runs
 **The minimum basis**
 - No other loops that compose every loop weigh less in total. Its rings are in order of weight.
 
+**A basis that keeps your loops**
+- Its first rings have exactly the edges of your loops, once pairs have canceled, and are in your order.
+- No other loops that complete yours, so that together they compose every loop, weigh less in total than the added rings. The added rings are in order of weight.
+
 **Using a basis**
 - The rings that `express` returns combine to give exactly the loop's edges, with parallel edges kept distinct. Their numbers are in ascending order.
 - Both `combine` calls return exactly the edges that appear an odd number of times, in ascending order.
@@ -127,6 +177,7 @@ These hold for every graph. The package doesn't check its own answers as it runs
 - `express` fails exactly when an edge isn't in the graph, or an odd number of the edges' ends meet at some node.
 - For those three, the reason that's given is true of the input, as is the edge or node that it names.
 - `Basis.of_tree` fails exactly when the edges aren't a spanning tree of each piece.
+- When `Basis.keeping` fails, the loops before the one that it names are independent rings, and the reason is true of that one, as is any edge or node that it names. For `:several_loops`, what's proved is that some of the loop's edges make a smaller loop.
 - `RelevantRings` fails exactly when an edge weighs nothing, and names the lowest-numbered one.
 - A question about a node or an edge fails with `:no_such_node` or `:no_such_edge` exactly when it isn't in the graph.
 - `list` fails exactly when `count` is above the limit or too large.
@@ -147,11 +198,13 @@ The claims are at the top of each public function, and below `Graph`, `Basis` an
 - That `RelevantRings` and `list` end without a panic.
 - That `Basis.of_tree` gives the rings of your tree in the order of the edges that it leaves out, and which reason and edge a `TreeError` names. Every set of edges is tried, on generated graphs of up to 7 edges.
 - That the tree of `Basis.quick` is a breadth-first one, which is checked on one example.
-- That the minimum basis's weightless rings have as few edges as they can.
+- That the minimum basis's weightless rings have as few edges as they can, and so do those that `Basis.keeping` adds.
+- That `Basis.keeping` gives the same rings as `Basis.minimum` when there are no loops to keep, and the same answer whatever order a loop's edges are in.
+- Which reason a `KeepError` gives, if several are true of its loop.
 - That `basis.combine` returns when each number is a ring's.
 - The text of each error.
 
-The tests also check the proved rules against answers that are found in other ways, in case a claim says the wrong thing. The minimum basis is compared with trying every loop on up to 11 edges, with the textbook algorithm on weighted graphs of up to 1,770, and with known answers on up to a million. test/speed.stet checks that hubs, scattered heavy edges and a graph of weightless ones don't make a call far slower, and that asking about every node and edge isn't far slower than finding a basis.
+The tests also check the proved rules against answers that are found in other ways, in case a claim says the wrong thing. The minimum basis is compared with trying every loop on up to 11 edges, with the textbook algorithm on weighted graphs of up to 1,770, and with known answers on up to a million. The rings that `Basis.keeping` adds are compared in the same three ways, on up to 11, about 2,400 and about 80,000 edges. test/speed.stet checks that hubs, scattered heavy edges and a graph of weightless ones don't make a call far slower, and that neither keeping loops nor asking about every node and edge is far slower than finding a basis.
 
 ## Speed
 The search grows shortest-path trees out to about half the weight of the rings that are still missing. So it's fastest when rings are short and weights are of a similar size, as in molecules. These are rough times for `Basis.minimum` on one core, from bench/main.stet.
@@ -173,6 +226,18 @@ The search grows shortest-path trees out to about half the weight of the rings t
 | A ladder whose rungs are a million times heavier than its rails | 30,000 | 16 s | 15 MB |
 | A grid whose weights are random powers of two up to 2^19, 200 a side | 80,000 | 40 s | 30 MB |
 | A grid in which six edges in ten weigh nothing, 200 a side | 80,000 | 100 s | 315 MB |
+
+`Basis.keeping` checks your loops, and then picks what's missing from a lightest basis. It usually takes up to twice as long as `Basis.minimum`, and is slow on the same graphs. A refusal takes no search, and nor does a request that leaves nothing to add. The time also grows with the total length of your loops, which shows when they have many more edges than the graph, as in the last two rows. These times are from bench/keeping.stet.
+
+| Graph | Loops kept | `Basis.keeping` | `Basis.minimum` |
+|-|-|-:|-:|
+| A grid, 200 nodes a side | Its boundary | 0.1 s | 0.1 s |
+| A grid, 200 nodes a side | All 39,601 squares | 0.06 s | 0.1 s |
+| A grid, 1,000 nodes a side | The 800,000 rings from before a tenth of its edges were added | 7 s | 3 s |
+| A ladder of a million squares | Its boundary | 6 s | 3 s |
+| A random graph of 10,000 nodes | All its lightest basis, last first | 9 s | 5 s |
+| A tube of 160,000 edges | 20 that keep crossing each other, with 1.2 million edges in all | 3 s | 0.2 s |
+| A grid, 300 nodes a side | Half its quick basis, with 13 million edges in all | 5 s | 0.3 s |
 
 `RelevantRings` finds a lightest basis and then searches again, which usually takes two or three times as long in all. So it's slow on the same graphs, and takes 40 s on that ladder. It never goes through the rings one by one, but it does take longer on a dense graph, whose rings tie in many different ways. After that, a question about a node or an edge is a lookup. Each call of `list` repeats the second search, unless it's refused. These times are from bench/relevant.stet, and the memory includes the list.
 
