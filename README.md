@@ -149,16 +149,17 @@ Counts are exact. One that's above 9,223,372,036,854,775,807 is refused as `:too
 These hold for every graph. The package doesn't check its own answers as it runs, except where this says so.
 
 **Every basis**
-- It has edges minus nodes plus connected pieces rings, which is what `ring_count` returns. A piece is the nodes that walks connect.
+- Its number of rings is the graph's edges, minus its nodes, plus its connected pieces. That's what `ring_count` returns.
 - Its rings compose every loop of the graph, and none can be composed of the rings before it.
-- Each ring is a closed walk in the graph that repeats no node or edge. Its `nodes` are those that its `edges` pass, its `weight` is their total, and it's written from its lowest node, along the lower-numbered of its two edges there. `basis.weight()` is the rings' total.
+- Each ring is a real loop of the graph, which repeats no node or edge. Its `nodes` are those that its `edges` pass, starting from the lowest node, along the lower-numbered of its two edges there.
+- A ring's `weight` is the total of its edges, and `basis.weight()` is the total of the rings.
 
 **The minimum basis**
-- No other loops that compose every loop weigh less in total. Its rings are in order of weight.
+- No other loops that compose every loop weigh less in total. Its rings come lightest first.
 
 **A basis that keeps your loops**
 - Its first rings have exactly the edges of your loops, once pairs have canceled, and are in your order.
-- No other loops that complete yours, so that together they compose every loop, weigh less in total than the added rings. The added rings are in order of weight.
+- No other way to complete your loops to a basis weighs less in total than the added rings. They come lightest first.
 
 **Using a basis**
 - The rings that `express` returns combine to give exactly the loop's edges, with parallel edges kept distinct. Their numbers are in ascending order.
@@ -167,27 +168,29 @@ These hold for every graph. The package doesn't check its own answers as it runs
 - `edges_around` returns the edge for each step of the route, in order.
 
 **Relevant rings**
+
+Which rings are relevant or essential, and all the counts, are only tested. This much is proved:
 - `lightest_through_node` and `lightest_through_edge` give the weight of the lightest of all the graph's rings through it, or none exactly when there's no such ring.
-- Each essential ring is a real ring of the graph, written as a basis's are. So is each ring from `list`, but there it's checked on every call that the ring closes and repeats no node or edge.
-- Both lists are in the order given above. Which rings they have, and what the counts are, is only tested.
+- Each ring in `essential` is a real ring of the graph, written as a basis's are. For `list`, that's checked on every call, and a ring that failed the check would cause a panic.
+- Both lists go lightest first, and rings of equal weight go by their edge numbers.
 
 **Refusals**
 - `Graph` fails exactly when an edge ends outside the graph, a weight is negative, the weights' total doesn't fit, or a count is out of range.
 - `edges_around` fails exactly when a node isn't in the graph, or a step hasn't exactly one edge.
 - `express` fails exactly when an edge isn't in the graph, or an odd number of the edges' ends meet at some node.
-- For those three, the reason that's given is true of the input, as is the edge or node that it names.
+- When one of those three fails, its reason is true, and any edge or node that it names is at fault.
 - `Basis.of_tree` fails exactly when the edges aren't a spanning tree of each piece.
-- When `Basis.keeping` fails, the loops before the one that it names are independent rings, and the reason is true of that one, as is any edge or node that it names. For `:several_loops`, what's proved is that some of the loop's edges make a smaller loop.
+- `Basis.keeping` fails only if a loop can't be kept. It names the first such loop, with a true reason. For `:several_loops`, it's proved that the loop contains a smaller one, and only tested that its parts don't touch.
 - `RelevantRings` fails exactly when an edge weighs nothing, and names the lowest-numbered one.
 - A question about a node or an edge fails with `:no_such_node` or `:no_such_edge` exactly when it isn't in the graph.
 - `list` fails exactly when `count` is above the limit or too large.
 
 **Finishing**
-- Every call in the table under Calls ends without a panic, apart from `basis.combine`. That one never returns if it's given a number that isn't a ring's.
-- `count`, and the four questions about a node or an edge, end without a panic.
+- Every call in the table under Calls ends without a panic, apart from `basis.combine`, which panics on a number that isn't a ring's. That it accepts all other numbers is only tested.
+- `count`, and the four questions about a node or an edge, end without a panic. For `RelevantRings(graph)` and `list`, that's only tested.
 
 ### Where the proofs stop
-They assume that memory doesn't run out, and say nothing about speed. They rely on what Stet's standard library and its `graph` package claim, including that a sort only asks for the keys of the list's own items, which isn't proved.
+They assume that memory doesn't run out, and say nothing about speed. They rely on what Stet's standard library and its `graph` package claim. One of those claims isn't proved itself: that a sort only asks for the keys of the list's own items.
 
 The claims are at the top of each public function, and below `Graph`, `Basis` and `RelevantRings`. The words that they use are the `spec fn`s in core/, beside the code. The longer arguments are in core/proofs/, core/horton.stet and core/exchange.stet. To read a file without its proofs, run `stet doc FILE --code`.
 
