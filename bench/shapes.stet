@@ -17,6 +17,8 @@ pub type Shape =
   | complete
   | weighted_complete
   | random
+  | traverses
+  | three_groups
 
 // A square grid without the edges for which `weigh` returns none.
 fn grid(side: Int, weigh: fn(Int, Int) -> Int?) -> Graph {
@@ -42,7 +44,25 @@ fn joined(node_count: Int, neighbors: fn(Int) -> List<Int>) -> Graph {
 
 fn complete(node_count: Int) -> Graph { joined(node_count, a => List.filled_by(a, b => b)) }
 
+// Replaces each edge with a traverse of this many legs, through new nodes.
+pub fn with_legs(graph: Graph, leg_count: Int) -> Graph {
+  var edges = List<Edge>(), node_count: Int = graph.node_count
+  for edge in graph.edges {
+    stops = [edge.a][..] + List.filled_by(leg_count - 1, at => node_count + at) + [edge.b]
+    for at in 0..leg_count { edges.push(Edge { a: stops[at], b: stops[at + 1] }) }
+    node_count += leg_count - 1
+  }
+
+  Graph(node_count, edges)
+}
+
+// Groups in a circle, with each node joined to all of the next group's.
+pub fn groups(count: Int, size: Int) -> Graph {
+  joined(count * size, a => List.filled_by(size, at => (a / size + 1) % count * size + at))
+}
+
 // For a grid or a torus, n is the length of a side. A necklace or a tube has n squares along it.
+// Traverses join each two of n junctions, and a group has n nodes.
 pub fn build(shape: Shape, n: Int) -> Graph {
   var rng = random.new(1)
   match shape {
@@ -62,5 +82,7 @@ pub fn build(shape: Shape, n: Int) -> Graph {
     :weighted_complete =>
       Graph(n, complete(n).edges.map(edge => Edge { ..edge, weight: 1 + rng.below(1000) }))
     :random => joined(n, _ => [rng.below(n), rng.below(n)])
+    :traverses => with_legs(complete(n), 3)
+    :three_groups => groups(3, n)
   }
 }

@@ -1,0 +1,33 @@
+// Dense graphs whose rings are short and already known. Each request has ten seconds.
+
+import rings { Basis, Graph }
+import ../bench/shapes
+
+fn ensure(is_true: Bool, rule: Str) {
+  if not is_true { panic("it should be that {rule}") }
+}
+
+fn ensure_in_time(name: Str, start: MonotonicTime) {
+  time = Clock.monotonic() - start
+  Log.line("{name} took {time}")
+  ensure(time < 10s, "a request takes under ten seconds")
+}
+
+// `sizes` has each size of ring, and how many there are of it.
+fn check_minimum(name: Str, graph: Graph, weight: Int, sizes: [(Int, Int)]) {
+  start = Clock.monotonic()
+  basis = Basis.minimum(graph)
+  ensure_in_time("the lightest basis of {name}", start)
+
+  var found = Map<Int, Int>()
+  for ring in basis.rings { found.increment(ring.edges.size) }
+  ensure(found == Map.of_pairs(sizes), "the rings have the right sizes")
+  ensure(basis.weight() == weight, "the basis has the right weight")
+}
+
+fn main() {
+  check_minimum("traverses", shapes.build(:traverses, 150), 99_234, [(9, 11_026)])
+  long_traverses = shapes.with_legs(shapes.build(:complete, 60), 50)
+  check_minimum("long traverses", long_traverses, 256_650, [(150, 1711)])
+  check_minimum("three groups", shapes.build(:three_groups, 200), 358_203, [(3, 119_401)])
+}
