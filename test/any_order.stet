@@ -1,0 +1,80 @@
+// Numbers dense graphs of many kinds in several ways. Every edge weighs 1 and the rings are short,
+// so each request has ten seconds whatever the order, and gets the same answer.
+
+import random
+import rings { Basis, Edge, Graph }
+import ../bench/shapes
+
+type Order = natural | reversed | shuffled
+
+fn put_in<T: Owned>(order: Order, edit items: List<T>) {
+  var rng = random.new(u64(items.size))
+  match order {
+    :natural => {}
+    :reversed => items.reverse()
+    :shuffled => rng.shuffle(edit items)
+  }
+}
+
+fn renumbered(graph: Graph, order: Order) -> Graph {
+  var new_node = List.filled_by(graph.node_count, node => Int(node))
+  put_in(order, edit new_node)
+  var edges = graph.edges.map(edge => Edge { a: new_node[edge.a], b: new_node[edge.b] })
+  put_in(order, edit edges)
+  Graph(graph.node_count, edges)
+}
+
+fn ensure_in_time(name: Str, order: Order, start: MonotonicTime) {
+  time = Clock.monotonic() - start
+  Log.line("{name}, in {order.name} order, took {time}")
+  if time >= 10s { panic("a request takes under ten seconds") }
+}
+
+fn check_minimum(name: Str, graph: Graph) {
+  var answers = Set<List<Int>>()
+  for order in Order.all {
+    numbered = renumbered(graph, order)
+    start = Clock.monotonic()
+    answers.add(Basis.minimum(numbered).rings.map(ring => ring.weight))
+    ensure_in_time("the lightest basis of {name}", order, start)
+  }
+
+  if answers.size > 1 { panic("the lightest basis of {name} depends on the order") }
+}
+
+// Gives each node an edge to a new node of its own.
+fn with_side_shots(graph: Graph) -> Graph {
+  shots = List.filled_by(graph.node_count, a => Edge { a, b: graph.node_count + a })
+  Graph(2 * graph.node_count, graph.edges + shots)
+}
+
+// Leaves out some of the edges, at random.
+fn thinned(graph: Graph, percent_left: Int, edit rng: random.Rng) -> Graph {
+  Graph(graph.node_count, graph.edges.filter(_ => rng.below(100) < percent_left))
+}
+
+// Networks of up to 50,000 edges, in which a great many rings tie.
+fn check_networks(edit rng: random.Rng) {
+  for group_count in 3..=5 {
+    graph = shapes.groups(group_count, (50_000 / group_count).isqrt())
+    check_minimum("{group_count} groups", graph)
+  }
+
+  for leg_count in [2, 4 + rng.below(6), 10 + rng.below(40)] {
+    size = (25_000 / leg_count).isqrt()
+    for junctions in [
+      shapes.build(:complete, size),
+      thinned(shapes.groups(3, size * 2 / 3), 50 + rng.below(50), edit rng),
+    ] {
+      graph = shapes.with_legs(junctions, leg_count)
+      name = "{junctions.node_count} junctions with {leg_count} legs to a traverse"
+      check_minimum(name, graph)
+      check_minimum("{name} and side shots", with_side_shots(graph))
+    }
+  }
+}
+
+fn main() {
+  var rng = random.new(1)
+  check_networks(edit rng)
+}
