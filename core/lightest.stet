@@ -8,6 +8,7 @@
 
 part proofs/lightest
 
+import splitmix
 import ./composing { can_compose }
 import ./exchange { are_greedy, compose_up_to }
 import ./forest { Forest }
@@ -66,7 +67,7 @@ fn fill(graph: Graph, edit sieve: Sieve, room_for: fn(RingCount) -> Room) {
   proved require is_greedy(graph, sieve) and sieve.can_be_filled()
   claim is_greedy(graph, sieve) and sieve.missing_count() == 0
 
-  var limit = 0
+  var limit = 0, was_trimmed = false
   while sieve.missing_count() > 0 {
     decreases (sieve.missing_count(), graph.total_weight - limit)
 
@@ -74,7 +75,9 @@ fn fill(graph: Graph, edit sieve: Sieve, room_for: fn(RingCount) -> Room) {
     invariant is_greedy(graph, sieve) and sieve.can_be_filled() and 0 <= limit <= graph.total_weight
 
     var shortlist = Shortlist(limit, room_for(sieve.missing_count()))
-    path_trees.find_candidates(graph, sieve, roots(graph, sieve, limit), edit shortlist)
+    var order = roots(graph, sieve, limit)
+    if was_trimmed { scramble(graph, edit order, sieve.rings.size) }
+    path_trees.find_candidates(graph, sieve, order, edit shortlist)
     was_trimmed = shortlist.limit < limit
     offer_all(graph, edit sieve, shortlist)
     if sieve.missing_count() > 0 and not was_trimmed {
@@ -135,8 +138,8 @@ fn offer_all(graph: Graph, edit sieve: Sieve, take shortlist: Shortlist) {
 }
 
 // The edges outside a minimum spanning forest. Any forest would do, but witnesses are made of its
-// chords, and shortest paths seldom cross these heavy ones. Ties go to a breadth-first forest,
-// which keeps the witnesses small.
+// chords, and shortest paths seldom cross these heavy ones. Most ties go to a breadth-first
+// forest, which keeps the witnesses small.
 fn heavy_chords(graph: Graph) -> List<Int> {
   claim are_chords(graph, result) and each_closes_a_loop(graph, result)
 
@@ -170,7 +173,8 @@ internal fn chords_of(graph: Graph, order: [Int]) -> List<Int> {
   chords
 }
 
-// All the edges' numbers by weight, with ties going to the edges of a breadth-first forest.
+// All the edges' numbers by weight. Ties go to the edges that aren't at a junction, and then to
+// those of a breadth-first forest.
 internal fn lightest_first(graph: Graph) -> List<Int> {
   claim has_each_edge(graph, result)
 
@@ -185,8 +189,18 @@ internal fn lightest_first(graph: Graph) -> List<Int> {
   }
 
   order.append(deep)
+  order.sort_by_int(edge => Int(is_at_junction(graph, edge)))
   order.sort_by_int(edge => graph.edges[edge].weight)
   order
+}
+
+// Whether one end of an edge has far more edges than the other. Roots are ends of chords, so with
+// the chords there, a junction is the one root for all the traverses that leave it.
+fn is_at_junction(graph: Graph, edge: Int) -> Bool {
+  proved require 0 <= edge < graph.edges.size
+
+  (a, b) = (graph.degree(graph.edges[edge].a), graph.degree(graph.edges[edge].b))
+  max(a, b) > 4 * min(a, b)
 }
 
 // A new ring crosses an open witness, so it's enough to have one end of each edge that's in one
@@ -218,6 +232,19 @@ fn roots(graph: Graph, sieve: Sieve, limit: Int) -> List<Int> {
   nodes = roots.keys()
   prove every node in nodes { 0 <= node < graph.node_count }
   nodes.sorted_by(node => -graph.degree(node))
+}
+
+// When many rings tie, the first few roots fill the shortlist. If those are alike, as they are in a
+// graph that's numbered naturally, most of their candidates compose each other, and round after
+// round adds little. So the roots are drawn at random instead, in proportion to their edges, which
+// still brings a hub up early.
+fn scramble(graph: Graph, edit roots: List<Int>, seed: Size) {
+  proved require every root in roots { 0 <= root < graph.node_count }
+  claim never panics
+  claim is_permutation(roots, old roots)
+
+  salt = splitmix.mix(u64(seed))
+  roots.sort_by_int(root => Int(splitmix.mix(salt ^ u64(root)) >> 1) / (graph.degree(root) + 1))
 }
 
 fn next_limit(graph: Graph, limit: Int) -> Int {
