@@ -19,6 +19,7 @@ pub type Shape =
   | random
   | traverses
   | three_groups
+  | dense_random
 
 // A square grid without the edges for which `weigh` returns none.
 fn grid(side: Int, weigh: fn(Int, Int) -> Int?) -> Graph {
@@ -61,8 +62,25 @@ pub fn groups(count: Int, size: Int) -> Graph {
   joined(count * size, a => List.filled_by(size, at => (a / size + 1) % count * size + at))
 }
 
+// Lehmer's generator, which is easy to repeat in any language.
+pub type Draws { pub x: Int = 1 }
+
+pub fn Draws.below(edit self, end: Int) -> Int {
+  @x = @x * 48_271 % 2_147_483_647
+  @x % end
+}
+
+// Draws each edge's two ends in turn.
+pub fn drawn(node_count: Int, edge_count: Int, first_x: Int = 1) -> Graph {
+  var draws = Draws { x: first_x }
+  Graph(node_count, List.filled_by(edge_count, _ => {
+    Edge { a: draws.below(node_count), b: draws.below(node_count) }
+  }))
+}
+
 // For a grid or a torus, n is the length of a side. A necklace or a tube has n squares along it.
-// Traverses join each two of n junctions, and a group has n nodes.
+// Traverses join each two of n junctions, a group has n nodes, and a dense random graph has n edges
+// among 3,000 nodes.
 pub fn build(shape: Shape, n: Int) -> Graph {
   var rng = random.new(1)
   match shape {
@@ -84,5 +102,6 @@ pub fn build(shape: Shape, n: Int) -> Graph {
     :random => joined(n, _ => [rng.below(n), rng.below(n)])
     :traverses => with_legs(complete(n), 3)
     :three_groups => groups(3, n)
+    :dense_random => drawn(3000, n)
   }
 }

@@ -1,6 +1,6 @@
 // Dense graphs whose rings are short and already known. Each request has ten seconds.
 
-import rings { Basis, Graph }
+import rings { Basis, Edge, Graph }
 import ../bench/shapes
 
 fn ensure(is_true: Bool, rule: Str) {
@@ -30,4 +30,9 @@ fn main() {
   long_traverses = shapes.with_legs(shapes.build(:complete, 60), 50)
   check_minimum("long traverses", long_traverses, 256_650, [(150, 1711)])
   check_minimum("three groups", shapes.build(:three_groups, 200), 358_203, [(3, 119_401)])
+
+  random = shapes.build(:dense_random, 36_000)
+  ensure(random.edges[..2] == [Edge { a: 271, b: 1794 }, Edge { a: 2886, b: 637 }], "it's drawn")
+  sizes = [(1, 16), (2, 130), (3, 2270), (4, 29_753), (5, 832)]
+  check_minimum("a random graph", random, 130_258, sizes)
 }
