@@ -18,8 +18,8 @@ import ./pieces { Pieces, are_chords, each_closes_a_loop }
 import ./ring { Ring }
 import ./shortlist { Candidate, Room, Shortlist }
 import ./sieve {
-  Sieve, compose_the_rest, compose_uncaught, crossing_is_new, lists_crossed, none_missing,
-  some_missing,
+  Sieve, compose_the_rest, compose_uncaught, crossing_is_new, is_index_for, lists_crossed,
+  none_missing, some_missing,
 }
 import ./walks { Path, is_circuit, is_loop }
 import ./weightless
@@ -75,9 +75,9 @@ fn fill(graph: Graph, edit sieve: Sieve, room_for: fn(RingCount) -> Room) {
     invariant is_greedy(graph, sieve) and sieve.can_be_filled() and 0 <= limit <= graph.total_weight
 
     var shortlist = Shortlist(limit, room_for(sieve.missing_count()))
-    var order = roots(graph, sieve, limit)
+    var order = roots(graph, sieve.open_at, limit)
     if was_trimmed { scramble(graph, edit order, sieve.rings.size) }
-    path_trees.find_candidates(graph, sieve, order, edit shortlist)
+    path_trees.find_candidates(graph, sieve.open_at, order, edit shortlist)
     was_trimmed = shortlist.limit < limit
     offer_all(graph, edit sieve, shortlist)
     if sieve.missing_count() > 0 and not was_trimmed {
@@ -96,7 +96,8 @@ fn fill(graph: Graph, edit sieve: Sieve, room_for: fn(RingCount) -> Room) {
 // Offers a round's candidates, lightest first.
 fn offer_all(graph: Graph, edit sieve: Sieve, take shortlist: Shortlist) {
   proved require is_greedy(graph, sieve)
-  proved require are_candidates(graph, sieve, shortlist) and is_complete(graph, sieve, shortlist)
+  proved require are_candidates(graph, sieve.open_at, shortlist)
+    and is_complete(graph, sieve.open_at, shortlist)
   claim is_greedy(graph, sieve) and compose_up_to(sieve.rings, graph.edges, old shortlist.limit)
   claim sieve.missing_count()
     <= (old sieve).missing_count() - Int(not (old shortlist).by_crossed.is_empty())
@@ -206,10 +207,10 @@ fn is_at_junction(graph: Graph, edge: Int) -> Bool {
 // A new ring crosses an open witness, so it's enough to have one end of each edge that's in one
 // and is within the limit. Hubs are roots too, and go first, or else every tree near one would scan
 // all its edges.
-fn roots(graph: Graph, sieve: Sieve, limit: Int) -> List<Int> {
-  proved require sieve.is_for(graph)
+fn roots(graph: Graph, open_at: [List<Int>], limit: Int) -> List<Int> {
+  proved require is_index_for(graph, open_at)
   claim never panics
-  claim result.all_distinct(root => root) and are_enough_roots(graph, sieve, result, limit)
+  claim result.all_distinct(root => root) and are_enough_roots(graph, open_at, result, limit)
   claim every root in result { 0 <= root < graph.node_count }
 
   var roots = Set<Int>()
@@ -220,11 +221,11 @@ fn roots(graph: Graph, sieve: Sieve, limit: Int) -> List<Int> {
   for number, edge in graph.edges {
     invariant every root in roots { 0 <= root < graph.node_count }
     invariant every done, each in graph.edges[..number] {
-      sieve.open_at.get(done) is some(open)
+      open_at.get(done) is some(open)
         and (open.is_empty() or each.weight > limit or roots.has(each.a) or roots.has(each.b))
     }
 
-    if sieve.open_at[number].is_empty() or edge.weight > limit { continue }
+    if open_at[number].is_empty() or edge.weight > limit { continue }
     if roots.has(edge.a) or roots.has(edge.b) { continue }
     roots.add(if graph.degree(edge.a) >= graph.degree(edge.b) { edge.a } else { edge.b })
   }

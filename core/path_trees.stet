@@ -1,5 +1,6 @@
 // Generates candidates from shortest-path trees. Each is a path out from the root, an edge that
-// isn't in the tree, and a different branch's path back.
+// isn't in the tree, and a different branch's path back. Throughout, `open_at` lists the open
+// witnesses that have each edge (see sieve.stet).
 
 part proofs/path_trees, proofs/candidates, proofs/detours
 
@@ -10,7 +11,7 @@ import ./horton { Tree, avoids, compose_avoiding }
 import ./parity
 import ./ring { Ring }
 import ./shortlist { Candidate, Shortlist }
-import ./sieve { Sieve, crosses_none, has_edge, lists_crossed }
+import ./sieve { crosses_none, has_edge, is_index_for, lists_crossed }
 import ./walks {
   Path, across, ends_at, has_no_repeat, is_circuit, is_loop, joins, leads, weight_of,
 }
@@ -47,37 +48,43 @@ type Search {
 
 // Fills the shortlist. Any ring that's within its limit can then be composed of candidates and
 // chosen rings, with no candidate heavier than that ring.
-internal fn find_candidates(graph: Graph, sieve: Sieve, roots: [Int], edit shortlist: Shortlist) {
-  proved require sieve.is_for(graph) and every root in roots { 0 <= root < graph.node_count }
-  proved require roots.all_distinct(root => root) and are_candidates(graph, sieve, shortlist)
-  proved require are_enough_roots(graph, sieve, roots, shortlist.limit)
-  claim are_candidates(graph, sieve, shortlist) and shortlist.keeps(old shortlist)
-  claim is_complete(graph, sieve, shortlist)
+internal fn find_candidates(
+  graph: Graph,
+  open_at: [List<Int>],
+  roots: [Int],
+  edit shortlist: Shortlist,
+) {
+  proved require is_index_for(graph, open_at)
+    and every root in roots { 0 <= root < graph.node_count }
+  proved require roots.all_distinct(root => root) and are_candidates(graph, open_at, shortlist)
+  proved require are_enough_roots(graph, open_at, roots, shortlist.limit)
+  claim are_candidates(graph, open_at, shortlist) and shortlist.keeps(old shortlist)
+  claim is_complete(graph, open_at, shortlist)
   claim never panics
   claim terminates
 
-  proof start_search(graph, sieve, shortlist)
+  proof start_search(graph, open_at, shortlist)
   var search = Search { labels: List.filled(graph.node_count, Label {}) }
   for at, root in roots {
     invariant search.is_clear(graph) and every node in search.removed { roots[..at].has(node) }
-    invariant are_candidates(graph, sieve, shortlist) and shortlist.keeps(old shortlist)
-    invariant is_complete_through(graph, sieve, shortlist, search.removed)
-    invariant are_done(graph, sieve, shortlist, search.removed, roots[..at])
+    invariant are_candidates(graph, open_at, shortlist) and shortlist.keeps(old shortlist)
+    invariant is_complete_through(graph, open_at, shortlist, search.removed)
+    invariant are_done(graph, open_at, shortlist, search.removed, roots[..at])
 
     spec before = shortlist
-    is_whole = search.grow_tree(graph, sieve, root, edit shortlist)
+    is_whole = search.grow_tree(graph, open_at, root, edit shortlist)
     proof if is_whole {
-      add_root(graph, sieve, search, root, before, shortlist)
-      add_removed(graph, sieve, search.removed, roots[..at], root, before, shortlist)
+      add_root(graph, open_at, search, root, before, shortlist)
+      add_removed(graph, open_at, search.removed, roots[..at], root, before, shortlist)
     } else {
-      add_bypassed(graph, sieve, search, roots[..at], root, before, shortlist)
+      add_bypassed(graph, open_at, search, roots[..at], root, before, shortlist)
     }
 
     search.clear(graph)
     if is_whole { search.remove(graph, root) }
   }
 
-  proof end_search(graph, sieve, shortlist, search.removed, roots)
+  proof end_search(graph, open_at, shortlist, search.removed, roots)
 }
 
 // Dijkstra's algorithm. No node of a ring is further from another than half the ring's weight, so
@@ -86,22 +93,22 @@ internal fn find_candidates(graph: Graph, sieve: Sieve, roots: [Int], edit short
 fn Search.grow_tree(
   edit self,
   graph: Graph,
-  sieve: Sieve,
+  open_at: [List<Int>],
   root: Int,
   edit shortlist: Shortlist,
 ) -> Bool {
   proved require @is_clear(graph) and not @removed.has(root)
-  proved require sieve.is_for(graph) and 0 <= root < graph.node_count
-  proved require are_candidates(graph, sieve, shortlist)
-  claim @has_tree(graph, sieve, root) and @removed == old @removed
-  claim are_candidates(graph, sieve, shortlist) and shortlist.keeps(old shortlist)
-  claim has_followed(graph, sieve, root, @labels, shortlist, root, [])
+  proved require is_index_for(graph, open_at) and 0 <= root < graph.node_count
+  proved require are_candidates(graph, open_at, shortlist)
+  claim @has_tree(graph, open_at, root) and @removed == old @removed
+  claim are_candidates(graph, open_at, shortlist) and shortlist.keeps(old shortlist)
+  claim has_followed(graph, open_at, root, @labels, shortlist, root, [])
   claim if result {
     has_settled_within(@labels, shortlist.limit / 2)
   } else {
     is_settled(@labels, root)
       and are_in_order(@labels)
-      and have_detours(graph, sieve, root, @labels, shortlist.limit)
+      and have_detours(graph, open_at, root, @labels, shortlist.limit)
   }
 
   claim never panics
@@ -112,39 +119,39 @@ fn Search.grow_tree(
   spec var radius = 0
   while @queue.pop(is_nearer) is some(Queued { distance, node, .. }) {
     decreases (@unsettled_count(), @queue.size)
-    invariant @has_tree(graph, sieve, root) and @removed == old @removed
+    invariant @has_tree(graph, open_at, root) and @removed == old @removed
     invariant @has_queue(radius)
-    invariant are_candidates(graph, sieve, shortlist) and shortlist.keeps(old shortlist)
-    invariant has_followed(graph, sieve, root, @labels, shortlist, root, [])
+    invariant are_candidates(graph, open_at, shortlist) and shortlist.keeps(old shortlist)
+    invariant has_followed(graph, open_at, root, @labels, shortlist, root, [])
 
     if distance > shortlist.limit / 2 { break }
     if @labels[node].stage is :settled { continue }
     prove is_queued(@labels, node) and @labels[node].distance == distance
     spec radius = distance
     spec unsettled = @labels
-    @settle(graph, sieve, root, node)
-    proof start_node(graph, sieve, root, unsettled, @labels, shortlist, node)
+    @settle(graph, open_at, root, node)
+    proof start_node(graph, open_at, root, unsettled, @labels, shortlist, node)
     spec unsettled_count = @unsettled_count()
     spec edges = graph.edges_at(node)
     for at in 0..graph.degree(node) {
       invariant @unsettled_count() == unsettled_count
-      invariant @has_tree(graph, sieve, root) and @removed == old @removed
+      invariant @has_tree(graph, open_at, root) and @removed == old @removed
       invariant @has_queue(distance)
         and is_newest(graph, @labels, node)
         and is_settled(@labels, node)
         and @labels[node].distance == distance
-      invariant are_candidates(graph, sieve, shortlist) and shortlist.keeps(old shortlist)
-      invariant has_followed(graph, sieve, root, @labels, shortlist, node, edges[at..])
+      invariant are_candidates(graph, open_at, shortlist) and shortlist.keeps(old shortlist)
+      invariant has_followed(graph, open_at, root, @labels, shortlist, node, edges[at..])
 
       (neighbor, edge) = graph.neighbor(node, at)
       spec (labels, listed) = (@labels, shortlist)
-      @follow(graph, sieve, root, node, edge, neighbor, edit shortlist)
-      proof follow_one(graph, sieve, root, labels, @labels, listed, shortlist, node, edges[at..])
+      @follow(graph, open_at, root, node, edge, neighbor, edit shortlist)
+      proof follow_one(graph, open_at, root, labels, @labels, listed, shortlist, node, edges[at..])
     }
 
     // Checking each time that the tree has doubled costs little. A hub has to be removed.
     if @reached.size >= next_check {
-      if not graph.is_hub(root) and @has_detours(graph, sieve, root, shortlist.limit) {
+      if not graph.is_hub(root) and @has_detours(graph, open_at, root, shortlist.limit) {
         return false
       }
 
@@ -158,21 +165,21 @@ fn Search.grow_tree(
 // Whether the tree has a lighter way round each of the edges that the root was chosen for. Such an
 // edge needs no more candidates, since any loop through it is a lighter loop that takes the detour,
 // combined with the ring that the edge and its detour make.
-fn Search.has_detours(self, graph: Graph, sieve: Sieve, root: Int, limit: Int) -> Bool {
+fn Search.has_detours(self, graph: Graph, open_at: [List<Int>], root: Int, limit: Int) -> Bool {
   proved require @labels.size == graph.node_count
-    and sieve.is_for(graph)
+    and is_index_for(graph, open_at)
     and 0 <= root < graph.node_count
   claim never panics
-  claim if result { have_detours(graph, sieve, root, @labels, limit) }
+  claim if result { have_detours(graph, open_at, root, @labels, limit) }
 
   for at in 0..graph.degree(root) {
     invariant every seen in 0..at {
-      has_detour(graph, sieve, root, @labels, limit, graph.edges_at(root)[seen])
+      has_detour(graph, open_at, root, @labels, limit, graph.edges_at(root)[seen])
     }
 
     (neighbor, edge) = graph.neighbor(root, at)
     weight = graph.edges[edge].weight
-    if sieve.open_at[edge].is_empty() or weight > limit { continue }
+    if open_at[edge].is_empty() or weight > limit { continue }
     if @labels[neighbor].stage is not :settled or @labels[neighbor].distance >= weight {
       return false
     }
@@ -185,39 +192,39 @@ fn Search.has_detours(self, graph: Graph, sieve: Sieve, root: Int, limit: Int) -
 inline fn Search.follow(
   edit self,
   graph: Graph,
-  sieve: Sieve,
+  open_at: [List<Int>],
   root: Int,
   node: Int,
   edge: Int,
   neighbor: Int,
   edit shortlist: Shortlist,
 ) {
-  proved require @has_tree(graph, sieve, root)
+  proved require @has_tree(graph, open_at, root)
     and is_settled(@labels, node)
     and @has_queue(@labels[node].distance)
-  proved require is_newest(graph, @labels, node) and sieve.is_for(graph)
+  proved require is_newest(graph, @labels, node) and is_index_for(graph, open_at)
   proved require joins(graph.edges, edge, node, neighbor)
-    and are_candidates(graph, sieve, shortlist)
+    and are_candidates(graph, open_at, shortlist)
   claim never panics
   claim terminates
-  claim @has_tree(graph, sieve, root) and @removed == old @removed
+  claim @has_tree(graph, open_at, root) and @removed == old @removed
   claim is_settled(@labels, node) and @labels[node].distance == old @labels[node].distance
   claim @has_queue(@labels[node].distance) and is_newest(graph, @labels, node)
-  claim are_candidates(graph, sieve, shortlist) and shortlist.keeps(old shortlist)
+  claim are_candidates(graph, open_at, shortlist) and shortlist.keeps(old shortlist)
   claim only_queues(old @labels, @labels) and @unsettled_count() == (old self).unsettled_count()
   claim is_no_shortcut(@labels, shortlist.limit, node, neighbor, graph.edges[edge].weight)
-  claim is_dealt_with(graph, sieve, root, @labels, shortlist, edge)
+  claim is_dealt_with(graph, open_at, root, @labels, shortlist, edge)
 
   stage = @labels[neighbor].stage
   if stage is :removed or @labels[node].parent_edge == edge { return }
 
   // The edge isn't on this node's path, so the sum is at most the graph's total weight.
-  proof step_fits(graph, sieve, root, @labels, node, edge)
+  proof step_fits(graph, open_at, root, @labels, node, edge)
   through = @labels[node].distance + graph.edges[edge].weight
   branch = @labels[node].branch
   if stage is :settled {
     if node == root or @labels[neighbor].branch != branch {
-      @propose(graph, sieve, root, edge, edit shortlist)
+      @propose(graph, open_at, root, edge, edit shortlist)
     }
   } else if through <= shortlist.limit / 2
       and (stage is :unreached or through < @labels[neighbor].distance) {
@@ -244,11 +251,11 @@ fn Search.reach(edit self, node: Int, turn: Int, take label: Label) {
   @labels[node] = label
 }
 
-fn Search.settle(edit self, graph: Graph, sieve: Sieve, _root: Int, node: Int) {
-  proved require @has_tree(graph, sieve, _root) and is_queued(@labels, node)
-  proved require sieve.is_for(graph)
+fn Search.settle(edit self, graph: Graph, open_at: [List<Int>], _root: Int, node: Int) {
+  proved require @has_tree(graph, open_at, _root) and is_queued(@labels, node)
+  proved require is_index_for(graph, open_at)
   claim never panics
-  claim @has_tree(graph, sieve, _root)
+  claim @has_tree(graph, open_at, _root)
     and @removed == old @removed
     and identical(@queue, old @queue)
   claim is_settled(@labels, node) and @labels[node].distance == old @labels[node].distance
@@ -259,43 +266,43 @@ fn Search.settle(edit self, graph: Graph, sieve: Sieve, _root: Int, node: Int) {
   @labels[node].stage = :settled
   if @labels[node].parent_edge is some(edge) {
     parent = graph.edges[edge].other_end(node)
-    @labels[node].crossed = parity.add(@labels[parent].crossed, sieve.open_at[edge])
+    @labels[node].crossed = parity.add(@labels[parent].crossed, open_at[edge])
   }
 
-  proof relabel(graph, sieve, _root, before, @labels, node)
+  proof relabel(graph, open_at, _root, before, @labels, node)
 }
 
 // Shortlists the ring that an edge closes. Most aren't wanted, and their paths are never walked.
 fn Search.propose(
   self,
   graph: Graph,
-  sieve: Sieve,
+  open_at: [List<Int>],
   root: Int,
   edge: Int,
   edit shortlist: Shortlist,
 ) {
-  proved require @has_tree(graph, sieve, root) and joins_branches(graph, @labels, root, edge)
-  proved require is_chord(graph, @labels, edge) and sieve.is_for(graph)
-  proved require are_candidates(graph, sieve, shortlist)
+  proved require @has_tree(graph, open_at, root) and joins_branches(graph, @labels, root, edge)
+  proved require is_chord(graph, @labels, edge) and is_index_for(graph, open_at)
+  proved require are_candidates(graph, open_at, shortlist)
   claim never panics
   claim terminates
-  claim are_candidates(graph, sieve, shortlist) and shortlist.keeps(old shortlist)
+  claim are_candidates(graph, open_at, shortlist) and shortlist.keeps(old shortlist)
   claim covers(
-    sieve,
+    open_at,
     shortlist,
     closed_by(graph, @labels, edge),
     closed_weight(graph, @labels, edge),
   )
 
-  proof ring_has_no_repeat(graph, sieve, root, @labels, edge)
+  proof ring_has_no_repeat(graph, open_at, root, @labels, edge)
   closing = graph.edges[edge]
   a = @labels[closing.a]
   b = @labels[closing.b]
   weight = a.distance + closing.weight + b.distance
   if weight > shortlist.limit { return }
-  crossed = parity.add(parity.add(a.crossed, b.crossed), sieve.open_at[edge])
-  prove lists_crossed(sieve.open_at, closed_by(graph, @labels, edge), crossed) by {
-    cross_both_ways(sieve.open_at, a.path, a.crossed, b.path, b.crossed, edge, crossed)
+  crossed = parity.add(parity.add(a.crossed, b.crossed), open_at[edge])
+  prove lists_crossed(open_at, closed_by(graph, @labels, edge), crossed) by {
+    cross_both_ways(open_at, a.path, a.crossed, b.path, b.crossed, edge, crossed)
   }
 
   if not shortlist.wants(crossed, weight) { return }
@@ -306,7 +313,7 @@ fn Search.propose(
   edges.push(edge)
   @add_path_to_root(graph, closing.b, edit edges)
   prove edges == closed_by(graph, @labels, edge)
-  proof branches_make_circuit(graph, sieve, root, @labels, edge)
+  proof branches_make_circuit(graph, open_at, root, @labels, edge)
   shortlist.add(crossed, Candidate { weight, start: root, edges })
 }
 

@@ -7,7 +7,7 @@ part of path_trees
 // end.
 spec fn has_detour(
   graph: Graph,
-  sieve: Sieve,
+  open_at: [List<Int>],
   root: Int,
   labels: [Label],
   limit: Int,
@@ -15,22 +15,28 @@ spec fn has_detour(
 ) -> Bool {
   far = across(graph.edges, number, root)
   not joins(graph.edges, number, root, far)
-    or not is_open(sieve, number)
+    or not is_open(open_at, number)
     or graph.edges[number].weight > limit
     or (is_settled(labels, far) and labels[far].distance < graph.edges[number].weight)
 }
 
-spec fn have_detours(graph: Graph, sieve: Sieve, root: Int, labels: [Label], limit: Int) -> Bool {
-  every number in 0..graph.edges.size { has_detour(graph, sieve, root, labels, limit, number) }
+spec fn have_detours(
+  graph: Graph,
+  open_at: [List<Int>],
+  root: Int,
+  labels: [Label],
+  limit: Int,
+) -> Bool {
+  every number in 0..graph.edges.size { has_detour(graph, open_at, root, labels, limit, number) }
 }
 
-spec fn is_open(sieve: Sieve, number: Int) -> Bool {
-  0 <= number < sieve.open_at.size and not sieve.open_at[number].is_empty()
+spec fn is_open(open_at: [List<Int>], number: Int) -> Bool {
+  0 <= number < open_at.size and not open_at[number].is_empty()
 }
 
-spec fn has_open_edge_at(graph: Graph, sieve: Sieve, path: [Int], nodes: [Int]) -> Bool {
+spec fn has_open_edge_at(graph: Graph, open_at: [List<Int>], path: [Int], nodes: [Int]) -> Bool {
   any number in path {
-    is_open(sieve, number)
+    is_open(open_at, number)
       and 0 <= number < graph.edges.size
       and (nodes.has(graph.edges[number].a) or nodes.has(graph.edges[number].b))
   }
@@ -47,7 +53,7 @@ spec fn are_in_order(labels: [Label]) -> Bool {
 // composed once the candidates and all the lighter loops are.
 spec fn are_done(
   graph: Graph,
-  sieve: Sieve,
+  open_at: [List<Int>],
   shortlist: Shortlist,
   removed: [Int],
   roots: [Int],
@@ -56,10 +62,10 @@ spec fn are_done(
   every rings: List<Ring> {
     every bound: Int {
       every path: Path {
-        if compose_covered(rings, graph, sieve, shortlist, bound)
+        if compose_covered(rings, graph, open_at, shortlist, bound)
             and compose_up_to(rings, graph.edges, bound - 1)
             and horton.is_light_loop(graph, path.edges, removed, bound)
-            and has_open_edge_at(graph, sieve, path.edges, roots) {
+            and has_open_edge_at(graph, open_at, path.edges, roots) {
           can_compose(rings, path.edges)
         }
       }
@@ -72,7 +78,7 @@ spec fn are_done(
 proof fn take_detour(
   rings: [Ring],
   graph: Graph,
-  sieve: Sieve,
+  open_at: [List<Int>],
   search: Search,
   root: Int,
   shortlist: Shortlist,
@@ -80,11 +86,11 @@ proof fn take_detour(
   path: [Int],
   at: Int,
 ) {
-  require search.has_tree(graph, sieve, root),
+  require search.has_tree(graph, open_at, root),
     is_settled(search.labels, root),
     are_in_order(search.labels)
-  require has_followed(graph, sieve, root, search.labels, shortlist, root, [])
-  require compose_covered(rings, graph, sieve, shortlist, bound),
+  require has_followed(graph, open_at, root, search.labels, shortlist, root, [])
+  require compose_covered(rings, graph, open_at, shortlist, bound),
     compose_up_to(rings, graph.edges, bound - 1)
   require horton.is_light_loop(graph, path, search.removed, bound), 0 <= at < path.size
 
@@ -96,7 +102,7 @@ proof fn take_detour(
   claim can_compose(rings, path)
 
   spec detour = search.labels[far]
-  path_is_simple(graph, sieve, root, search.labels, far)
+  path_is_simple(graph, open_at, root, search.labels, far)
   walks.walk_ends(graph.edges, root, detour.path, far)
   prove 0 <= detour.distance and bound <= shortlist.limit
   prove 0 <= bound
@@ -111,10 +117,10 @@ proof fn take_detour(
   spec ring = closed_by(graph, search.labels, number)
   prove detour.parent_edge != some(number)
 
-  prove is_dealt_with(graph, sieve, root, search.labels, shortlist, number)
-  branches_make_circuit(graph, sieve, root, search.labels, number)
+  prove is_dealt_with(graph, open_at, root, search.labels, shortlist, number)
+  branches_make_circuit(graph, open_at, root, search.labels, number)
   walks.walk_ends(graph.edges, root, ring, root)
-  compose_if_covered(rings, graph, sieve, shortlist, bound, ring)
+  compose_if_covered(rings, graph, open_at, shortlist, bound, ring)
 
   // The loop that takes the detour instead of the edge.
   spec lighter = path.without(at) + detour.path
@@ -125,49 +131,49 @@ proof fn take_detour(
 
 proof fn add_bypassed(
   graph: Graph,
-  sieve: Sieve,
+  open_at: [List<Int>],
   search: Search,
   roots: [Int],
   root: Int,
   before: Shortlist,
   after: Shortlist,
 ) {
-  require is_complete_through(graph, sieve, before, search.removed), after.keeps(before)
-  require are_done(graph, sieve, before, search.removed, roots)
-  require search.has_tree(graph, sieve, root),
+  require is_complete_through(graph, open_at, before, search.removed), after.keeps(before)
+  require are_done(graph, open_at, before, search.removed, roots)
+  require search.has_tree(graph, open_at, root),
     is_settled(search.labels, root),
     are_in_order(search.labels)
-  require has_followed(graph, sieve, root, search.labels, after, root, [])
-  require have_detours(graph, sieve, root, search.labels, after.limit)
-  claim is_complete_through(graph, sieve, after, search.removed)
-  claim are_done(graph, sieve, after, search.removed, roots + [root])
+  require has_followed(graph, open_at, root, search.labels, after, root, [])
+  require have_detours(graph, open_at, root, search.labels, after.limit)
+  claim is_complete_through(graph, open_at, after, search.removed)
+  claim are_done(graph, open_at, after, search.removed, roots + [root])
 
   prove every rings: List<Ring> {
     every bound: Int {
-      if compose_covered(rings, graph, sieve, after, bound) {
-        compose_covered(rings, graph, sieve, before, bound)
+      if compose_covered(rings, graph, open_at, after, bound) {
+        compose_covered(rings, graph, open_at, before, bound)
       }
     }
   } by {
-    covered_before(rings, graph, sieve, before, after, bound)
+    covered_before(rings, graph, open_at, before, after, bound)
   }
 
   prove every rings: List<Ring> {
     every bound: Int {
       every path: Path {
-        if compose_covered(rings, graph, sieve, after, bound)
+        if compose_covered(rings, graph, open_at, after, bound)
             and compose_up_to(rings, graph.edges, bound - 1)
             and horton.is_light_loop(graph, path.edges, search.removed, bound)
-            and has_open_edge_at(graph, sieve, path.edges, roots + [root]) {
+            and has_open_edge_at(graph, open_at, path.edges, roots + [root]) {
           can_compose(rings, path.edges)
         }
       }
     }
   } by {
     if path.edges.find_where(
-      number => is_open(sieve, number) and walks.touches(graph.edges, number, root)
+      number => is_open(open_at, number) and walks.touches(graph.edges, number, root)
     ) is some(at) {
-      take_detour(rings, graph, sieve, search, root, after, bound, path.edges, at)
+      take_detour(rings, graph, open_at, search, root, after, bound, path.edges, at)
     }
   }
 }
@@ -175,28 +181,28 @@ proof fn add_bypassed(
 // A loop that avoids a removed root has no edge there.
 proof fn add_removed(
   graph: Graph,
-  sieve: Sieve,
+  open_at: [List<Int>],
   removed: [Int],
   roots: [Int],
   root: Int,
   before: Shortlist,
   after: Shortlist,
 ) {
-  require are_done(graph, sieve, before, removed, roots), after.keeps(before)
-  claim are_done(graph, sieve, after, removed + [root], roots + [root])
+  require are_done(graph, open_at, before, removed, roots), after.keeps(before)
+  claim are_done(graph, open_at, after, removed + [root], roots + [root])
 
   prove every rings: List<Ring> {
     every bound: Int {
       every path: Path {
-        if compose_covered(rings, graph, sieve, after, bound)
+        if compose_covered(rings, graph, open_at, after, bound)
             and compose_up_to(rings, graph.edges, bound - 1)
             and horton.is_light_loop(graph, path.edges, removed + [root], bound)
-            and has_open_edge_at(graph, sieve, path.edges, roots + [root]) {
+            and has_open_edge_at(graph, open_at, path.edges, roots + [root]) {
           can_compose(rings, path.edges)
         }
       }
     }
   } by {
-    covered_before(rings, graph, sieve, before, after, bound)
+    covered_before(rings, graph, open_at, before, after, bound)
   }
 }

@@ -32,7 +32,8 @@ proof fn compose_lighter(
   sieve: Sieve,
   bound: Int,
 ) {
-  require are_candidates(graph, start, shortlist), is_complete(graph, start, shortlist)
+  require are_candidates(graph, start.open_at, shortlist),
+    is_complete(graph, start.open_at, shortlist)
   require compose_the_rest(sieve.rings, graph.edges, start.open_at)
   require bound <= shortlist.limit,
     compose_listed(sieve.rings, shortlist, bound),
@@ -53,7 +54,7 @@ proof fn compose_lighter(
     composing.compose_sum(sieve.rings, path.edges + candidate.edges, candidate.edges, path.edges)
   }
 
-  prove path_trees.compose_covered(sieve.rings, graph, start, shortlist, bound)
+  prove path_trees.compose_covered(sieve.rings, graph, start.open_at, shortlist, bound)
 }
 
 // Each candidate crosses an open witness, so a round keeps at least its first.
@@ -64,14 +65,15 @@ proof fn first_is_new(
   candidate: Candidate,
   ring: Ring,
 ) {
-  require are_candidates(graph, sieve, shortlist), shortlist.by_crossed.values().has(candidate)
+  require are_candidates(graph, sieve.open_at, shortlist),
+    shortlist.by_crossed.values().has(candidate)
   require is_permutation(ring.edges, candidate.edges)
   claim not can_compose(sieve.rings, ring.edges)
 
   prove every crossed, listed in shortlist.by_crossed {
     if listed == candidate { not can_compose(sieve.rings, ring.edges) }
   } by {
-    prove path_trees.is_candidate(graph, sieve, crossed, candidate)
+    prove path_trees.is_candidate(graph, sieve.open_at, crossed, candidate)
     crossing_is_new(sieve.open_at, sieve.rings, ring.edges, crossed[0])
   }
 }

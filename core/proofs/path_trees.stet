@@ -5,15 +5,15 @@ part of path_trees
 
 // Each candidate is a circuit, and is listed with its true weight and the witnesses that it
 // crosses.
-internal spec fn are_candidates(graph: Graph, sieve: Sieve, shortlist: Shortlist) -> Bool {
+internal spec fn are_candidates(graph: Graph, open_at: [List<Int>], shortlist: Shortlist) -> Bool {
   every crossed, candidate in shortlist.by_crossed {
-    is_candidate(graph, sieve, crossed, candidate)
+    is_candidate(graph, open_at, crossed, candidate)
   }
 }
 
 internal spec fn is_candidate(
   graph: Graph,
-  sieve: Sieve,
+  open_at: [List<Int>],
   crossed: [Int],
   candidate: Candidate,
 ) -> Bool {
@@ -21,7 +21,7 @@ internal spec fn is_candidate(
   is_circuit(graph.edges, candidate.start, candidate.edges)
     and has_no_repeat(candidate.edges)
     and candidate.weight == weight_of(graph.edges, candidate.edges)
-    and lists_crossed(sieve.open_at, candidate.edges, crossed)
+    and lists_crossed(open_at, candidate.edges, crossed)
     and not crossed.is_empty()
 }
 
@@ -58,20 +58,26 @@ spec fn Search.is_clear(self, graph: Graph) -> Bool {
   @has_stages(graph) and @reached.is_empty() and @queue.is_empty()
 }
 
-spec fn Search.has_tree(self, graph: Graph, sieve: Sieve, root: Int) -> Bool {
-  @has_stages(graph) and is_tree(graph, sieve, root, @labels)
+spec fn Search.has_tree(self, graph: Graph, open_at: [List<Int>], root: Int) -> Bool {
+  @has_stages(graph) and is_tree(graph, open_at, root, @labels)
 }
 
-spec fn is_tree(graph: Graph, sieve: Sieve, root: Int, labels: [Label]) -> Bool {
+spec fn is_tree(graph: Graph, open_at: [List<Int>], root: Int, labels: [Label]) -> Bool {
   is_reached(labels, root) and labels.size == graph.node_count and every node in 0..labels.size {
-    if is_reached(labels, node) { is_labeled(graph, sieve, root, labels, node) }
+    if is_reached(labels, node) { is_labeled(graph, open_at, root, labels, node) }
   }
 }
 
 // A node's label is the root's, or is its parent's with one more edge.
-spec fn is_labeled(graph: Graph, sieve: Sieve, root: Int, labels: [Label], node: Int) -> Bool {
+spec fn is_labeled(
+  graph: Graph,
+  open_at: [List<Int>],
+  root: Int,
+  labels: [Label],
+  node: Int,
+) -> Bool {
   label = labels.get(node) else return false
-  if label.stage is :settled and not lists_crossed(sieve.open_at, label.path, label.crossed) {
+  if label.stage is :settled and not lists_crossed(open_at, label.path, label.crossed) {
     return false
   }
 
@@ -138,17 +144,17 @@ spec fn Search.has_queue(self, radius: Int) -> Bool {
 // A node that isn't settled is nobody's parent, so its label can change.
 proof fn relabel(
   graph: Graph,
-  sieve: Sieve,
+  open_at: [List<Int>],
   root: Int,
   before: [Label],
   after: [Label],
   node: Int,
 ) {
-  require is_tree(graph, sieve, root, before),
+  require is_tree(graph, open_at, root, before),
     same_except(before, after, node),
     not is_settled(before, node)
-  require is_reached(after, node), is_labeled(graph, sieve, root, after, node)
-  claim is_tree(graph, sieve, root, after)
+  require is_reached(after, node), is_labeled(graph, open_at, root, after, node)
+  claim is_tree(graph, open_at, root, after)
 }
 
 // The path out to one end of an edge, the edge, and the path back from its other end.
@@ -196,8 +202,8 @@ proof fn cross_both_ways(
 }
 
 // A node's path comes from the root, and passes each node once, all of them on its own branch.
-proof fn path_is_simple(graph: Graph, sieve: Sieve, root: Int, labels: [Label], node: Int) {
-  require is_tree(graph, sieve, root, labels), is_settled(labels, node)
+proof fn path_is_simple(graph: Graph, open_at: [List<Int>], root: Int, labels: [Label], node: Int) {
+  require is_tree(graph, open_at, root, labels), is_settled(labels, node)
   decreases labels[node].path.size
 
   spec label = labels[node]
@@ -217,18 +223,18 @@ proof fn path_is_simple(graph: Graph, sieve: Sieve, root: Int, labels: [Label], 
   }
 
   if label.parent_edge is some(edge) {
-    path_is_simple(graph, sieve, root, labels, across(graph.edges, edge, node))
+    path_is_simple(graph, open_at, root, labels, across(graph.edges, edge, node))
   }
 }
 
 proof fn branches_make_circuit(
   graph: Graph,
-  sieve: Sieve,
+  open_at: [List<Int>],
   root: Int,
   labels: [Label],
   number: Int,
 ) {
-  require is_tree(graph, sieve, root, labels), joins_branches(graph, labels, root, number)
+  require is_tree(graph, open_at, root, labels), joins_branches(graph, labels, root, number)
 
   spec edge = graph.edges[number]
   spec (a, b) = (labels[edge.a], labels[edge.b])
@@ -236,8 +242,8 @@ proof fn branches_make_circuit(
   claim weight_of(graph.edges, closed_by(graph, labels, number))
     == a.distance + edge.weight + b.distance
 
-  path_is_simple(graph, sieve, root, labels, edge.a)
-  path_is_simple(graph, sieve, root, labels, edge.b)
+  path_is_simple(graph, open_at, root, labels, edge.a)
+  path_is_simple(graph, open_at, root, labels, edge.b)
   walks.walk_back(graph.edges, root, b.path, edge.b)
   walks.walks_join(graph.edges, root, a.path + [number], edge.b, b.path.reversed(), root)
   prove every node: Int {
@@ -252,63 +258,82 @@ proof fn branches_make_circuit(
 // The only edge of a node's path that touches that node is the last one.
 proof fn only_last_edge(
   graph: Graph,
-  sieve: Sieve,
+  open_at: [List<Int>],
   root: Int,
   labels: [Label],
   node: Int,
   number: Int,
 ) {
-  require is_tree(graph, sieve, root, labels),
+  require is_tree(graph, open_at, root, labels),
     is_settled(labels, node),
     labels[node].parent_edge != some(number)
   require joins(graph.edges, number, node, across(graph.edges, number, node))
   claim labels[node].path.count_of(number) == 0
 
   if labels[node].parent_edge is some(last) {
-    path_is_simple(graph, sieve, root, labels, node)
+    path_is_simple(graph, open_at, root, labels, node)
     walks.walk_ends(graph.edges, root, labels[node].path, node)
     walks.ends_of_two(graph.edges, labels[node].path, last, number, node)
   }
 }
 
-proof fn path_has_no_repeat(graph: Graph, sieve: Sieve, root: Int, labels: [Label], node: Int) {
-  require is_tree(graph, sieve, root, labels), is_settled(labels, node)
+proof fn path_has_no_repeat(
+  graph: Graph,
+  open_at: [List<Int>],
+  root: Int,
+  labels: [Label],
+  node: Int,
+) {
+  require is_tree(graph, open_at, root, labels), is_settled(labels, node)
   claim has_no_repeat(labels[node].path)
   decreases labels[node].path.size
 
   if labels[node].parent_edge is some(last) {
-    path_has_no_repeat(graph, sieve, root, labels, across(graph.edges, last, node))
-    only_last_edge(graph, sieve, root, labels, across(graph.edges, last, node), last)
+    path_has_no_repeat(graph, open_at, root, labels, across(graph.edges, last, node))
+    only_last_edge(graph, open_at, root, labels, across(graph.edges, last, node), last)
   }
 }
 
 // A path and one more edge from its end weigh no more than the whole graph.
-proof fn step_fits(graph: Graph, sieve: Sieve, root: Int, labels: [Label], node: Int, number: Int) {
-  require is_tree(graph, sieve, root, labels),
+proof fn step_fits(
+  graph: Graph,
+  open_at: [List<Int>],
+  root: Int,
+  labels: [Label],
+  node: Int,
+  number: Int,
+) {
+  require is_tree(graph, open_at, root, labels),
     is_settled(labels, node),
     labels[node].parent_edge != some(number)
   require joins(graph.edges, number, node, across(graph.edges, number, node))
   claim 0 <= labels[node].distance + graph.edges[number].weight <= graph.total_weight
 
-  path_is_simple(graph, sieve, root, labels, node)
-  path_has_no_repeat(graph, sieve, root, labels, node)
-  only_last_edge(graph, sieve, root, labels, node, number)
+  path_is_simple(graph, open_at, root, labels, node)
+  path_has_no_repeat(graph, open_at, root, labels, node)
+  only_last_edge(graph, open_at, root, labels, node, number)
   walks.no_heavier_than_graph(graph.edges, labels[node].path + [number])
 }
 
-proof fn ring_has_no_repeat(graph: Graph, sieve: Sieve, root: Int, labels: [Label], number: Int) {
-  require is_tree(graph, sieve, root, labels),
+proof fn ring_has_no_repeat(
+  graph: Graph,
+  open_at: [List<Int>],
+  root: Int,
+  labels: [Label],
+  number: Int,
+) {
+  require is_tree(graph, open_at, root, labels),
     joins_branches(graph, labels, root, number),
     is_chord(graph, labels, number)
   claim has_no_repeat(closed_by(graph, labels, number))
   claim closed_weight(graph, labels, number) <= graph.total_weight
   claim labels[graph.edges[number].a].distance >= 0 and labels[graph.edges[number].b].distance >= 0
 
-  path_is_simple(graph, sieve, root, labels, graph.edges[number].a)
-  path_is_simple(graph, sieve, root, labels, graph.edges[number].b)
-  branches_make_circuit(graph, sieve, root, labels, number)
-  only_last_edge(graph, sieve, root, labels, graph.edges[number].a, number)
-  only_last_edge(graph, sieve, root, labels, graph.edges[number].b, number)
+  path_is_simple(graph, open_at, root, labels, graph.edges[number].a)
+  path_is_simple(graph, open_at, root, labels, graph.edges[number].b)
+  branches_make_circuit(graph, open_at, root, labels, number)
+  only_last_edge(graph, open_at, root, labels, graph.edges[number].a, number)
+  only_last_edge(graph, open_at, root, labels, graph.edges[number].b, number)
   walks.circuit_has_no_repeat(graph.edges, root, closed_by(graph, labels, number), number)
   walks.no_heavier_than_graph(graph.edges, closed_by(graph, labels, number))
 }

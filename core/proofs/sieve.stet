@@ -20,6 +20,11 @@ spec fn is_index_of(open_at: [List<Int>], witnesses: [Set<Int>]) -> Bool {
   }
 }
 
+// Whether there's a list of witnesses for each edge of the graph, in ascending order.
+internal spec fn is_index_for(graph: Graph, open_at: [List<Int>]) -> Bool {
+  open_at.size == graph.edges.size and every open in open_at { parity.is_ascending(open) }
+}
+
 internal spec fn shared_count(open_at: [List<Int>], edges: [Int], witness: Int) -> Int {
   edges.count(edge => has_edge(open_at, witness, edge))
 }
