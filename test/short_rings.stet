@@ -2,6 +2,7 @@
 
 import rings { Basis, Edge, Graph }
 import ../bench/shapes
+import ./plain/triangles
 
 fn ensure(is_true: Bool, rule: Str) {
   if not is_true { panic("it should be that {rule}") }
@@ -25,6 +26,31 @@ fn check_minimum(name: Str, graph: Graph, weight: Int, sizes: [(Int, Int)]) {
   ensure(basis.weight() == weight, "the basis has the right weight")
 }
 
+fn check_keeping(name: Str, graph: Graph, loops: [List<Int>], weight: Int) {
+  start = Clock.monotonic()
+  basis = Basis.keeping(graph, loops)
+  ensure_in_time("keeping {name}", start)
+
+  first = basis.rings[..loops.size].map(ring => ring.edges.sorted())
+  ensure(first == loops.map(edges => edges.sorted()), "the kept loops come first")
+  ensure(basis.rings.size == graph.ring_count(), "no ring is missing")
+  ensure(basis.weight() == weight, "the basis has the right weight")
+}
+
+fn check_triangles() {
+  graph = shapes.build(:complete, 200)
+  loops = triangles.drawn(graph, 17_700)
+  ensure(loops[0] == [18_792, 18_807, 3726], "the triangles are drawn in the usual way")
+  check_keeping("17,700 triangles", graph, loops, 59_103)
+}
+
+fn check_last_first() {
+  graph = shapes.build(:dense_random, 72_000)
+  loops = Basis.minimum(graph).rings.map(ring => ring.edges).reversed()
+  ensure(loops.size == 69_001, "there's a loop for each ring")
+  check_keeping("a lightest basis, last first,", graph, loops, 256_813)
+}
+
 fn main() {
   check_minimum("traverses", shapes.build(:traverses, 150), 99_234, [(9, 11_026)])
   long_traverses = shapes.with_legs(shapes.build(:complete, 60), 50)
@@ -35,4 +61,7 @@ fn main() {
   ensure(random.edges[..2] == [Edge { a: 271, b: 1794 }, Edge { a: 2886, b: 637 }], "it's drawn")
   sizes = [(1, 16), (2, 130), (3, 2270), (4, 29_753), (5, 832)]
   check_minimum("a random graph", random, 130_258, sizes)
+
+  check_triangles()
+  check_last_first()
 }

@@ -29,9 +29,7 @@ pub fn lightest_weights(graph: Graph, kept: [List<Int>] = []) -> List<Int> {
   candidates.sort_by_int(candidate => candidate.weight)
   var rows = Map<Int, List<u64>>(), weights = List<Int>()
   for edges in kept {
-    var row = empty_row(graph)
-    for edge in edges { toggle(edit row, edge) }
-    if not add_row(edit rows, row) { panic("a kept loop is redundant") }
+    if not add_loop(edit rows, graph, edges) { panic("a kept loop is redundant") }
   }
 
   for candidate in candidates {
@@ -81,6 +79,13 @@ fn row_of(graph: Graph, paths: [Path?], closing: Int) -> List<u64> {
 fn empty_row(graph: Graph) -> List<u64> { List.filled(graph.edges.size.ceil_div(64), u64(0)) }
 
 fn toggle(edit row: List<u64>, edge: Int) { row[edge / 64] ^= u64(1) << (edge % 64) }
+
+// Returns false if the loops that were added before compose this one.
+pub fn add_loop(edit rows: Map<Int, List<u64>>, graph: Graph, edges: [Int]) -> Bool {
+  var row = empty_row(graph)
+  for edge in edges { toggle(edit row, edge) }
+  add_row(edit rows, row)
+}
 
 // Gaussian elimination, with each row kept under its first edge. Returns false if the rows already
 // compose this one.
