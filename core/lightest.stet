@@ -75,9 +75,10 @@ fn fill(graph: Graph, edit sieve: Sieve, room_for: fn(RingCount) -> Room) {
     invariant is_greedy(graph, sieve) and sieve.can_be_filled() and 0 <= limit <= graph.total_weight
 
     var shortlist = Shortlist(limit, room_for(sieve.missing_count()))
-    var order = roots(graph, sieve.open_at, limit)
+    open_at = sieve.open.list_by_edge()
+    var order = roots(graph, open_at, limit)
     if was_trimmed { scramble(graph, edit order, sieve.rings.size) }
-    path_trees.find_candidates(graph, sieve.open_at, order, edit shortlist)
+    path_trees.find_candidates(graph, open_at, order, edit shortlist)
     was_trimmed = shortlist.limit < limit
     offer_all(graph, edit sieve, shortlist)
     if sieve.missing_count() > 0 and not was_trimmed {
@@ -96,8 +97,8 @@ fn fill(graph: Graph, edit sieve: Sieve, room_for: fn(RingCount) -> Room) {
 // Offers a round's candidates, lightest first.
 fn offer_all(graph: Graph, edit sieve: Sieve, take shortlist: Shortlist) {
   proved require is_greedy(graph, sieve)
-  proved require are_candidates(graph, sieve.open_at, shortlist)
-    and is_complete(graph, sieve.open_at, shortlist)
+  proved require are_candidates(graph, sieve.open.at_edge(), shortlist)
+    and is_complete(graph, sieve.open.at_edge(), shortlist)
   claim is_greedy(graph, sieve) and compose_up_to(sieve.rings, graph.edges, old shortlist.limit)
   claim sieve.missing_count()
     <= (old sieve).missing_count() - Int(not (old shortlist).by_crossed.is_empty())
@@ -115,7 +116,7 @@ fn offer_all(graph: Graph, edit sieve: Sieve, take shortlist: Shortlist) {
   for at, candidate in candidates {
     // The candidates were listed by the witnesses that were open when the round began.
     invariant is_greedy(graph, sieve)
-      and compose_the_rest(sieve.rings, graph.edges, (old sieve).open_at)
+      and compose_the_rest(sieve.rings, graph.edges, (old sieve).open.at_edge())
 
     // The first candidate is always kept, so a round that was trimmed still makes progress.
     invariant if at == 0 {

@@ -52,9 +52,9 @@ test "chaining leaves a long ring crossing one witness, and changes no later ans
   )
   var sieve = Sieve(graph, rim)
   sieve.chain_crossed(rim)
-  expect sieve.crossed_by(rim).size == 1
+  expect sieve.open.crossed_by(rim).size == 1
   expect sieve.offer(Ring.along(graph, 0, rim))
-  expect sieve.open_at.all(open => open.size <= 2)
+  expect sieve.open.list_by_edge().all(open => open.size <= 2)
   for a in rim {
     triangle = Ring.along(graph, a, [a, count + (a + 1) % count, count + a])
     expect sieve.offer(triangle) == (a < count - 1)

@@ -32,9 +32,9 @@ proof fn compose_lighter(
   sieve: Sieve,
   bound: Int,
 ) {
-  require are_candidates(graph, start.open_at, shortlist),
-    is_complete(graph, start.open_at, shortlist)
-  require compose_the_rest(sieve.rings, graph.edges, start.open_at)
+  require are_candidates(graph, start.open.at_edge(), shortlist),
+    is_complete(graph, start.open.at_edge(), shortlist)
+  require compose_the_rest(sieve.rings, graph.edges, start.open.at_edge())
   require bound <= shortlist.limit,
     compose_listed(sieve.rings, shortlist, bound),
     Int.min_value() <= bound
@@ -44,17 +44,17 @@ proof fn compose_lighter(
     every crossed, candidate in shortlist.by_crossed {
       if is_loop(graph.edges, path.edges)
           and candidate.weight <= bound
-          and lists_crossed(start.open_at, path.edges, crossed) {
+          and lists_crossed(start.open.at_edge(), path.edges, crossed) {
         can_compose(sieve.rings, path.edges)
       }
     }
   } by {
     walks.walk_ends(graph.edges, candidate.start, candidate.edges, candidate.start)
-    compose_uncaught(sieve.rings, graph.edges, start.open_at, path.edges + candidate.edges)
+    compose_uncaught(sieve.rings, graph.edges, start.open.at_edge(), path.edges + candidate.edges)
     composing.compose_sum(sieve.rings, path.edges + candidate.edges, candidate.edges, path.edges)
   }
 
-  prove path_trees.compose_covered(sieve.rings, graph, start.open_at, shortlist, bound)
+  prove path_trees.compose_covered(sieve.rings, graph, start.open.at_edge(), shortlist, bound)
 }
 
 // Each candidate crosses an open witness, so a round keeps at least its first.
@@ -65,7 +65,7 @@ proof fn first_is_new(
   candidate: Candidate,
   ring: Ring,
 ) {
-  require are_candidates(graph, sieve.open_at, shortlist),
+  require are_candidates(graph, sieve.open.at_edge(), shortlist),
     shortlist.by_crossed.values().has(candidate)
   require is_permutation(ring.edges, candidate.edges)
   claim not can_compose(sieve.rings, ring.edges)
@@ -73,8 +73,8 @@ proof fn first_is_new(
   prove every crossed, listed in shortlist.by_crossed {
     if listed == candidate { not can_compose(sieve.rings, ring.edges) }
   } by {
-    prove path_trees.is_candidate(graph, sieve.open_at, crossed, candidate)
-    crossing_is_new(sieve.open_at, sieve.rings, ring.edges, crossed[0])
+    prove path_trees.is_candidate(graph, sieve.open.at_edge(), crossed, candidate)
+    crossing_is_new(sieve.open.at_edge(), sieve.rings, ring.edges, crossed[0])
   }
 }
 

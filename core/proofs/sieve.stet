@@ -7,19 +7,6 @@ internal spec fn has_edge(open_at: [List<Int>], witness: Int, edge: Int) -> Bool
   0 <= edge < open_at.size and open_at[edge].has(witness)
 }
 
-spec fn set_has_edge(witnesses: [Set<Int>], witness: Int, edge: Int) -> Bool {
-  0 <= witness < witnesses.size and witnesses[witness].has(edge)
-}
-
-// The two ways of storing the open witnesses agree.
-spec fn is_index_of(open_at: [List<Int>], witnesses: [Set<Int>]) -> Bool {
-  (every open in open_at { parity.is_ascending(open) }) and every edge: Int {
-    every witness: Int {
-      has_edge(open_at, witness, edge) == set_has_edge(witnesses, witness, edge)
-    }
-  }
-}
-
 // Whether there's a list of witnesses for each edge of the graph, in ascending order.
 internal spec fn is_index_for(graph: Graph, open_at: [List<Int>]) -> Bool {
   open_at.size == graph.edges.size and every open in open_at { parity.is_ascending(open) }
@@ -64,7 +51,12 @@ internal proof fn compose_uncaught(
 }
 
 // The source witness has been added to each of the targets, and the rest are as they were.
-spec fn is_added(before: [List<Int>], after: [List<Int>], source: Int, targets: [Int]) -> Bool {
+internal spec fn is_added(
+  before: [List<Int>],
+  after: [List<Int>],
+  source: Int,
+  targets: [Int],
+) -> Bool {
   every edge: Int {
     every witness: Int {
       has_edge(after, witness, edge)
@@ -137,7 +129,7 @@ proof fn chords_catch_all(graph: Graph, chords: [Int], open_at: [List<Int>]) {
   }
 }
 
-spec fn is_one_chord_each(open_at: [List<Int>], chords: [Int]) -> Bool {
+internal spec fn is_one_chord_each(open_at: [List<Int>], chords: [Int]) -> Bool {
   every edge: Int {
     every witness: Int {
       has_edge(open_at, witness, edge) == (0 <= witness < chords.size and chords[witness] == edge)
@@ -196,12 +188,12 @@ internal proof fn none_missing(sieve: Sieve) {
   claim sieve.missing_count() >= 0
   claim if sieve.missing_count() == 0 { compose_every_loop(sieve.rings, sieve.graph.edges) }
 
-  pigeonhole_in_range(sieve.closed, witness => witness, 0, sieve.witnesses.size)
+  pigeonhole_in_range(sieve.closed, witness => witness, 0, sieve.open.count())
   if sieve.missing_count() == 0 {
     prove every path: Path {
       if is_loop(sieve.graph.edges, path.edges) { can_compose(sieve.rings, path.edges) }
     } by {
-      prove every witness: Int { not crosses(sieve.open_at, path.edges, witness) }
+      prove every witness: Int { not crosses(sieve.open.at_edge(), path.edges, witness) }
     }
   }
 }
@@ -327,18 +319,18 @@ internal proof fn some_missing(sieve: Sieve) {
   require sieve.can_be_filled(), sieve.missing_count() > 0
   claim not compose_every_loop(sieve.rings, sieve.graph.edges)
 
-  if every witness in 0..sieve.witnesses.size { sieve.closed.has(witness) } {
-    pigeonhole(range_list(0, sieve.witnesses.size), witness => witness, sieve.closed)
+  if every witness in 0..sieve.open.count() { sieve.closed.has(witness) } {
+    pigeonhole(range_list(0, sieve.open.count()), witness => witness, sieve.closed)
   }
 
-  prove every witness in 0..sieve.witnesses.size {
+  prove every witness in 0..sieve.open.count() {
     every path: Path {
-      if crosses_only(sieve.graph, sieve.open_at, path.edges, witness) {
+      if crosses_only(sieve.graph, sieve.open.at_edge(), path.edges, witness) {
         not can_compose(sieve.rings, path.edges)
       }
     }
   } by {
-    crossing_is_new(sieve.open_at, sieve.rings, path.edges, witness)
+    crossing_is_new(sieve.open.at_edge(), sieve.rings, path.edges, witness)
   }
 }
 
