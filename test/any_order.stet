@@ -4,17 +4,7 @@
 import random
 import rings { Basis, Edge, Graph }
 import ../bench/shapes
-
-type Order = natural | reversed | shuffled
-
-fn put_in<T: Owned>(order: Order, edit items: List<T>) {
-  var rng = random.new(u64(items.size))
-  match order {
-    :natural => {}
-    :reversed => items.reverse()
-    :shuffled => rng.shuffle(edit items)
-  }
-}
+import ./plain/orders { Order, ensure_in_time, put_in }
 
 fn renumbered(graph: Graph, order: Order) -> Graph {
   var new_node = List.filled_by(graph.node_count, node => Int(node))
@@ -22,12 +12,6 @@ fn renumbered(graph: Graph, order: Order) -> Graph {
   var edges = graph.edges.map(edge => Edge { a: new_node[edge.a], b: new_node[edge.b] })
   put_in(order, edit edges)
   Graph(graph.node_count, edges)
-}
-
-fn ensure_in_time(name: Str, order: Order, start: MonotonicTime) {
-  time = Clock.monotonic() - start
-  Log.line("{name}, in {order.name} order, took {time}")
-  if time >= 10s { panic("a request takes under ten seconds") }
 }
 
 fn check_minimum(name: Str, graph: Graph) {
