@@ -10,21 +10,17 @@ import ./loops { LoopError }
 import ./parity
 import ./pieces { is_spanning_tree, piece_count_of }
 import ./ring { Ring }
-import ./sieve { Sieve, crosses, is_triangular, none_missing, nothing_is_left, shared_count }
+import ./sieve { Sieve, none_missing }
 import ./systems { RingSystem }
-import ./walks { Path, ends_at, is_loop, weight_of }
+import ./turns { Turns }
+import ./walks { ends_at, is_loop, weight_of }
 
 // A ring's number is its position in `rings`.
-pub type Basis {
-  pub readonly rings: List<Ring>,
-  edges: List<Edge>,
-  // For each edge, the rings whose witness has it (see sieve.stet).
-  closed_at: List<List<Int>>,
-}
+pub type Basis { pub readonly rings: List<Ring>, edges: List<Edge>, turns: Turns }
   claim are_independent(@rings)
   claim compose_every_loop(@rings, @edges)
   claim every ring in @rings { ring.is_in(@edges) }
-  claim is_triangular(@closed_at, @rings) and @closed_at.size == @edges.size <= 1 << 30
+  claim @turns.are_of(@rings) and @turns.closed_at.size == @edges.size <= 1 << 30
 
 // A minimum cycle basis, with its lightest ring first. If several bases tie, it returns one of
 // them, and always the same one for the same list of edges.
@@ -108,8 +104,8 @@ fn Basis.of_sieve(graph: Graph, take sieve: Sieve) -> Basis {
   claim result.is_for(graph) and identical(result.rings, old sieve.rings)
 
   proof none_missing(sieve)
-  (rings, closed_at) = sieve.finish()
-  Basis { rings, edges: graph.edges, closed_at }
+  (rings, turns) = sieve.finish()
+  Basis { rings, edges: graph.edges, turns }
 }
 
 // The sum of the rings' weights. It may not fit in an Int, since rings share edges.
@@ -166,104 +162,8 @@ pub fn Basis.express(self, edges: [Int]) -> List<Int> fails LoopError {
   }
 
   loops.check(@edges, edges)
-  @solve(edges)
+  @turns.express(@rings, edges)
 }
-
-// No earlier ring crosses a ring's witness. So of the witnesses that a loop crosses, the last
-// belongs to a ring that it needs. Taking that ring out leaves a loop that only needs earlier ones.
-fn Basis.solve(self, edges: [Int]) -> List<Int> {
-  proved require is_loop(@edges, edges)
-  claim composes(@rings, result, edges)
-  claim parity.is_ascending(result) and every number in result { 0 <= number < @rings.size }
-
-  var crossings = Heap<Int>(), needed = List<Int>()
-  @add_crossings(edit crossings, edges, @rings.size)
-
-  // What's left of the loop once the needed rings are taken out. It only needs rings before `end`.
-  spec var rest = Path { edges }, end = @rings.size
-  while crossings.pop(is_later) is some(number) {
-    decreases (end, crossings.size)
-    invariant is_loop(@edges, rest.edges) and every edge: Int {
-      rest.edges.count_of(edge) == edges.count_of(edge) + uses_of(edge, @rings, needed)
-    }
-
-    invariant 0 <= end <= @rings.size and is_queue_below(crossings, end)
-    invariant every other in 0..@rings.size {
-      crosses(@closed_at, rest.edges, other) == (crossings.items().count_of(other) % 2 == 1)
-    }
-
-    invariant every j in 0..needed.size {
-      end <= needed[j] < @rings.size and every i in 0..j { needed[i] > needed[j] }
-    }
-
-    proof first_is_latest(crossings.items())
-    if crossings.peek() == number {
-      _ = crossings.pop(is_later)
-    } else {
-      prove is_queue_below(crossings, number)
-      prove every other in 0..@rings.size {
-        crosses(@closed_at, rest.edges, other)
-          == (other == number or crossings.items().count_of(other) % 2 == 1)
-      }
-
-      needed.push(number)
-      @add_crossings(edit crossings, @rings[number].edges, number)
-      prove every other in 0..@rings.size {
-        (
-          shared_count(@closed_at, rest.edges + @rings[number].edges, other)
-            + crossings.items().count_of(other)
-        ) % 2 == 0
-      } by {
-        cases other < number, other == number
-      }
-
-      spec rest = Path { edges: rest.edges + @rings[number].edges }
-      spec end = number
-    }
-  }
-
-  proof nothing_is_left(@closed_at, @rings, @rings.size, rest.edges)
-  needed.reverse()
-  needed
-}
-
-// Adds the number of each ring before `end`, once for each of these edges that its witness has.
-fn Basis.add_crossings(self, edit crossings: Heap<Int>, edges: [Int], end: Int) {
-  proved require is_queue_below(crossings, end)
-  claim is_queue_below(crossings, end)
-  claim every number in 0..end {
-    crossings.items().count_of(number)
-      == (old crossings).items().count_of(number) + shared_count(@closed_at, edges, number)
-  }
-
-  for at, edge in edges {
-    invariant is_queue_below(crossings, end) and every number in 0..end {
-      crossings.items().count_of(number)
-        == (old crossings).items().count_of(number) + shared_count(@closed_at, edges[..at], number)
-    }
-
-    spec before = crossings.items()
-    for done, number in @closed_at[edge] {
-      invariant is_queue_below(crossings, end) and every other in 0..end {
-        crossings.items().count_of(other)
-          == before.count_of(other) + Int(@closed_at[edge][..done].has(other))
-      }
-
-      if number < end { crossings.push(number, is_later) }
-    }
-  }
-}
-
-spec fn is_queue_below(crossings: Heap<Int>, end: Int) -> Bool {
-  is_heap(crossings.items(), is_later) and every number in crossings.items() { 0 <= number < end }
-}
-
-proof fn first_is_latest(items: [Int]) {
-  require is_heap(items, is_later)
-  claim every at in 0..items.size { items[at] <= items[0] }
-}
-
-fn is_later(a: Int, b: Int) -> Bool { a > b }
 
 // The basis judges loops by this graph's edges, and has the right number of rings for it.
 pub spec fn Basis.is_for(self, graph: Graph) -> Bool {

@@ -40,7 +40,7 @@ internal fn Needs.add(edit self, family: Family) {
 }
 
 // The basis rings that are needed for a loop that crosses these witnesses, last first, apart from
-// those that are spent. As in `Basis.solve`, the last witness that's crossed gives the next ring.
+// those that are spent. As in `Turns.solve`, the last witness that's crossed gives the next ring.
 fn Needs.solve(self, take crossed: List<Int>) -> List<Int> {
   var needed = List<Int>()
   while crossed.pop() is some(number) {

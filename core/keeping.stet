@@ -46,7 +46,10 @@ pub spec fn is_fault_after(
     and is_true_of(error.reason, edges, before, kept[before.size])
 }
 
-internal fn choose_rings(graph: Graph, kept: [List<Int>]) -> Sieve fails KeepError {
+// The loops are usually quick to take in the caller's order. If that makes more than `most_large`
+// witnesses large, it starts again in another, which never changes the answer.
+internal fn choose_rings(graph: Graph, kept: [List<Int>], most_large: Int = 200) -> Sieve
+    fails KeepError {
   claim if succeeds {
     has_real_rings(graph, result)
       and result.missing_count() == 0
@@ -56,12 +59,12 @@ internal fn choose_rings(graph: Graph, kept: [List<Int>]) -> Sieve fails KeepErr
 
   claim if fails KeepError(error) { is_first_fault(error, graph.edges, kept) }
 
-  var sieve = Sieve(graph, least_used_chords(graph, kept))
-  for position, edges in kept {
-    invariant sieve.rings.size == position
-      and start_with(sieve.rings, graph.edges, kept[..position])
-
-    keep(graph, edit sieve, edges) catch reason { fail KeepError { position, reason } }
+  chords = least_used_chords(graph, kept)
+  var sieve = Sieve(graph, chords)
+  keep_more(graph, edit sieve, kept, most_large)
+  if sieve.rings.size < kept.size {
+    sieve = head_start(graph, chords, kept)
+    keep_more(graph, edit sieve, kept, Int.max_value())
   }
 
   proof none_missing(sieve)
@@ -71,6 +74,59 @@ internal fn choose_rings(graph: Graph, kept: [List<Int>]) -> Sieve fails KeepErr
 
 spec fn has_real_rings(graph: Graph, sieve: Sieve) -> Bool {
   sieve.is_for(graph) and every ring in sieve.rings { ring.is_in(graph.edges) }
+}
+
+// Whether the sieve has the first few kept loops, and can go on to take the rest.
+spec fn has_start_of(graph: Graph, sieve: Sieve, kept: [List<Int>]) -> Bool {
+  has_real_rings(graph, sieve)
+    and sieve.can_be_filled()
+    and sieve.rings.size <= kept.size
+    and start_with(sieve.rings, graph.edges, kept[..sieve.rings.size])
+}
+
+// Takes the rest of the loops in order, unless too many witnesses become large first.
+fn keep_more(graph: Graph, edit sieve: Sieve, kept: [List<Int>], most_large: Int) fails KeepError {
+  proved require has_start_of(graph, sieve, kept)
+  claim if succeeds {
+    has_start_of(graph, sieve, kept)
+      and (sieve.rings.size == kept.size or sieve.open.large_count() > most_large)
+  }
+
+  claim if fails KeepError(error) { is_first_fault(error, graph.edges, kept) }
+
+  for position in sieve.rings.size..kept.size {
+    invariant sieve.rings.size == position and has_start_of(graph, sieve, kept)
+
+    if sieve.open.large_count() > most_large { return }
+    keep(graph, edit sieve, kept[position]) catch reason { fail KeepError { position, reason } }
+  }
+}
+
+// A sieve that has all the loops, or if they can't be kept, most of those before the first fault.
+// Taking them out of order finds some redundant loop, so it tries again with those before that one.
+// If there are several, it backs away faster each time.
+fn head_start(graph: Graph, chords: [Int], kept: [List<Int>]) -> Sieve {
+  proved require are_chords(graph, chords) and each_closes_a_loop(graph, chords)
+  claim has_start_of(graph, result, kept)
+
+  var rings = List<Ring>()
+  for position, edges in kept {
+    invariant rings.size == position and start_with(rings, graph.edges, kept[..position])
+
+    rings.push(ring_of(graph, edges) catch _ { break })
+  }
+
+  var count = min(rings.size, chords.size), margin = 0
+  loop {
+    decreases count
+    invariant 0 <= count <= rings.size and 0 <= margin <= rings.size
+
+    return Sieve.of_rings(graph, chords, rings[..count]) catch redundant {
+      count = max(redundant.number - margin, 0)
+      margin = min(2 * margin + rings.size / 64 + 1, rings.size)
+      continue
+    }
+  }
 }
 
 // Makes a loop the sieve's next ring.

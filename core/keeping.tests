@@ -157,3 +157,19 @@ test "any list of loops is refused at the first that isn't a new ring" (sketch: 
 
   expect Basis.keeping(graph, as_edges(kept)).rings.size == graph.ring_count()
 }
+
+fn outcome(graph: Graph, kept: [List<Int>], most_large: Int) -> (List<Ring>, KeepError?) {
+  sieve = choose_rings(graph, kept, most_large) catch e { return ([], e) }
+  (sieve.rings, none)
+}
+
+test "taking the loops out of order changes no ring and no refusal" (sketch: Sketch, seed: u64) {
+  graph = model.graph_of(sketch)
+  loops = model.all_loops(graph)
+  var rng = random.new(seed), masks = some_rings(graph, edit rng)
+  for _ in 0..rng.below(3) {
+    masks.insert(rng.below(masks.size + 1), loops[rng.below(loops.size)])
+  }
+
+  expect outcome(graph, as_edges(masks), -1) == outcome(graph, as_edges(masks), Int.max_value())
+}

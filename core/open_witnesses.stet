@@ -55,6 +55,9 @@ internal fn OpenWitnesses.new(edge_count: Size, chords: [Int]) -> OpenWitnesses 
 // This includes those that have been closed.
 internal fn OpenWitnesses.count(self) -> Size { @small.size }
 
+// How many have ever been large.
+internal fn OpenWitnesses.large_count(self) -> Size { @large.size }
+
 // How many edges a witness has. For a large one it's a guess, which is lower the newer it is.
 internal fn OpenWitnesses.rough_size(self, witness: Int) -> Int {
   proved require 0 <= witness < @count()

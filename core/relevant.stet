@@ -70,8 +70,10 @@ pub fn RelevantRings.new(graph: Graph) -> RelevantRings fails RelevanceError {
 
   chosen = lightest.choose_rings(graph)
   proof none_missing(chosen)
-  (rings, closed_at) = chosen.finish()
-  witnesses = Witnesses(rings, closed_at)
+  (rings, turns) = chosen.finish()
+
+  // The search takes its rings in order, so their turns are their numbers.
+  witnesses = Witnesses(rings, turns.closed_at)
   var needs = Needs(rings, witnesses)
   var total: Tally = 0, count_at_edge: List<Tally> = List.filled(graph.edges.size, 0)
   fans.visit_each(graph, witnesses, fan => {

@@ -13,15 +13,14 @@ import ./open_witnesses { OpenWitnesses }
 import ./parity
 import ./pieces { are_chords, each_closes_a_loop, has_only_chord }
 import ./ring { Ring }
+import ./turns { Turns, cheap_order }
 import ./walks { Path, is_loop }
 
 internal type Sieve {
   internal readonly rings: List<Ring>,
   // A witness is emptied when a ring closes it.
   internal readonly open: OpenWitnesses,
-  // For each edge, the rings whose witness had it when they closed it, in ascending order. A ring
-  // crosses the witness that it closed, and no earlier ring does.
-  closed_at: List<List<Int>>,
+  turns: Turns,
   internal readonly graph: ProofOnly<Graph>,
   // The witness that each ring closed.
   closed: ProofOnly<List<Int>>,
@@ -31,8 +30,8 @@ internal type Sieve {
   claim every ring in @rings { crosses_none(@open.at_edge(), ring.edges) }
   claim every ring in @rings { is_loop(@graph.edges, ring.edges) }
   claim compose_the_rest(@rings, @graph.edges, @open.at_edge())
-  claim is_triangular(@closed_at, @rings)
-  claim @open.at_edge().size == @graph.edges.size and @closed_at.size == @graph.edges.size
+  claim @turns.are_of(@rings)
+  claim @open.at_edge().size == @graph.edges.size and @turns.closed_at.size == @graph.edges.size
   claim @closed.size == @rings.size and are_closed(@open.at_edge(), @open.count(), @closed)
 
 // Starts with a witness for each chord of a spanning forest, since every loop has some chord.
@@ -48,10 +47,42 @@ internal fn Sieve.new(graph: Graph, chords: [Int]) -> Sieve {
   Sieve {
     rings: [],
     open,
-    closed_at: List.filled(edge_count, List<Int>()),
+    turns: Turns { closed_at: List.filled(edge_count, List<Int>()) },
     graph: proof_only(graph),
     closed: proof_only([]),
   }
+}
+
+// The number of a ring that some with lower numbers compose. It needn't be the first such ring.
+internal data Redundant { number: Int }
+
+// A sieve that has exactly these rings. It offers them in an order that keeps the witnesses small.
+internal fn Sieve.of_rings(graph: Graph, chords: [Int], rings: [Ring]) -> Sieve fails Redundant {
+  proved require are_chords(graph, chords) and each_closes_a_loop(graph, chords)
+  proved require every ring in rings { is_loop(graph.edges, ring.edges) }
+  claim never panics
+  claim if succeeds {
+    result.is_for(graph) and result.can_be_filled() and identical(result.rings, rings)
+  }
+
+  claim if fails Redundant(redundant) { 0 <= redundant.number < rings.size }
+
+  var sieve = Sieve(graph, chords)
+  order = cheap_order(rings.map(ring => sieve.open.crossed_by(ring.edges)), chords.size)
+  for turn, number in order {
+    invariant sieve.is_for(graph) and sieve.can_be_filled() and sieve.rings.size == turn
+    invariant every done in 0..turn { identical(sieve.rings[done], rings[order[done]]) }
+
+    sieve.chain_crossed(rings[number].edges)
+    if not sieve.offer(rings[number]) {
+      others = sieve.turns.express(sieve.rings, rings[number].edges).map(other => order[other])
+      fail Redundant { number: max(number, others.max() else number) }
+    }
+  }
+
+  sieve.rings = rings
+  sieve.turns.numbers = order
+  sieve
 }
 
 // Whether the sieve has this graph's edges, and began with a witness for each of its rings.
@@ -96,15 +127,17 @@ internal fn Sieve.offer(edit self, take ring: Ring) -> Bool {
   proof crossed_has_an_edge(@open.at_edge(), ring.edges, closing)
 
   // This empties the closing witness, and stops the ring crossing the rest.
-  spec (before, closed_before) = (@open.at_edge(), @closed_at)
+  spec (before, closed_before) = (@open.at_edge(), @turns.closed_at)
   edges = @open.add_to_each(closing, crossed)
-  mark_closed(edit @closed_at, edges, @rings.size)
-  proof still_triangular(@rings, ring, closed_before, @closed_at, before, closing)
+  mark_closed(edit @turns.closed_at, edges, @rings.size)
+  proof still_triangular(@turns.rings, ring, closed_before, @turns.closed_at, before, closing)
   proof still_catch_all(@rings, ring, @graph, before, @open.at_edge(), closing, crossed)
   proof if (old self).can_be_filled() {
     still_have_loops(@graph, before, @open.at_edge(), @open.count(), @closed, closing, crossed)
   }
 
+  @turns.numbers.push(@rings.size)
+  @turns.rings = proof_only(@turns.rings + [ring])
   @rings.push(ring)
   @closed = proof_only(@closed + [closing])
   prove every kept in @rings {
@@ -160,7 +193,7 @@ fn Sieve.add_witness(edit self, source: Int, target: Int) {
   }
 }
 
-// Lists a ring under each edge of the witness that it closed.
+// Lists a turn under each edge of the witness that was closed in it.
 fn mark_closed(edit closed_at: List<List<Int>>, edges: [Int], number: Size) {
   proved require lists_below(closed_at, number) and edges.all_distinct(edge => edge)
   claim lists_below(closed_at, number + 1) and closed_at.size == old closed_at.size
@@ -187,10 +220,10 @@ fn mark_closed(edit closed_at: List<List<Int>>, edges: [Int], number: Size) {
   }
 }
 
-// Gives up `rings` and `closed_at`, which are all that a basis needs.
-internal fn Sieve.finish(take self) -> (List<Ring>, List<List<Int>>) {
+// Gives up `rings` and `turns`, which are all that a basis needs.
+internal fn Sieve.finish(take self) -> (List<Ring>, Turns) {
   claim identical(result.0, old @rings)
-  claim is_triangular(result.1, result.0) and result.1.size == old @graph.edges.size
+  claim result.1.are_of(result.0) and result.1.closed_at.size == old @graph.edges.size
 
-  (take @rings, take @closed_at)
+  (take @rings, take @turns)
 }

@@ -1,6 +1,6 @@
 // Dense graphs whose rings are short and already known. Each request has ten seconds.
 
-import rings { Basis, Edge, Graph }
+import rings { Basis, Edge, Graph, KeepError }
 import ../bench/shapes
 import ./plain/triangles
 
@@ -35,6 +35,9 @@ fn check_keeping(name: Str, graph: Graph, loops: [List<Int>], weight: Int) {
   ensure(first == loops.map(edges => edges.sorted()), "the kept loops come first")
   ensure(basis.rings.size == graph.ring_count(), "no ring is missing")
   ensure(basis.weight() == weight, "the basis has the right weight")
+
+  numbers = List.filled_by(20, at => at * (basis.rings.size / 20))
+  ensure(basis.express(basis.combine(numbers)) == numbers, "a loop is expressed by those numbers")
 }
 
 fn check_triangles() {
@@ -42,6 +45,13 @@ fn check_triangles() {
   loops = triangles.drawn(graph, 17_700)
   ensure(loops[0] == [18_792, 18_807, 3726], "the triangles are drawn in the usual way")
   check_keeping("17,700 triangles", graph, loops, 59_103)
+
+  _ = Basis.keeping(graph, loops[..17_000] + [loops[5]] + loops[17_000..]) catch e {
+    ensure(e == KeepError { position: 17_000, reason: :redundant }, "the repeat is at fault")
+    return
+  }
+
+  panic("a triangle can't be kept twice")
 }
 
 fn check_last_first() {
