@@ -20,6 +20,7 @@ pub type Shape =
   | traverses
   | three_groups
   | dense_random
+  | two_groups
 
 // A square grid without the edges for which `weigh` returns none.
 fn grid(side: Int, weigh: fn(Int, Int) -> Int?) -> Graph {
@@ -60,6 +61,12 @@ pub fn with_legs(graph: Graph, leg_count: Int) -> Graph {
 // Groups in a circle, with each node joined to all of the next group's.
 pub fn groups(count: Int, size: Int) -> Graph {
   joined(count * size, a => List.filled_by(size, at => (a / size + 1) % count * size + at))
+}
+
+// Joins each station to each target. The stations are numbered first.
+pub fn bipartite(station_count: Int, target_count: Int) -> Graph {
+  targets = List.filled_by(target_count, at => station_count + at)
+  joined(station_count + target_count, a => if a < station_count { targets } else { [] })
 }
 
 // Lehmer's generator, which is easy to repeat in any language.
@@ -103,5 +110,6 @@ pub fn build(shape: Shape, n: Int) -> Graph {
     :traverses => with_legs(complete(n), 3)
     :three_groups => groups(3, n)
     :dense_random => drawn(3000, n)
+    :two_groups => bipartite(n, n)
   }
 }

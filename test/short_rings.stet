@@ -1,6 +1,6 @@
 // Dense graphs whose rings are short and already known. Each request has ten seconds.
 
-import rings { Basis, Edge, Graph, KeepError }
+import rings { Basis, Edge, Graph, KeepError, RelevantRings }
 import ../bench/shapes
 import ./plain/triangles
 
@@ -61,6 +61,28 @@ fn check_last_first() {
   check_keeping("a lightest basis, last first,", graph, loops, 256_813)
 }
 
+fn check_stations_and_targets() {
+  graph = shapes.build(:two_groups, 200)
+  start = Clock.monotonic()
+  relevant = RelevantRings(graph)
+  ensure_in_time("counting the rings of 200 stations and targets", start)
+
+  ensure(relevant.count() == 396_010_000, "each two stations and two targets make a ring")
+  ensure(relevant.essential.is_empty(), "no ring is essential")
+  for node in 0..400 {
+    ensure(relevant.count_through_node(node) == 3_960_100, "a node is on its share")
+    ensure(relevant.lightest_through_node(node) == 4, "a node's lightest ring has four edges")
+  }
+
+  for edge in 0..40_000 {
+    ensure(relevant.count_through_edge(edge) == 39_601, "an edge is on its share")
+    ensure(relevant.lightest_through_edge(edge) == 4, "an edge's lightest ring has four edges")
+  }
+
+  fewer = RelevantRings(Graph(400, graph.edges[..39_999]))
+  ensure(fewer.count() == 395_970_399, "the last edge takes its rings with it")
+}
+
 fn main() {
   check_minimum("traverses", shapes.build(:traverses, 150), 99_234, [(9, 11_026)])
   long_traverses = shapes.with_legs(shapes.build(:complete, 60), 50)
@@ -74,4 +96,5 @@ fn main() {
 
   check_triangles()
   check_last_first()
+  check_stations_and_targets()
 }
