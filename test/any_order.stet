@@ -2,7 +2,7 @@
 // so each request has ten seconds whatever the order, and gets the same answer.
 
 import random
-import rings { Basis, Edge, Graph }
+import rings { Basis, Edge, Graph, RelevantRings }
 import ../bench/shapes
 import ./plain/orders { Order, ensure_in_time, put_in }
 
@@ -24,6 +24,16 @@ fn check_minimum(name: Str, graph: Graph) {
   }
 
   if answers.size > 1 { panic("the lightest basis of {name} depends on the order") }
+}
+
+fn check_relevant(name: Str, graph: Graph, expected: Int) {
+  for order in Order.all {
+    numbered = renumbered(graph, order)
+    start = Clock.monotonic()
+    count = RelevantRings(numbered).count()
+    ensure_in_time("counting the rings of {name}", order, start)
+    if count != expected { panic("the count is wrong") }
+  }
 }
 
 // Gives each node an edge to a new node of its own.
@@ -74,8 +84,34 @@ fn check_random_graphs(edit rng: random.Rng) {
   }
 }
 
+// Graphs with tens of millions of relevant rings, and no node that has a large share of the edges.
+fn check_many_rings(edit rng: random.Rng) {
+  whole = shapes.bipartite(100, 130)
+  beside = whole.edges.map(edge => Edge { a: edge.a + 230, b: edge.b + 230 })
+  part = thinned(shapes.bipartite(160, 160), 60 + rng.below(20), edit rng)
+  traverses = shapes.bipartite(90, 90)
+  check_relevant("two networks", Graph(460, whole.edges + beside), 2 * square_count(whole))
+  check_relevant("stations that see some targets", part, square_count(part))
+  check_relevant("traverses to targets", shapes.with_legs(traverses, 3), square_count(traverses))
+}
+
+// The rings of four edges, where each edge leads from a station to a target.
+fn square_count(graph: Graph) -> Int {
+  seen = graph.edges.group_by(edge => edge.a).map((_, edges) => Set.of(edges.map(edge => edge.b)))
+  var count = 0
+  for at, targets in seen {
+    for others in seen[..at] {
+      in_common = targets.intersection(others).size
+      count += in_common * (in_common - 1) / 2
+    }
+  }
+
+  count
+}
+
 fn main() {
   var rng = random.new(1)
   check_networks(edit rng)
   check_random_graphs(edit rng)
+  check_many_rings(edit rng)
 }
