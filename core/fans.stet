@@ -14,6 +14,8 @@ internal data Fan {
   // Nearest first, so each step comes from an earlier place. The first is the root itself.
   places: List<Place> = [],
   families: List<Family> = [],
+  // How many edges were looked at to grow it.
+  work: Int = 0,
 }
 
 // A node that a fan has reached.
@@ -81,6 +83,10 @@ fn Fan.pass_back(self, steps: [Step], ways: Tally, edit ways_on: [Tally], edit c
 // A relevant ring has an edge that's in a witness as heavy as itself. So those edges are the roots,
 // heaviest first, and a fan only looks for rings up to that weight. Hubs go before them all, or
 // else every fan near one would scan its edges.
+//
+// Where many of a node's edges are roots, their fans cover the same ground, and between them they
+// can meet every ring by itself. One fan from the node does for them all. But it reaches further
+// than a heavy edge's does, so it's given up if it takes more work than its budget allows.
 internal fn visit_each(graph: Graph, witnesses: Witnesses, visit: fn(Fan)) {
   var search = Search {
     graph,
@@ -90,12 +96,38 @@ internal fn visit_each(graph: Graph, witnesses: Witnesses, visit: fn(Fan)) {
   }
 
   for node in 0..graph.node_count {
-    if graph.is_hub(node) { visit(search.fan_from_hub(node)) }
+    if graph.is_hub(node) {
+      visit(search.fan_from_node(node, witnesses.heaviest(), Int.max_value()) else continue)
+    }
   }
 
+  var budgets = List.filled_by(graph.node_count, node => Budget(graph.degree(node)))
   for (edge, limit) in witnesses.edges_by_weight() {
-    if not search.is_removed[edge] { visit(search.fan_from_edge(edge, limit)) }
+    if search.is_removed[edge] { continue }
+    node = graph.busier_end(edge)
+    edit budget = budgets[node]
+    if budget.try_again() and search.fan_from_node(node, limit, budget.work) is some(fan) {
+      visit(fan)
+    }
+
+    if search.is_removed[edge] { continue }
+    fan = search.fan_from_edge(edge, limit)
+    budget.work += fan.work
+    visit(fan)
   }
+}
+
+// The work that a node's fan may take. It grows by what its edges' fans take, and has to double
+// between tries, so those that are given up never cost much more than the rest of the search.
+type Budget { work: Int, last_tried: Int = 0 }
+
+// This is enough to look at the edges of its neighbors, unless they're far busier.
+fn Budget.new(degree: Size) -> Budget { Budget { work: 2 * degree * degree } }
+
+fn Budget.try_again(edit self) -> Bool {
+  if @work < 2 * @last_tried { return false }
+  @last_tried = @work
+  true
 }
 
 type Queued { distance: Int, node: Int, step: Step }
@@ -111,13 +143,15 @@ type Search {
   queue: Heap<Queued> = Heap(),
 }
 
-// An edge from the hub to itself is left to be a root of its own.
-fn Search.fan_from_hub(edit self, hub: Int) -> Fan {
-  @enqueue(hub, 0, Step { from: 0, edge: none })
-  fan = @grow(hub, 0, @witnesses.heaviest())
-  for at in 0..@graph.degree(hub) {
-    (neighbor, edge) = @graph.neighbor(hub, at)
-    if neighbor != hub { @is_removed[edge] = true }
+// Returns none if it takes too much work. An edge from the node to itself is left to be a root of
+// its own.
+fn Search.fan_from_node(edit self, node: Int, limit: Int, most_work: Int) -> Fan? {
+  @enqueue(node, 0, Step { from: 0, edge: none })
+  fan = @grow(node, 0, limit, most_work)
+  if fan.work > most_work { return none }
+  for at in 0..@graph.degree(node) {
+    (neighbor, edge) = @graph.neighbor(node, at)
+    if neighbor != node { @is_removed[edge] = true }
   }
 
   fan
@@ -129,12 +163,12 @@ fn Search.fan_from_edge(edit self, number: Int, limit: Int) -> Fan {
   @is_removed[number] = true
   @enqueue(edge.a, 0, Step { from: 0, edge: none })
   @enqueue(edge.b, 0, Step { from: 0, edge: number })
-  @grow(edge.a, edge.weight, limit)
+  @grow(edge.a, edge.weight, limit, Int.max_value())
 }
 
 // Dijkstra's algorithm, keeping every tie. A ring weighs as much as its two paths and its root, and
-// those that are heavier than the limit aren't wanted.
-fn Search.grow(edit self, root: Int, root_weight: Int, limit: Int) -> Fan {
+// those that are heavier than the limit aren't wanted. It stops short once it's over `most_work`.
+fn Search.grow(edit self, root: Int, root_weight: Int, limit: Int, most_work: Int) -> Fan {
   var fan = Fan {
     places: [Place { node: root, distance: 0, steps: [], path_count: 1, crossed: [] }],
   }
@@ -158,9 +192,13 @@ fn Search.grow(edit self, root: Int, root_weight: Int, limit: Int) -> Fan {
       steps,
     })
 
-    if weight < limit { @follow_edges(edit fan, root_weight, limit) }
+    if weight >= limit { continue }
+    fan.work += @graph.degree(node)
+    if fan.work > most_work { break }
+    @follow_edges(edit fan, root_weight, limit)
   }
 
+  @queue.clear()
   for place in fan.places { @place_of[place.node] = none }
   fan
 }

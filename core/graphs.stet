@@ -240,6 +240,14 @@ internal fn Graph.is_hub(self, node: Int) -> Bool {
   @degree(node) > @edges.size.isqrt()
 }
 
+// The end of an edge that has more edges, or its first if they tie.
+internal fn Graph.busier_end(self, number: Int) -> Int {
+  require 0 <= number < @edges.size
+
+  edge = @edges[number]
+  if @degree(edge.a) >= @degree(edge.b) { edge.a } else { edge.b }
+}
+
 // The far end and the number of one of a node's edges.
 internal inline fn Graph.neighbor(self, node: Int, at: Int) -> (Int, Int) {
   proved require 0 <= node < @node_count and 0 <= at < @edges_at(node).size

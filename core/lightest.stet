@@ -228,7 +228,7 @@ fn roots(graph: Graph, open_at: [List<Int>], limit: Int) -> List<Int> {
 
     if open_at[number].is_empty() or edge.weight > limit { continue }
     if roots.has(edge.a) or roots.has(edge.b) { continue }
-    roots.add(if graph.degree(edge.a) >= graph.degree(edge.b) { edge.a } else { edge.b })
+    roots.add(graph.busier_end(number))
   }
 
   nodes = roots.keys()
