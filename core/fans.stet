@@ -93,6 +93,7 @@ internal fn visit_each(graph: Graph, witnesses: Witnesses, visit: fn(Fan)) {
     witnesses,
     is_removed: List.filled(graph.edges.size, false),
     place_of: List.filled(graph.node_count, none),
+    approaches: List.filled(graph.node_count, Approach {}),
   }
 
   for node in 0..graph.node_count {
@@ -130,7 +131,10 @@ fn Budget.try_again(edit self) -> Bool {
   true
 }
 
-type Queued { distance: Int, node: Int, step: Step }
+type Queued { distance: Int, node: Int }
+
+// The last steps of the shortest paths to a node, as far as they're known.
+type Approach { distance: Int = 0, steps: List<Step> = [] }
 
 // This is kept from one root to the next, so that a fan costs only as much as it reaches.
 type Search {
@@ -140,6 +144,7 @@ type Search {
   is_removed: List<Bool>,
   // Where each node is in the current fan.
   place_of: List<Int?>,
+  approaches: List<Approach>,
   queue: Heap<Queued> = Heap(),
 }
 
@@ -173,14 +178,9 @@ fn Search.grow(edit self, root: Int, root_weight: Int, limit: Int, most_work: In
     places: [Place { node: root, distance: 0, steps: [], path_count: 1, crossed: [] }],
   }
 
-  while @queue.pop(is_nearer) is some(Queued { distance, node, step }) {
+  while @queue.pop(is_nearer) is some(Queued { distance, node }) {
     if @place_of[node] is not none { continue }
-    var steps: List<Step> = [step]
-    while @queue.peek() is some(tie) and tie.distance == distance and tie.node == node {
-      steps.push(tie.step)
-      @queue.pop(is_nearer)
-    }
-
+    steps = replace(edit @approaches[node].steps, [])
     weight = root_weight + 2 * distance
     fan.meet(@witnesses, node, steps, weight)
     @place_of[node] = fan.places.size
@@ -188,7 +188,7 @@ fn Search.grow(edit self, root: Int, root_weight: Int, limit: Int, most_work: In
       node,
       distance,
       path_count: fan.path_count(steps),
-      crossed: fan.crossed_by(@witnesses, step, weight),
+      crossed: fan.crossed_by(@witnesses, steps[0], weight),
       steps,
     })
 
@@ -198,6 +198,7 @@ fn Search.grow(edit self, root: Int, root_weight: Int, limit: Int, most_work: In
     @follow_edges(edit fan, root_weight, limit)
   }
 
+  for queued in @queue.unordered() { @approaches[queued.node] = Approach {} }
   @queue.clear()
   for place in fan.places { @place_of[place.node] = none }
   fan
@@ -226,11 +227,16 @@ fn Search.follow_edges(edit self, edit fan: Fan, root_weight: Int, limit: Int) {
 }
 
 fn Search.enqueue(edit self, node: Int, distance: Int, step: Step) {
-  @queue.push(Queued { distance, node, step }, is_nearer)
+  edit approach = @approaches[node]
+  if approach.steps.is_empty() or distance < approach.distance {
+    approach = Approach { distance, steps: [step] }
+    @queue.push(Queued { distance, node }, is_nearer)
+  } else if distance == approach.distance {
+    approach.steps.push(step)
+  }
 }
 
-// Steps that tie for a node come out together.
-fn is_nearer(a: Queued, b: Queued) -> Bool { (a.distance, a.node) < (b.distance, b.node) }
+fn is_nearer(a: Queued, b: Queued) -> Bool { a.distance < b.distance }
 
 // Adds the family of the paths that end with these steps, if it has any relevant ring. Any two of
 // them make a loop of this weight.
@@ -238,9 +244,11 @@ fn Fan.meet(edit self, witnesses: Witnesses, node: Int, steps: [Step], weight: I
   first = @crossed_by(witnesses, steps[0], weight)
   if steps[1..].all(step => @crossed_by(witnesses, step, weight) == first) { return }
 
-  sides = steps
-    .group_by(step => @crossed_by(witnesses, step, weight))
-    .map((crossed, same) => Side { steps: same, path_count: @path_count(same), crossed })
+  var groups = steps.group_by(step => @crossed_by(witnesses, step, weight)), sides = List<Side>()
+  for crossed, same in take groups {
+    sides.push(Side { path_count: @path_count(same), steps: same, crossed })
+  }
+
   @families.push(Family { node, sides })
 }
 
