@@ -83,6 +83,14 @@ fn check_stations_and_targets() {
   ensure(fewer.count() == 395_970_399, "the last edge takes its rings with it")
 }
 
+fn check_random_relevant() {
+  graph = shapes.drawn(2000, 36_000)
+  start = Clock.monotonic()
+  relevant = RelevantRings(graph)
+  ensure_in_time("counting the rings of a random graph", start)
+  ensure(relevant.count() == 210_343 and relevant.essential.size == 7522, "the counts are right")
+}
+
 fn main() {
   check_minimum("traverses", shapes.build(:traverses, 150), 99_234, [(9, 11_026)])
   long_traverses = shapes.with_legs(shapes.build(:complete, 60), 50)
@@ -97,4 +105,5 @@ fn main() {
   check_triangles()
   check_last_first()
   check_stations_and_targets()
+  check_random_relevant()
 }
