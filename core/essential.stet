@@ -13,7 +13,7 @@ type NeededBy = none_yet | one | several
 
 // Each list has an item for each ring of the basis.
 internal type Needs {
-  // The heavy witnesses that it crosses, apart from its own and some that are spent.
+  // The heavy witnesses that it crosses, apart from its own, or what `past_known` made of them.
   crossed: List<List<Int>>,
   needed_by: List<NeededBy>,
 }
@@ -34,13 +34,22 @@ internal fn Needs.add(edit self, family: Family) {
     for number in reverse needed {
       is_first = may_be_itself and @needed_by[number] is :none_yet
       @needed_by[number] = if is_first { :one } else { :several }
-      @crossed[number] = @crossed[number].filter(other => not @is_spent(other))
+      @crossed[number] = @past_known(@crossed[number])
     }
   }
 }
 
+// Replaces each ring that's known not to be essential with the witnesses that it crosses, as
+// `solve` would have to each time. That leaves it needing the same rings of the rest.
+fn Needs.past_known(self, crossed: [Int]) -> List<Int> {
+  parity.odd_items(crossed.flat_map(number => {
+    if @needed_by[number] is :several { @crossed[number] } else { [number] }
+  }))
+}
+
 // The basis rings that are needed for a loop that crosses these witnesses, last first, apart from
-// those that are spent. As in `Turns.solve`, the last witness that's crossed gives the next ring.
+// some that are known not to be essential. As in `Turns.solve`, the last witness that's crossed
+// gives the next ring.
 fn Needs.solve(self, take crossed: List<Int>) -> List<Int> {
   var needed = List<Int>()
   while crossed.pop() is some(number) {
