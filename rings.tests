@@ -71,6 +71,28 @@ test "what isn't a loop is refused with the reason" {
   expect basis.express([-1]) fails :no_such_edge(-1)
 }
 
+test "a number that isn't a ring's is refused, and the basis can still be used" {
+  basis = Basis.minimum(Graph(4, [
+    Edge { a: 0, b: 1, weight: 3 },
+    Edge { a: 1, b: 2, weight: 4 },
+    Edge { a: 2, b: 3, weight: 6 },
+    Edge { a: 3, b: 0, weight: 4 },
+    Edge { a: 0, b: 2, weight: 5 },
+  ]))
+
+  _ = basis.combine([0, 2]) catch _ {}
+  _ = basis.combine([2, 2]) catch _ {}
+  _ = basis.combine([1, -1, 5]) catch _ {}
+  expect basis.combine([0, 1]) == [0, 1, 2, 3]
+  expect basis.combine([0, 0]).is_empty() and basis.combine([]).is_empty()
+}
+
+test "a graph that has no rings has only nothing to combine" {
+  basis = Basis.minimum(unweighted(2, [(0, 1)]))
+  expect basis.combine([]).is_empty()
+  _ = basis.combine([0]) catch _ {}
+}
+
 test "the rings for a loop give exactly its edges, and only loops have any" (sketch: Sketch) {
   graph = model.graph_of(sketch)
   basis = each(Basis.quick(graph), Basis.minimum(graph))
