@@ -1,5 +1,8 @@
 // Rings from which every loop of a graph can be composed, each in just one way.
 
+// No call of a basis may stop its caller's program, including any that's added later.
+must not panic
+
 import ./composing { are_independent, compose_every_loop, composes, uses_of }
 import ./exchange { are_lightest, are_lightest_first, are_lightest_from }
 import ./forest { Forest, TreeError }
