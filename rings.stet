@@ -22,6 +22,7 @@ pub type Basis = basis.Basis
 pub type RingSystem = systems.RingSystem
 pub type TreeError = forest.TreeError
 pub type LoopError = loops.LoopError
+pub type CombineError = basis.CombineError
 pub type KeepError = keeping.KeepError
 pub type KeepReason = loops.KeepReason
 pub type RelevantRings = relevant.RelevantRings

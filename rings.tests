@@ -80,9 +80,9 @@ test "a number that isn't a ring's is refused, and the basis can still be used" 
     Edge { a: 0, b: 2, weight: 5 },
   ]))
 
-  _ = basis.combine([0, 2]) catch _ {}
-  _ = basis.combine([2, 2]) catch _ {}
-  _ = basis.combine([1, -1, 5]) catch _ {}
+  expect basis.combine([0, 2]) fails :no_such_ring(2)
+  expect basis.combine([2, 2]) fails :no_such_ring(2)
+  expect basis.combine([1, -1, 5]) fails :no_such_ring(-1)
   expect basis.combine([0, 1]) == [0, 1, 2, 3]
   expect basis.combine([0, 0]).is_empty() and basis.combine([]).is_empty()
 }
@@ -90,7 +90,7 @@ test "a number that isn't a ring's is refused, and the basis can still be used" 
 test "a graph that has no rings has only nothing to combine" {
   basis = Basis.minimum(unweighted(2, [(0, 1)]))
   expect basis.combine([]).is_empty()
-  _ = basis.combine([0]) catch _ {}
+  expect basis.combine([0]) fails :no_such_ring(0)
 }
 
 test "the rings for a loop give exactly its edges, and only loops have any" (sketch: Sketch) {
@@ -225,6 +225,8 @@ test "each refusal's text gives its reason, with the number at fault" {
 
   expect "{LoopError.no_such_edge(3)}" == "the graph has no edge 3"
   expect "{LoopError.loose_end(3)}" == "the edges don't close up at node 3"
+
+  expect "{CombineError.no_such_ring(3)}" == "the basis has no ring 3"
 
   expect "{KeepError { position: 2, reason: :no_such_edge(3) }}"
     == "loop 2 can't be kept: the graph has no edge 3"

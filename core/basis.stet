@@ -25,6 +25,17 @@ pub type Basis { pub readonly rings: List<Ring>, edges: List<Edge>, turns: Turns
   claim every ring in @rings { ring.is_in(@edges) }
   claim @turns.are_of(@rings) and @turns.closed_at.size == @edges.size <= 1 << 30
 
+// The number is the first in the caller's list that isn't a ring's.
+pub type CombineError = no_such_ring(Int)
+
+pub CombineError is Shown {
+  fn text(self) -> Text {
+    match self {
+      :no_such_ring(number) => "the basis has no ring {number}"
+    }
+  }
+}
+
 // A minimum cycle basis, with its lightest ring first. If several bases tie, it returns one of
 // them, and always the same one for the same list of edges.
 pub fn Basis.minimum(graph: Graph) -> Basis {
@@ -130,20 +141,26 @@ pub fn Basis.systems(self) -> List<RingSystem> {
 }
 
 // Combines the rings that have these numbers. It returns the edges that appear an odd number of
-// times in them, in ascending order. It panics if a number isn't a ring's.
-pub fn Basis.combine(self, numbers: [Int]) -> List<Int> {
-  // It never returns if it's given a number that isn't a ring's.
-  claim every number in numbers { 0 <= number < @rings.size }
-  claim parity.is_ascending(result)
-  claim every edge: Int {
-    result.has(edge) == (uses_of(edge, @rings, numbers) % 2 == 1)
+// times in them, in ascending order.
+pub fn Basis.combine(self, numbers: [Int]) -> List<Int> fails CombineError {
+  claim never panics
+  claim terminates
+  claim succeeds == every number in numbers { 0 <= number < @rings.size }
+  claim if fails :no_such_ring(named) {
+    numbers.first_where(number => not 0 <= number < @rings.size) == some(named)
+  }
+
+  claim if succeeds {
+    parity.is_ascending(result) and every edge: Int {
+      result.has(edge) == (uses_of(edge, @rings, numbers) % 2 == 1)
+    }
   }
 
   var edges = List<Int>()
   for at, number in numbers {
     invariant every edge: Int { edges.count_of(edge) == uses_of(edge, @rings, numbers[..at]) }
 
-    chosen = @rings.get(number) else panic("the basis has no ring with that number")
+    chosen = @rings.get(number) else fail :no_such_ring(number)
     edges.extend(chosen.edges)
   }
 
