@@ -76,7 +76,7 @@ pub proof fn compose_through(rings: [Ring], others: [Ring], path: [Int]) {
   }
 }
 
-proof fn compose_with_more(rings: [Ring], more: [Ring], path: [Int]) {
+pub proof fn compose_with_more(rings: [Ring], more: [Ring], path: [Int]) {
   require can_compose(rings, path),
     every ring in rings {
       any same in more { same.edges == ring.edges }

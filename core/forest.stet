@@ -257,6 +257,8 @@ internal fn Forest.ring_closed_by(self, graph: Graph, chord: Int) -> Ring {
 
 // Returns a node's parent, and adds the edge between them to the path.
 fn Forest.climb(self, graph: Graph, node: Int, edit path: List<Int>) -> Int {
+  proved require @spans(graph) and 0 <= node < @places.size and @places[node].depth > 0
+
   edge = @places[node].parent_edge else panic("a chord's ends are in the same tree")
   path.push(edge)
   graph.edges[edge].other_end(node)

@@ -77,7 +77,13 @@ internal fn OpenWitnesses.list_by_edge(self) -> List<List<Int>> {
 
   var lists = @small_at
   for edge, slots in @large_at {
+    invariant lists.size == @small_at.size and every other, listed in lists {
+      listed == if other < edge { @at_edge()[other] } else { @small_at[other] }
+    }
+
     if not slots.is_empty() { lists[edge] = parity.odd_items(@crossed_by([edge])) }
+    prove every witness: Int { lists[edge].has(witness) == @has(witness, edge) }
+    proof parity.same_set(lists[edge], @at_edge()[edge])
   }
 
   lists
@@ -103,11 +109,19 @@ internal fn OpenWitnesses.crossed_by(self, edges: [Int]) -> List<Int> {
         == (0 <= slot < @large.size and crosses(@at_edge(), edges[..at], @large[slot]))
     }
 
+    invariant every witness in met { 0 <= witness < @count() }
+
     met.extend(@small_at[edge])
     slots.toggle_all(@large_at[edge])
   }
 
-  parity.odd_items(met) + slots.list().map(slot => @large[slot])
+  large = slots.list().map(slot => @large[slot])
+  prove every slot, witness in @large { large.has(witness) == slots.has(slot) }
+  prove every witness in large { @large.has(witness) and 0 <= witness < @count() }
+  prove large.all_distinct(witness => witness)
+  small = parity.odd_items(met)
+  prove every witness in small { not @large.has(witness) and 0 <= witness < @count() }
+  small + large
 }
 
 fn OpenWitnesses.edges_of(self, witness: Int) -> List<Int> {
@@ -153,8 +167,21 @@ internal fn OpenWitnesses.add_to_each(
   }
 
   small_targets = parity.odd_items(targets.filter(target => @slots[target] is none))
+  large_targets = BitSet.of(targets.filter_map(target => @slots[target]))
+  prove every witness in 0..@count() {
+    small_targets.has(witness) == (targets.has(witness) and @slots[witness] is none)
+  }
+
+  prove every slot, witness in @large { large_targets.has(slot) == targets.has(witness) }
   add_to_small(edit @small, edit @small_at, edges, small_targets)
-  add_to_large(edit @large_at, edges, BitSet.of(targets.filter_map(target => @slots[target])))
+  add_to_large(edit @large_at, edges, large_targets)
+  prove every edge: Int {
+    every witness: Int {
+      @has(witness, edge)
+        == ((old self).has(witness, edge) != (edges.has(edge) and targets.has(witness)))
+    }
+  }
+
   edges
 }
 
@@ -178,7 +205,9 @@ fn add_to_small(
   targets: [Int],
 ) {
   proved require is_index_of(small_at, small) and is_ascending(targets)
+  proved require every target in targets { 0 <= target < small.size }
   proved require edges.all_distinct(edge => edge)
+    and every edge in edges { 0 <= edge < small_at.size }
   claim is_index_of(small_at, small) and small_at.size == old small_at.size
   claim every edge: Int {
     every witness: Int {

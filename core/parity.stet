@@ -73,3 +73,15 @@ pub proof fn sum_of_pairs(items: [Int], term: fn(Int) -> Int) {
     }
   }
 }
+
+// A set has only one list.
+pub proof fn same_set(a: [Int], b: [Int]) {
+  require is_ascending(a), is_ascending(b)
+  require (every item in a { b.has(item) }), every item in b { a.has(item) }
+  claim a == b
+
+  if a.size > 0 and b.size > 0 {
+    prove a[a.size - 1] == b[b.size - 1]
+    same_set(a[..a.size - 1], b[..b.size - 1])
+  }
+}

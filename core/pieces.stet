@@ -84,7 +84,7 @@ internal type Pieces {
   // The edges that have joined two pieces.
   internal readonly tree: ProofOnly<List<Int>>,
 }
-  claim are_within(@edges, @node_count)
+  claim are_within(@edges, @node_count) and @node_count <= 1 << 30
   claim @count + @tree.size == @node_count
   claim @count == range_list(0, @node_count).count(node => @sets.smallest_in_set(node) == node)
   claim are_sets_of(@sets, @node_count, @edges, @tree)
@@ -92,7 +92,7 @@ internal type Pieces {
 
 // Starts with each node in a piece by itself.
 internal fn Pieces.new(node_count: Size, edges: [Edge]) -> Pieces {
-  proved require are_within(edges, node_count)
+  proved require are_within(edges, node_count) and node_count <= 1 << 30
   claim result.node_count == node_count and result.edges == edges and result.tree.is_empty()
 
   prove every node in 0..node_count { connects(edges, [], node, node) } by { stay(edges, [], node) }
@@ -101,6 +101,7 @@ internal fn Pieces.new(node_count: Size, edges: [Edge]) -> Pieces {
 
 // Joins the pieces at the ends of an edge. Returns false if they were one piece already.
 internal fn Pieces.join(edit self, number: Int) -> Bool {
+  require 0 <= number < @edges.size
   claim @node_count == old @node_count and @edges == old @edges
   claim @tree == if result { old @tree + [number] } else { old @tree }
   claim result == not (old self).has_joined(number) and @has_joined(number)
@@ -124,7 +125,7 @@ internal spec fn Pieces.has_joined(self, number: Int) -> Bool {
 }
 
 internal fn count_pieces(node_count: Size, edges: [Edge]) -> Size {
-  proved require are_within(edges, node_count)
+  proved require are_within(edges, node_count) and node_count <= 1 << 30
   claim result == piece_count_of(node_count, edges)
 
   var pieces = Pieces(node_count, edges)

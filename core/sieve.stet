@@ -13,7 +13,7 @@ import ./open_witnesses { OpenWitnesses }
 import ./parity
 import ./pieces { are_chords, each_closes_a_loop, has_only_chord }
 import ./ring { Ring }
-import ./turns { Turns, cheap_order }
+import ./turns { Turns, any_order_does, cheap_order, is_reordered, one_more_turn }
 import ./walks { Path, is_loop }
 
 internal type Sieve {
@@ -71,7 +71,8 @@ internal fn Sieve.of_rings(graph: Graph, chords: [Int], rings: [Ring]) -> Sieve 
   order = cheap_order(rings.map(ring => sieve.open.crossed_by(ring.edges)), chords.size)
   for turn, number in order {
     invariant sieve.is_for(graph) and sieve.can_be_filled() and sieve.rings.size == turn
-    invariant every done in 0..turn { identical(sieve.rings[done], rings[order[done]]) }
+    invariant identical(sieve.turns.rings, sieve.rings)
+      and every done in 0..turn { identical(sieve.rings[done], rings[order[done]]) }
 
     sieve.chain_crossed(rings[number].edges)
     if not sieve.offer(rings[number]) {
@@ -80,9 +81,19 @@ internal fn Sieve.of_rings(graph: Graph, chords: [Int], rings: [Ring]) -> Sieve 
     }
   }
 
-  sieve.rings = rings
-  sieve.turns.numbers = order
+  sieve.renumber(rings, order)
   sieve
+}
+
+// Puts the rings in another order. The one that had each turn gets that turn's number.
+fn Sieve.renumber(edit self, take rings: List<Ring>, take numbers: List<Int>) {
+  proved require identical(@turns.rings, @rings) and is_reordered(@rings, rings, numbers)
+  claim identical(@rings, old rings) and identical(@graph, old @graph)
+  claim @open.count() == (old self).open.count() and @can_be_filled() == (old self).can_be_filled()
+
+  proof any_order_does(@rings, rings, numbers)
+  @rings = rings
+  @turns.numbers = numbers
 }
 
 // Whether the sieve has this graph's edges, and began with a witness for each of its rings.
@@ -98,6 +109,7 @@ internal spec fn Sieve.can_be_filled(self) -> Bool {
 // Whether this has the same rings as an earlier sieve, and can go on to find the same others.
 internal spec fn Sieve.is_as_good_as(self, earlier: Sieve) -> Bool {
   identical(@rings, earlier.rings)
+    and identical(@turns.rings, earlier.turns.rings)
     and identical(@graph, earlier.graph)
     and @open.count() == earlier.open.count()
     and (not earlier.can_be_filled() or @can_be_filled())
@@ -113,6 +125,10 @@ internal fn Sieve.offer(edit self, take ring: Ring) -> Bool {
   claim result == not can_compose(old @rings, (old ring).edges)
   claim if (old self).can_be_filled() { @can_be_filled() }
   claim identical(@graph, old @graph) and @open.count() == (old self).open.count()
+  claim identical(
+    @turns.rings,
+    if result { old @turns.rings + [old ring] } else { old @turns.rings },
+  )
   claim identical(@rings, if result { old @rings + [old ring] } else { old @rings })
 
   crossed = @open.crossed_by(ring.edges)
@@ -124,7 +140,9 @@ internal fn Sieve.offer(edit self, take ring: Ring) -> Bool {
   at = crossed.find_min_by(witness => @open.rough_size(witness)) else return false
   closing = crossed[at]
   proof crossing_is_new(@open.at_edge(), @rings, ring.edges, closing)
-  proof crossed_has_an_edge(@open.at_edge(), ring.edges, closing)
+  prove every witness in crossed { is_open(@open.at_edge(), witness) } by {
+    crossed_has_an_edge(@open.at_edge(), ring.edges, witness)
+  }
 
   // This empties the closing witness, and stops the ring crossing the rest.
   spec (before, closed_before) = (@open.at_edge(), @turns.closed_at)
@@ -136,8 +154,10 @@ internal fn Sieve.offer(edit self, take ring: Ring) -> Bool {
     still_have_loops(@graph, before, @open.at_edge(), @open.count(), @closed, closing, crossed)
   }
 
+  proof one_more_turn(@turns.rings, @rings, @turns.numbers, ring)
   @turns.numbers.push(@rings.size)
   @turns.rings = proof_only(@turns.rings + [ring])
+  proof still_closed(before, @open.at_edge(), @open.count(), @closed, closing, crossed)
   @rings.push(ring)
   @closed = proof_only(@closed + [closing])
   prove every kept in @rings {

@@ -70,8 +70,15 @@ pub spec fn has_node(rings: [Ring], numbers: [Int], node: Int) -> Bool {
   any number in numbers { 0 <= number < rings.size and rings[number].nodes.has(node) }
 }
 
+spec fn have_edges_below(rings: [Ring], edge_count: Int) -> Bool {
+  edge_count <= 1 << 30 and every ring in rings {
+    ring.edges.size > 0 and every edge in ring.edges { 0 <= edge < edge_count }
+  }
+}
+
 // The systems are in the order of their first rings.
 internal fn group(rings: [Ring], edge_count: Size) -> List<RingSystem> {
+  proved require have_edges_below(rings, edge_count)
   claim are_systems_of(rings, result)
 
   labels = label_rings(rings, edge_count)
@@ -89,6 +96,7 @@ internal fn group(rings: [Ring], edge_count: Size) -> List<RingSystem> {
 
 // Gives two rings the same number exactly when they're linked.
 fn label_rings(rings: [Ring], edge_count: Size) -> List<Int> {
+  proved require have_edges_below(rings, edge_count)
   claim result.size == rings.size and every a in 0..rings.size {
     every b in 0..rings.size { (result[a] == result[b]) == are_linked(rings, a, b) }
   }
@@ -124,6 +132,7 @@ fn label_rings(rings: [Ring], edge_count: Size) -> List<Int> {
 }
 
 fn system_of(rings: [Ring], numbers: [Int]) -> RingSystem {
+  proved require every number in numbers { 0 <= number < rings.size }
   claim result.rings == numbers and has_its_parts(rings, result)
 
   var edges = Set<Int>(), nodes = Set<Int>()

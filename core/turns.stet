@@ -1,7 +1,10 @@
 // The order in which a sieve takes its rings, which needn't be the order of their numbers. A ring's
 // *turn* is its position in that order.
 
+part proofs/turns
+
 import ./composing { are_independent, can_compose, compose_member, compose_sum, composes, uses_of }
+import ./exchange { compose_with_more }
 import ./parity
 import ./ring { Ring }
 import ./sieve { crosses, is_triangular, lists_below, nothing_is_left, shared_count }
@@ -50,7 +53,16 @@ internal fn Turns.express(self, rings: [Ring], edges: [Int]) -> List<Int> {
   claim composes(rings, result, edges)
   claim parity.is_ascending(result) and every number in result { 0 <= number < rings.size }
 
-  var numbers = @solve(rings, edges).map(turn => @numbers[turn])
+  proof compose_alike(@rings, rings, @numbers, edges)
+  turns = @solve(rings, edges)
+  var numbers = turns.map(turn => @numbers[turn])
+  prove numbers.all_distinct(number => number)
+  prove every edge: Int {
+    uses_of(edge, rings, numbers) == uses_of(edge, @rings, turns)
+  } by {
+    same_uses(@rings, rings, @numbers, turns, numbers, edge)
+  }
+
   numbers.sort()
   numbers
 }
@@ -176,18 +188,31 @@ internal fn cheap_order(crossed: [List<Int>], witness_count: Size) -> List<Int> 
 
   var waiting = List.filled(witness_count, Set<Int>()), queue = Heap<Queued>()
   for number, witnesses in crossed {
-    for witness in witnesses { waiting[witness].add(number) }
+    invariant are_waiting(waiting, witness_count, crossed.size)
+
+    for witness in witnesses {
+      invariant are_waiting(waiting, witness_count, crossed.size)
+
+      waiting[witness].add(number)
+    }
   }
 
   for witness, numbers in waiting {
+    invariant are_queued(queue, witness_count)
+
     queue.push(Queued { count: numbers.size, witness }, has_fewer)
   }
 
   var turns = List.filled(crossed.size, 0)
   for turn in reverse 0..crossed.size {
+    invariant are_waiting(waiting, witness_count, crossed.size) and are_queued(queue, witness_count)
+
     number = next_ring(edit queue, waiting) else break
     turns[number] = turn
     for witness in crossed[number] {
+      invariant are_waiting(waiting, witness_count, crossed.size)
+        and are_queued(queue, witness_count)
+
       _ = waiting[witness].swap_remove(number)
       queue.push(Queued { count: waiting[witness].size, witness }, has_fewer)
     }
@@ -204,8 +229,16 @@ type Queued { count: Size, witness: Int }
 fn has_fewer(a: Queued, b: Queued) -> Bool { a.count < b.count }
 
 fn next_ring(edit queue: Heap<Queued>, waiting: [Set<Int>]) -> Int? {
+  proved require are_queued(queue, waiting.size)
+  claim never panics
+  claim are_queued(queue, waiting.size)
+  claim if result is some(number) {
+    any numbers in waiting { numbers.has(number) }
+  }
+
   while queue.pop(has_fewer) is some(Queued { witness, .. }) {
     decreases queue.size
+    invariant are_queued(queue, waiting.size)
 
     for number in waiting[witness] { return number }
   }

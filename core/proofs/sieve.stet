@@ -178,6 +178,20 @@ spec fn are_closed(open_at: [List<Int>], witness_count: Int, closed: [Int]) -> B
   }
 }
 
+proof fn still_closed(
+  before: [List<Int>],
+  after: [List<Int>],
+  witness_count: Int,
+  closed: [Int],
+  closing: Int,
+  crossed: [Int],
+) {
+  require are_closed(before, witness_count, closed), is_added(before, after, closing, crossed)
+  require crossed.has(closing), 0 <= closing < witness_count
+  require every witness in crossed { is_open(before, witness) }
+  claim are_closed(after, witness_count, closed + [closing])
+}
+
 proof fn crossed_has_an_edge(open_at: [List<Int>], edges: [Int], witness: Int) {
   require crosses(open_at, edges, witness)
   claim any edge in edges { has_edge(open_at, witness, edge) }
