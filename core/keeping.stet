@@ -119,7 +119,6 @@ fn head_start(graph: Graph, chords: [Int], kept: [List<Int>]) -> Sieve {
   var count = min(rings.size, chords.size), margin = 0
   loop {
     decreases count
-    invariant 0 <= count <= rings.size and 0 <= margin <= rings.size
 
     return Sieve.of_rings(graph, chords, rings[..count]) catch redundant {
       count = max(redundant.number - margin, 0)

@@ -74,7 +74,6 @@ fn fill(graph: Graph, edit sieve: Sieve, room_for: fn(RingCount) -> Room) {
     // Each ring so far was the lightest new one, and each that's missing can still be found.
     invariant is_greedy(graph, sieve) and sieve.can_be_filled() and 0 <= limit <= graph.total_weight
 
-    prove sieve.missing_count() <= graph.ring_count() <= graph.edges.size
     var shortlist = Shortlist(limit, room_for(sieve.missing_count()))
     open_at = sieve.open.list_by_edge()
     var order = roots(graph, open_at, limit)

@@ -37,7 +37,6 @@ internal fn OpenWitnesses.new(edge_count: Size, chords: [Int]) -> OpenWitnesses 
 
   var small = List<Set<Int>>(), small_at = List.filled(edge_count, List<Int>())
   for at, chord in chords {
-    invariant small_at.size == edge_count and small.size == at and is_index_of(small_at, small)
     invariant is_one_chord_each(small_at, chords[..at])
 
     small.push(Set())
@@ -117,7 +116,6 @@ internal fn OpenWitnesses.crossed_by(self, edges: [Int]) -> List<Int> {
 
   large = slots.list().map(slot => @large[slot])
   prove every slot, witness in @large { large.has(witness) == slots.has(slot) }
-  prove every witness in large { @large.has(witness) and 0 <= witness < @count() }
   prove large.all_distinct(witness => witness)
   small = parity.odd_items(met)
   prove every witness in small { not @large.has(witness) and 0 <= witness < @count() }

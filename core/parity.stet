@@ -80,8 +80,5 @@ pub proof fn same_set(a: [Int], b: [Int]) {
   require (every item in a { b.has(item) }), every item in b { a.has(item) }
   claim a == b
 
-  if a.size > 0 and b.size > 0 {
-    prove a[a.size - 1] == b[b.size - 1]
-    same_set(a[..a.size - 1], b[..b.size - 1])
-  }
+  if a.size > 0 and b.size > 0 { same_set(a[..a.size - 1], b[..b.size - 1]) }
 }

@@ -226,7 +226,6 @@ fn mark_closed(edit closed_at: List<List<Int>>, edges: [Int], number: Size) {
 
   for at, edge in edges {
     invariant closed_at.size == old closed_at.size
-    invariant every other in edges[..at] { 0 <= other < closed_at.size }
     invariant every other in 0..closed_at.size {
       closed_at[other]
         == if edges[..at].has(other) {

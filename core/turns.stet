@@ -54,15 +54,7 @@ internal fn Turns.express(self, rings: [Ring], edges: [Int]) -> List<Int> {
   claim parity.is_ascending(result) and every number in result { 0 <= number < rings.size }
 
   proof compose_alike(@rings, rings, @numbers, edges)
-  turns = @solve(rings, edges)
-  var numbers = turns.map(turn => @numbers[turn])
-  prove numbers.all_distinct(number => number)
-  prove every edge: Int {
-    uses_of(edge, rings, numbers) == uses_of(edge, @rings, turns)
-  } by {
-    same_uses(@rings, rings, @numbers, turns, numbers, edge)
-  }
-
+  var numbers = @solve(rings, edges).map(turn => @numbers[turn])
   numbers.sort()
   numbers
 }
@@ -190,16 +182,10 @@ internal fn cheap_order(crossed: [List<Int>], witness_count: Size) -> List<Int> 
   for number, witnesses in crossed {
     invariant are_waiting(waiting, witness_count, crossed.size)
 
-    for witness in witnesses {
-      invariant are_waiting(waiting, witness_count, crossed.size)
-
-      waiting[witness].add(number)
-    }
+    for witness in witnesses { waiting[witness].add(number) }
   }
 
   for witness, numbers in waiting {
-    invariant are_queued(queue, witness_count)
-
     queue.push(Queued { count: numbers.size, witness }, has_fewer)
   }
 
@@ -210,9 +196,6 @@ internal fn cheap_order(crossed: [List<Int>], witness_count: Size) -> List<Int> 
     number = next_ring(edit queue, waiting) else break
     turns[number] = turn
     for witness in crossed[number] {
-      invariant are_waiting(waiting, witness_count, crossed.size)
-        and are_queued(queue, witness_count)
-
       _ = waiting[witness].swap_remove(number)
       queue.push(Queued { count: waiting[witness].size, witness }, has_fewer)
     }

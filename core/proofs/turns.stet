@@ -6,12 +6,6 @@ proof fn compose_alike(in_turn: [Ring], rings: [Ring], numbers: [Int], path: [In
   require is_reordered(in_turn, rings, numbers)
   claim can_compose(in_turn, path) == can_compose(rings, path)
 
-  prove every number in 0..rings.size {
-    any same in in_turn { same.edges == rings[number].edges }
-  } by {
-    if numbers.find(number) is some(turn) { prove in_turn[turn].edges == rings[number].edges }
-  }
-
   if can_compose(in_turn, path) { compose_with_more(in_turn, rings, path) }
   if can_compose(rings, path) { compose_with_more(rings, in_turn, path) }
 }
@@ -24,7 +18,6 @@ proof fn none_is_composed(rings: [Ring], at: Int) {
   spec (earlier, last) = (rings[..rings.size - 1], rings[rings.size - 1])
   if at < earlier.size {
     none_is_composed(earlier, at)
-    prove identical(rings.without(at), earlier.without(at) + [last])
     if can_compose(earlier.without(at), rings[at].edges + last.edges) {
       compose_with_more(earlier.without(at), earlier, rings[at].edges + last.edges)
       compose_member(earlier, at)
@@ -40,13 +33,6 @@ proof fn is_new_either_way(in_turn: [Ring], rings: [Ring], numbers: [Int], turn:
   claim not can_compose(rings[..number], rings[number].edges)
 
   none_is_composed(in_turn, turn)
-  prove every lower in 0..number {
-    any same in in_turn.without(turn) { same.edges == rings[lower].edges }
-  } by {
-    if numbers.find(lower) is some(other) {
-      prove in_turn.without(turn)[other - Int(other > turn)].edges == rings[lower].edges
-    }
-  }
 
   if can_compose(rings[..number], rings[number].edges) {
     compose_with_more(rings[..number], in_turn.without(turn), rings[number].edges)
@@ -64,24 +50,6 @@ internal proof fn any_order_does(in_turn: [Ring], rings: [Ring], numbers: [Int])
 
   prove every number in 0..rings.size { not can_compose(rings[..number], rings[number].edges) } by {
     if numbers.find(number) is some(turn) { is_new_either_way(in_turn, rings, numbers, turn) }
-  }
-}
-
-// `listed` has the number of each of the turns.
-proof fn same_uses(
-  in_turn: [Ring],
-  rings: [Ring],
-  numbers: [Int],
-  turns: [Int],
-  listed: [Int],
-  edge: Int,
-) {
-  require is_reordered(in_turn, rings, numbers), listed.size == turns.size
-  require every at, turn in turns { 0 <= turn < numbers.size and listed[at] == numbers[turn] }
-  claim uses_of(edge, rings, listed) == uses_of(edge, in_turn, turns)
-
-  if turns.size > 0 {
-    same_uses(in_turn, rings, numbers, turns[..turns.size - 1], listed[..turns.size - 1], edge)
   }
 }
 
