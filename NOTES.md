@@ -18,6 +18,8 @@ There are none.
 12. I get all the relevant rings or none of them, and each just once.
 13. When I get a basis that keeps my loops, its first rings are exactly the loops that I gave, in my order.
 14. No other rings that complete my loops to a basis weigh less in total than the added ones.
+15. Combining a basis's rings is refused, with the reason, exactly when a number isn't a ring's. It never stops my program.
+16. The order of my nodes, edges or kept loops doesn't turn seconds into minutes on a dense graph whose edges weigh the same and whose rings are short.
 
 ## Other rules
 - A ring is written from its lowest node, leaving along the lower-numbered of its two edges there.
@@ -34,4 +36,6 @@ There are none.
 - A graph that has weightless edges is refused for all the questions about relevant rings at once, by its lowest-numbered such edge.
 - A list of relevant rings is refused as over the limit even if their count is too large to give. A negative limit refuses every list, even an empty one.
 - Only the full list takes longer as the relevant rings run into billions. Asking about a node or an edge takes no search.
-- A search may be slow where weights differ a thousandfold, so long as README.md says so.
+- A search may be slow where weights differ a hundredfold or more, or where some edges weigh nothing and others don't, so long as README.md says so.
+- Time and memory may grow with the number of nodes, used or not, so long as README.md tells callers to number them without gaps.
+- The quick basis may cost more than the lightest, and the limit on a list counts rings and not memory.

@@ -42,11 +42,13 @@ demo/main.stet is a longer program, with a molecule and a survey. Build it with 
 | `Basis.of_tree(graph, edges)` | The basis from your own spanning tree. Fails with a `TreeError`. |
 | `basis.rings`, `basis.weight()` | The rings, each with its `weight` and its `edges` and `nodes` in walking order, and their total weight. |
 | `basis.express(edges)` | The numbers of the rings that combine to give a loop, whose edges may be in any order. Fails with a `LoopError` if they don't close up. |
-| `basis.combine(numbers)` | The edges that those rings combine to give. A number that isn't a ring's panics. |
+| `basis.combine(numbers)` | The edges that those rings combine to give. Fails with a `CombineError`, whose `:no_such_ring(number)` names the first number that isn't a ring's, even if it's listed twice. |
 | `basis.systems()` | The groups of rings that are linked by shared edges. Sharing only a node doesn't link two rings. |
 | `rings.combine(loops)` | Combines any lists of edges. |
 
 A weight is a whole number that isn't negative, and is 1 if you leave it out. Scale lengths to a unit such as millimetres. The weights have to add up to an Int, and a graph can have up to 2^30 nodes and as many edges.
+
+**Number your nodes without gaps.** Time and memory grow with `node_count`, whether the nodes are used or not, so don't use station ids as node numbers. One triangle among 50 million nodes takes gigabytes.
 
 A graph may have several lightest bases. Cubane's is any five of its six faces. You get one of them, which is always the same for the same list of edges, though another version of this package may choose another.
 
@@ -179,6 +181,7 @@ Which rings are relevant or essential, and all the counts, are only tested. This
 - `edges_around` fails exactly when a node isn't in the graph, or a step hasn't exactly one edge.
 - `express` fails exactly when an edge isn't in the graph, or an odd number of the edges' ends meet at some node.
 - When one of those three fails, its reason is true, and any edge or node that it names is at fault.
+- `basis.combine` fails exactly when a number isn't a ring's, and names the first such number in your list.
 - `Basis.of_tree` fails exactly when the edges aren't a spanning tree of each piece.
 - `Basis.keeping` fails only if a loop can't be kept. It names the first such loop, with a true reason. For `:several_loops`, it's proved that the loop contains a smaller one, and only tested that its parts don't touch.
 - `RelevantRings` fails exactly when an edge weighs nothing, and names the lowest-numbered one.
@@ -186,7 +189,7 @@ Which rings are relevant or essential, and all the counts, are only tested. This
 - `list` fails exactly when `count` is above the limit or too large.
 
 **Finishing**
-- Every call in the table under Calls ends without a panic, apart from `basis.combine`, which panics on a number that isn't a ring's. That it accepts all other numbers is only tested.
+- Every call in the table under Calls ends without a panic.
 - `count`, and the four questions about a node or an edge, end without a panic. For `RelevantRings(graph)` and `list`, that's only tested.
 
 ### Where the proofs stop
@@ -204,55 +207,69 @@ The claims are at the top of each public function, and below `Graph`, `Basis` an
 - That the minimum basis's weightless rings have as few edges as they can, and so do those that `Basis.keeping` adds.
 - That `Basis.keeping` gives the same rings as `Basis.minimum` when there are no loops to keep, and the same answer whatever order a loop's edges are in.
 - Which reason a `KeepError` gives, if several are true of its loop.
-- That `basis.combine` returns when each number is a ring's.
 - The text of each error.
 
-The tests also check the proved rules against answers that are found in other ways, in case a claim says the wrong thing. The minimum basis is compared with trying every loop on up to 11 edges, with the textbook algorithm on weighted graphs of up to 1,770, and with known answers on up to a million. The rings that `Basis.keeping` adds are compared in the same three ways, on up to 11, about 2,400 and about 80,000 edges. test/speed.stet checks that hubs, scattered heavy edges and a graph of weightless ones don't make a call far slower, and that neither keeping loops nor asking about every node and edge is far slower than finding a basis.
+The tests also check the proved rules against answers that are found in other ways, in case a claim says the wrong thing. The minimum basis is compared with trying every loop on up to 11 edges, with the textbook algorithm on weighted graphs of up to 1,770, and with known answers on up to a million. The rings that `Basis.keeping` adds are compared in the same three ways, on up to 11, about 2,400 and about 80,000 edges. test/speed.stet checks that hubs, scattered heavy edges and a graph of weightless ones don't make a call far slower, and that neither keeping loops nor asking about every node and edge is far slower than finding a basis. test/short_rings.stet and test/any_order.stet give ten seconds to each of many dense graphs with short rings, the second with the nodes and edges in three orders. slow/kept_order.stet does the same for the order of kept loops. It takes over a minute, so build and run it by hand.
 
 ## Speed
 The search grows shortest-path trees out to about half the weight of the rings that are still missing. So it's fastest when rings are short and weights are of a similar size, as in molecules. These are rough times for `Basis.minimum` on one core, from bench/main.stet.
 
 | Graph | Edges | Time | Memory |
 |-|-:|-:|-:|
-| A grid, 1,000 nodes a side | 2,000,000 | 2 s | 540 MB |
-| A grid with random weights, 500 a side | 500,000 | 2.5 s | 170 MB |
-| A grid with one edge in ten a million times heavier, 500 a side | 500,000 | 10 s | 165 MB |
+| A grid, 1,000 nodes a side | 2,000,000 | 2.5 s | 670 MB |
+| A grid with random weights, 500 a side | 500,000 | 3 s | 190 MB |
+| A grid with one edge in ten a million times heavier, 500 a side | 500,000 | 12 s | 195 MB |
 | A complete graph of 300 nodes, with random weights | 45,000 | 1.5 s | 25 MB |
-| A torus, 300 a side, which has two long rings | 180,000 | 19 s | 70 MB |
-| A random graph of 10,000 nodes | 20,000 | 3 s | 55 MB |
-| A random graph of 20,000 nodes | 40,000 | 52 s | 390 MB |
+| 150 junctions, with a traverse of three legs between each two | 33,500 | 0.7 s | 20 MB |
+| Three groups of 200 nodes, each joined to all of the others' | 120,000 | 2 s | 130 MB |
+| A torus, 300 a side, which has two long rings | 180,000 | 22 s | 75 MB |
+| A random graph of 3,000 nodes | 33,000 | 4 s | 250 MB |
+| The same, with more edges | 36,000 | 2 s | 135 MB |
+| The same, with more still | 72,000 | 3 s | 75 MB |
+| A random graph of 4,000 nodes | 48,000 | 12 s | 650 MB |
+| A random graph of 10,000 nodes | 20,000 | 2 s | 25 MB |
+| A random graph of 20,000 nodes | 40,000 | 12 s | 90 MB |
 
-**The search may be slow where weights differ a thousandfold.** Many heavy edges beside a large region of much lighter ones are slow, even if every ring has few edges. Unless a heavy edge has a lighter way round it, that region is searched again for each, and the time grows with the square of the graph's size or faster.
+The order of the nodes and edges makes little difference to a dense graph. Shuffling a large lattice can make it several times slower. A random graph is slowest when it has only just enough loops of some size to give its rings, or nearly enough, as with 33,000 or 48,000 edges above. The time for those grows with about the cube of their size. In such a basis a loop may need thousands of rings, and `express` can take seconds.
+
+**The search may be slow where weights differ a hundredfold or more, or where some edges weigh nothing and others don't.** That includes a dense survey with real distances. Many heavy edges beside a large region of much lighter ones are slow, even if every ring has few edges. Unless a heavy edge has a lighter way round it, that region is searched again for each, and the time grows with the square of the graph's size or faster.
 
 | Graph | Edges | Time | Memory |
 |-|-:|-:|-:|
-| A ladder whose rungs are a million times heavier than its rails | 30,000 | 16 s | 15 MB |
-| A grid whose weights are random powers of two up to 2^19, 200 a side | 80,000 | 40 s | 30 MB |
-| A grid in which six edges in ten weigh nothing, 200 a side | 80,000 | 100 s | 315 MB |
+| A grid, 200 a side, with 2,000 edges of weight 100 between random nodes | 82,000 | 14 s | 35 MB |
+| 800 scattered stations, with the distance between each two | 320,000 | 50 s | 280 MB |
+| A ladder whose rungs are a million times heavier than its rails | 30,000 | 25 s | 15 MB |
+| A grid whose weights are random powers of two up to 2^19, 200 a side | 80,000 | 45 s | 35 MB |
+| A grid in which six edges in ten weigh nothing, 200 a side | 80,000 | 95 s | 230 MB |
 
-`Basis.keeping` checks your loops, and then picks what's missing from a lightest basis. It usually takes up to twice as long as `Basis.minimum`, and is slow on the same graphs. A refusal takes no search, and nor does a request that leaves nothing to add. The time also grows with the total length of your loops, which shows when they have many more edges than the graph, as in the last two rows. These times are from bench/keeping.stet.
+`Basis.keeping` checks your loops, and then picks what's missing from a lightest basis. It usually takes up to twice as long as `Basis.minimum`, and is slow on the same graphs. A refusal takes no search, and nor does a request that leaves nothing to add. Loops that are tangled, such as random triangles of a complete graph, take longer to check, whatever their order, and a few times as long again to refuse. The time also grows with the total length of your loops, which shows when they have many more edges than the graph, as in the last two rows. These times are from bench/keeping.stet and test/short_rings.stet.
 
 | Graph | Loops kept | `Basis.keeping` | `Basis.minimum` |
 |-|-|-:|-:|
 | A grid, 200 nodes a side | Its boundary | 0.1 s | 0.1 s |
-| A grid, 200 nodes a side | All 39,601 squares | 0.06 s | 0.1 s |
-| A grid, 1,000 nodes a side | The 800,000 rings from before a tenth of its edges were added | 7 s | 3 s |
-| A ladder of a million squares | Its boundary | 6 s | 3 s |
-| A random graph of 10,000 nodes | All its lightest basis, last first | 9 s | 5 s |
-| A tube of 160,000 edges | 20 that keep crossing each other, with 1.2 million edges in all | 3 s | 0.2 s |
-| A grid, 300 nodes a side | Half its quick basis, with 13 million edges in all | 5 s | 0.3 s |
+| A grid, 200 nodes a side | All 39,601 squares | 0.08 s | 0.1 s |
+| A grid, 1,000 nodes a side | The 800,000 rings from before a tenth of its edges were added | 5 s | 2.5 s |
+| A ladder of a million squares | Its boundary | 5 s | 3 s |
+| A complete graph of 200 nodes | 17,700 random triangles | 0.6 s | 0.1 s |
+| A random graph of 3,000 nodes and 72,000 edges | All its lightest basis, last first | 0.4 s | 3 s |
+| A random graph of 10,000 nodes | All its lightest basis, last first | 0.15 s | 2 s |
+| A tube of 160,000 edges | 20 that keep crossing each other, with 1.2 million edges in all | 2 s | 0.3 s |
+| A grid, 300 nodes a side | Half its quick basis, with 13 million edges in all | 4 s | 0.2 s |
 
-`RelevantRings` finds a lightest basis and then searches again, which usually takes two or three times as long in all. So it's slow on the same graphs, and takes 40 s on that ladder. It never goes through the rings one by one, but it does take longer on a dense graph, whose rings tie in many different ways. After that, a question about a node or an edge is a lookup. Each call of `list` repeats the second search, unless it's refused. These times are from bench/relevant.stet, and the memory includes the list.
+`RelevantRings` finds a lightest basis and then searches again, which usually takes two or three times as long in all. So it's slow on the same graphs, and takes 50 s on that ladder. On a dense graph, whose rings tie in many different ways, its time grows as the nodes times the edges, however many rings there are. It's slowest on the hard random graphs, and takes a minute on the one of 36,000 edges, against 6 s with 72,000. After that, a question about a node or an edge is a lookup. Each call of `list` repeats the second search, unless it's refused. These times are from bench/relevant.stet, and the memory includes the list.
 
 | Graph | Edges | Relevant rings | `RelevantRings` | `list` | Memory |
 |-|-:|-:|-:|-:|-:|
-| A necklace of 20 squares | 80 | 1,048,596 | 0.2 ms | 4 s | 1.2 GB |
+| A necklace of 20 squares | 80 | 1,048,596 | 0.2 ms | 5 s | 1.2 GB |
 | A necklace of 40 squares | 160 | over 10^12 | 0.2 ms | refused | under 15 MB |
-| A necklace of 100,000 squares | 400,000 | too large | 0.5 s | refused | 140 MB |
-| A grid, 200 nodes a side | 80,000 | 39,601 | 0.1 s | 0.05 s | 25 MB |
-| A grid, 1,000 nodes a side | 2,000,000 | 998,001 | 3 s | 1.5 s | 560 MB |
-| A complete graph of 200 nodes | 20,000 | 1,313,400 | 0.6 s | 1 s | 270 MB |
-| A torus, 300 a side | 180,000 | 90,600 | 30 s | 12 s | 70 MB |
+| A necklace of 100,000 squares | 400,000 | too large | 0.8 s | refused | 145 MB |
+| A grid, 200 nodes a side | 80,000 | 39,601 | 0.2 s | 0.1 s | 30 MB |
+| A grid, 1,000 nodes a side | 2,000,000 | 998,001 | 5 s | 2.5 s | 670 MB |
+| A complete graph of 200 nodes | 20,000 | 1,313,400 | 0.8 s | 1.5 s | 270 MB |
+| 200 stations that each see 200 targets | 40,000 | 396,010,000 | 2 s | refused | 40 MB |
+| 300 stations that each see 300 targets | 90,000 | 2,011,522,500 | 6 s | refused | 90 MB |
+| Three groups of 200 nodes | 120,000 | 8,000,000 | 8 s | refused | 130 MB |
+| A torus, 300 a side | 180,000 | 90,600 | 40 s | 17 s | 80 MB |
 
 `edges_around` looks through the edges of one node for each step, at whichever end has fewer.
 
