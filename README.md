@@ -209,7 +209,7 @@ The claims are at the top of each public function, and below `Graph`, `Basis` an
 - Which reason a `KeepError` gives, if several are true of its loop.
 - The text of each error.
 
-The tests also check the proved rules against answers that are found in other ways, in case a claim says the wrong thing. The minimum basis is compared with trying every loop on up to 11 edges, with the textbook algorithm on weighted graphs of up to 1,770, and with known answers on up to a million. The rings that `Basis.keeping` adds are compared in the same three ways, on up to 11, about 2,400 and about 80,000 edges. test/speed.stet checks that hubs, scattered heavy edges and a graph of weightless ones don't make a call far slower, and that neither keeping loops nor asking about every node and edge is far slower than finding a basis. test/short_rings.stet and test/any_order.stet give ten seconds to each of many dense graphs with short rings, the second with the nodes and edges in three orders. slow/kept_order.stet does the same for the order of kept loops. It takes over a minute, so build and run it by hand.
+The tests also check the proved rules against answers that are found in other ways, in case a claim says the wrong thing. The minimum basis is compared with trying every loop on up to 11 edges, with the textbook algorithm on weighted graphs of up to 1,770, and with known answers on up to a million. The rings that `Basis.keeping` adds are compared in the same three ways, on up to 11, about 2,400 and about 80,000 edges. test/speed.stet checks that hubs, scattered heavy edges and a graph of weightless ones don't make a call far slower, and that neither keeping loops nor asking about every node and edge is far slower than finding a basis. test/short_rings.stet, test/any_order.stet and test/random_graphs.stet give ten seconds to each of many dense graphs with short rings, the last two with the nodes and edges in three orders. slow/kept_order.stet does the same for the order of kept loops. It takes over a minute, so build and run it by hand.
 
 ## Speed
 The search grows shortest-path trees out to about half the weight of the rings that are still missing. So it's fastest when rings are short and weights are of a similar size, as in molecules. These are rough times for `Basis.minimum` on one core, from bench/main.stet.
@@ -256,7 +256,7 @@ The order of the nodes and edges makes little difference to a dense graph. Shuff
 | A tube of 160,000 edges | 20 that keep crossing each other, with 1.2 million edges in all | 2 s | 0.3 s |
 | A grid, 300 nodes a side | Half its quick basis, with 13 million edges in all | 4 s | 0.2 s |
 
-`RelevantRings` finds a lightest basis and then searches again, which usually takes two or three times as long in all. So it's slow on the same graphs, and takes 50 s on that ladder. On a dense graph, whose rings tie in many different ways, its time grows as the nodes times the edges, however many rings there are. It's slowest on the hard random graphs, and takes a minute on the one of 36,000 edges, against 6 s with 72,000. After that, a question about a node or an edge is a lookup. Each call of `list` repeats the second search, unless it's refused. These times are from bench/relevant.stet, and the memory includes the list.
+`RelevantRings` finds a lightest basis and then searches again, which usually takes two or three times as long in all. So it's slow on the same graphs, and takes 50 s on that ladder. On a dense graph, whose rings tie in many different ways, its time grows as the nodes times the edges, however many rings there are. It's slowest on the hard random graphs, and takes about a minute on the one of 36,000 edges, against 6 s with 72,000. After that, a question about a node or an edge is a lookup. Each call of `list` repeats the second search, unless it's refused. These times are from bench/relevant.stet, and the memory includes the list.
 
 | Graph | Edges | Relevant rings | `RelevantRings` | `list` | Memory |
 |-|-:|-:|-:|-:|-:|

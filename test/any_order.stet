@@ -2,29 +2,9 @@
 // so each request has ten seconds whatever the order, and gets the same answer.
 
 import random
-import rings { Basis, Edge, Graph, RelevantRings }
+import rings { Edge, Graph, RelevantRings }
 import ../bench/shapes
-import ./plain/orders { Order, ensure_in_time, put_in }
-
-fn renumbered(graph: Graph, order: Order) -> Graph {
-  var new_node = List.filled_by(graph.node_count, node => Int(node))
-  put_in(order, edit new_node)
-  var edges = graph.edges.map(edge => Edge { a: new_node[edge.a], b: new_node[edge.b] })
-  put_in(order, edit edges)
-  Graph(graph.node_count, edges)
-}
-
-fn check_minimum(name: Str, graph: Graph) {
-  var answers = Set<List<Int>>()
-  for order in Order.all {
-    numbered = renumbered(graph, order)
-    start = Clock.monotonic()
-    answers.add(Basis.minimum(numbered).rings.map(ring => ring.weight))
-    ensure_in_time("the lightest basis of {name}", order, start)
-  }
-
-  if answers.size > 1 { panic("the lightest basis of {name} depends on the order") }
-}
+import ./plain/orders { Order, check_minimum, ensure_in_time, renumbered }
 
 fn check_relevant(name: Str, graph: Graph, expected: Int) {
   for order in Order.all {
@@ -68,22 +48,6 @@ fn check_networks(edit rng: random.Rng) {
   }
 }
 
-// Random graphs, from sparse to dense. The hard ones have only just enough loops of some size to
-// give all their rings, or nearly enough.
-fn check_random_graphs(edit rng: random.Rng) {
-  for (node_count, edge_count) in [
-    (1000, 30_000),
-    (2500, 23_000),
-    (2500, 26_000),
-    (2500, 29_000),
-    (2500, 35_000),
-    (5000, 28_000),
-  ] {
-    graph = shapes.drawn(node_count, edge_count, 1 + rng.below(1000))
-    check_minimum("{edge_count} random edges among {node_count} nodes", graph)
-  }
-}
-
 // Graphs with tens of millions of relevant rings, and no node that has a large share of the edges.
 fn check_many_rings(edit rng: random.Rng) {
   whole = shapes.bipartite(100, 130)
@@ -112,6 +76,5 @@ fn square_count(graph: Graph) -> Int {
 fn main() {
   var rng = random.new(1)
   check_networks(edit rng)
-  check_random_graphs(edit rng)
   check_many_rings(edit rng)
 }
